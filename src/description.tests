@@ -1,0 +1,87 @@
+const smallest = "plank 4 m 18 kg\nsupport 0 m\nsupport 4 m\nwalker 70 kg\n"
+
+test "reads every kind of line" {
+  text = """
+    # The supports may come in any order.
+    title Two  painters
+    support 350 cm fastened
+    ladder 4.2 m 0.12 kN
+    support 500 mm
+
+    walker 70 kg Ada King
+    spacing 1.5 m
+    walker 600 N
+    walker 0.5 kg Cat
+    spacing 0 m
+    walker 1 N Hat
+    step 10 cm
+    """
+  expect parse(text) == Scene {
+    title: "Two painters",
+    beam: Beam {
+      kind: :ladder,
+      length: 4200,
+      weight: 120_000_000,
+      supports: [Support { at: 500 }, Support { at: 3500, is_fastened: true }],
+    },
+    walkers: [
+      Walker { name: "Ada King", weight: 686_700_000, weight_label: "70 kg", behind: 0 },
+      Walker { name: "", weight: 600_000_000, weight_label: "600 N", behind: 1500 },
+      Walker { name: "Cat", weight: 4_905_000, weight_label: "0.5 kg", behind: 3000 },
+      Walker { name: "Hat", weight: 1_000_000, weight_label: "1 N", behind: 3000 },
+    ],
+    step: 100,
+  }
+}
+
+test "reads a file that was saved on Windows" {
+  expect parse("\u{feff}" + smallest.replace("\n", "\r\n")) == parse(smallest)
+}
+
+expect parse(smallest).step == 50
+expect [1, 119, 120, 2999, 3000, 6000].map(length => default_step(length)) == [1, 1, 2, 20, 50, 100]
+
+fn mistake_in(text: Str) -> Mistake? {
+  _ = parse(text) catch mistake { return mistake }
+  none
+}
+
+test "a mistake is reported with its line" {
+  cases: List<(Text, Problem)> = [
+    ("trestle 1 m", :unknown_line),
+    ("ladder 3 m 9 kg", :repeated),
+    ("support 1", :bad_support),
+    ("support 1 m glued", :bad_support),
+    ("support 1 ft", :bad_length),
+    ("support 1.0005 m", :bad_length),
+    ("support -1 m", :negative),
+    ("support 4001 mm", :support_off_beam),
+    ("support 400 cm fastened", :support_repeated),
+    ("walker 70", :bad_walker),
+    ("walker 11 stone", :bad_weight),
+    ("walker -70 kg", :negative),
+    ("walker 1e15 kg", :too_large),
+    ("walker 70 kg", :no_spacing),
+    ("step 0 m", :zero),
+  ]
+  for (line, problem) in cases {
+    expect mistake_in(smallest + line) == Mistake { line: 5, problem }
+  }
+}
+
+expect parse("plank 4 m") fails Mistake { line: some(1), problem: :bad_beam }
+expect parse("plank 0 m 1 kg") fails Mistake { line: some(1), problem: :zero }
+expect parse("") fails Mistake { line: none, problem: :no_beam }
+expect parse("plank 4 m 0 N\nsupport 2 m") fails Mistake { line: none, problem: :too_few_supports }
+expect parse(smallest.replace("walker", "#")) fails Mistake { line: none, problem: :no_walkers }
+
+expect parse(smallest + "spacing 9223372036854775807 mm\nwalker 1 N") fails Mistake {
+  line: none,
+  problem: :too_large,
+}
+
+test "a damaged description is read or refused, and never panics" (position: u8, byte: u8) {
+  var bytes = copy (smallest + "spacing 1 m\nwalker 9 N Bo\nstep 5 cm").bytes
+  bytes[Int(position) % bytes.size] = byte
+  _ = parse(bytes.utf8_lossy()) catch _ { return }
+}

@@ -1,0 +1,33 @@
+// These tests run the real main on a simulated machine.
+import server/scenarios { CommandResult, run_command, write_file }
+
+const plank = "plank 4 m 100 N\nsupport 0 m\nsupport 4 m\nwalker 600 N\n"
+
+fn with_tool(scene: fn()) {
+  scenarios.run(main, autostart: false, files: [("in", plank)], scene)
+}
+
+test "reads a file or standard input" with scenarios {
+  with_tool(() => {
+    expected = CommandResult { stdout: "A load crosses the span: a plank on 2 supports\n" }
+    expect run_command("in") == expected
+    expect run_command("", input: plank) == expected
+  })
+}
+
+test "a mistake in the description exits with 1, and a missing file with 2" with scenarios {
+  with_tool(() => {
+    expect run_command("", input: plank + "support 5 m") == CommandResult {
+      exit_code: 1,
+      stderr: "span: line 5: this support is beyond the end of the beam\n",
+    }
+
+    expect run_command("", input: "")
+      == CommandResult { exit_code: 1, stderr: "span: there's no plank or ladder\n" }
+    write_file("binary", [u8(255)])
+    expect run_command("binary")
+      == CommandResult { exit_code: 1, stderr: "span: the description isn't UTF-8 text\n" }
+    expect run_command("x")
+      == CommandResult { exit_code: 2, stderr: "span: \"x\": no such file or folder\n" }
+  })
+}

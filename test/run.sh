@@ -1,0 +1,11 @@
+#!/bin/sh
+# Tests the output and exit codes of the built program, $PROGRAM. It runs in an empty folder.
+set -eu
+
+printf 'plank 4 m 100 N\nsupport 0 m\nsupport 4 m\nwalker 600 N\n' > plank.txt
+"$PROGRAM" plank.txt | grep -qF 'a plank on 2 supports'
+
+code=0
+echo 'plank 4 m' | "$PROGRAM" 2> err || code=$?
+test "$code" = 1
+grep -qF 'line 1: expected a length and a weight' err
