@@ -1,9 +1,11 @@
 // Finds which supports the beam rests on.
 //
 // It isn't enough to release each support that would pull, because the beam may then sink through
-// one that it left earlier. So this mends one fault at a time, always the leftmost. That's the
-// criss-cross method for a linear complementarity problem, whose order keeps it from cycling.
+// one that it left earlier. The true forces are those with the least bending energy among all that
+// balance and don't pull, and this is the active-set method for finding them. Once it has such
+// forces it never raises their energy, which keeps it from going round in circles.
 import ./elastic { Holding }
+import ./fraction { Fraction }
 import ./scene { Beam }
 import ./statics { Forces, Load }
 
@@ -19,37 +21,61 @@ pub fn settle(beam: Beam, loads: [Load], start: Holding) -> Rest {
 
   places = beam.supports.map(support => support.at)
   var holding: Holding = copy start
+  var allowed: List<Fraction>? = none  // The best forces so far that balance and don't pull.
   loop {
     forces = elastic.forces_when_held(beam, loads, holding)
-    gaps = elastic.heights(beam, loads, forces, holding, places).map(height => height.sign())
-    faulty = first_fault(forces, gaps)
-      else return Rest { forces, holding, is_lifted: gaps.map(gap => gap > 0) }
+    if forces.reactions.find_where(reaction => reaction.pulls_loose()) is some(first) {
+      index = if edit allowed is some(eased) { ease_toward(edit eased, forces) } else { first }
+      holding = released(beam, holding, index)
+      continue
+    }
 
-    holding = if holding.has(faulty) { released(holding, faulty) } else { engaged(holding, faulty) }
+    gaps = elastic.heights(beam, loads, forces, holding, places)
+    sunk = deepest(gaps)
+      else return Rest { forces, holding, is_lifted: gaps.map(gap => gap.sign() > 0) }
+
+    allowed = as_fractions(forces)
+    holding = engaged(holding, sunk)
   }
 }
 
-// Returns the first support that pulls without being fastened, or that the beam has sunk through.
-fn first_fault(forces: Forces, gaps: [Int]) -> Int? {
-  claim if result is none { statics.only_fastened_pull(forces) }
-
-  for i, reaction in forces.reactions {
-    pulls = reaction.force.sign() < 0 and not reaction.support.is_fastened
-    if pulls or gaps[i] < 0 { return i }
+// Returns the support that the beam has sunk furthest through, if there's any.
+fn deepest(gaps: [Fraction]) -> Int? {
+  var lowest = 0
+  for i, gap in gaps {
+    if gap.compare(gaps[lowest]) < 0 { lowest = i }
   }
 
-  none
+  if gaps[lowest].sign() < 0 { lowest } else { none }
+}
+
+// Moves `allowed` toward `target` until an unfastened support's force runs out, and returns which.
+fn ease_toward(edit allowed: List<Fraction>, target: Forces) -> Int {
+  wanted = as_fractions(target)
+  var first: (Int, Fraction)? = none
+  for i, reaction in target.reactions {
+    if not reaction.pulls_loose() { continue }
+    part = allowed[i].div(allowed[i].sub(wanted[i]))
+    if first is some((_, least)) and least.compare(part) <= 0 { continue }
+    first = (i, part)
+  }
+
+  (index, way) = first else panic("a support pulls in the target")
+  for i, edit force in allowed { force = force.sub(force.sub(wanted[i]).mul(way)) }
+  index
+}
+
+fn as_fractions(forces: Forces) -> List<Fraction> {
+  forces.reactions.map(each => Fraction { numerator: each.force, denominator: forces.denominator })
 }
 
 fn engaged(holding: [Int], index: Int) -> Holding { (holding + [index]).sorted() }
 
-fn released(holding: Holding, index: Int) -> Holding {
+fn released(beam: Beam, holding: Holding, index: Int) -> Holding {
   others = holding.filter(each => each != index)
   [pivot] = others else return others
 
-  // One support can't hold the beam, which turns about it onto a support on its other side. There
-  // is one, since the beam doesn't tip. The method changes the later of two supports first, so on
-  // the right the new one is engaged, and the old one is released on a later turn if it still
-  // pulls.
-  if index > pivot { engaged(others, 0) } else { engaged(holding, pivot + 1) }
+  // One support can't hold the beam, so it rocks over onto the furthest on the other side. There is
+  // one, since the beam doesn't tip.
+  engaged(others, if index > pivot { 0 } else { beam.supports.size - 1 })
 }

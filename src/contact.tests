@@ -30,6 +30,14 @@ test "the beam rocks over a middle support and comes down on the other side" {
   expect settle(beam, [load(1000, 320)], [1, 2]).is_lifted == [false, false, true]
 }
 
+// Mending the leftmost fault first took time that doubled with each support here.
+test "a weightless beam on many supports rests on just the two beside its load" {
+  beam = plank(40_000, 0, List.filled_by(41, i => resting(i * 1000)))
+  loads = [load(30_500, 93)]
+  expect settled(beam, loads).holding == [30, 31]
+  expect settle(beam, loads, [29, 30]).holding == [30, 31]
+}
+
 // There are few places, so that loads often stand right on supports and balance exactly.
 type Place = Int where 0 <= it <= 20
 type Fixing = Int where 0 <= it <= 5

@@ -8,6 +8,9 @@ pub data Load { at: Millimetres, weight: Micronewtons }
 
 pub data Reaction { support: Support, force: Integer }
 
+// Returns true if the support would have to pull down, and isn't fastened.
+pub fn Reaction.pulls_loose(self) -> Bool { @force.sign() < 0 and not @support.is_fastened }
+
 // The force at each support is `force / denominator` micronewtons, and is upward if it's positive.
 pub data Forces { reactions: List<Reaction>, denominator: Integer }
 
