@@ -52,7 +52,7 @@ pub fn peak(beam: Beam, loads: [Load], forces: Forces) -> Peak {
 }
 
 fn Peak.raise_to(edit self, other: Peak) {
-  if other.moment.abs().compare(@moment.abs()) > 0 { self = other }
+  if other.moment.exceeds_in_size(@moment) { self = other }
 }
 
 // Between point forces, the beam's own weight makes the moment's numerator a parabola whose x² term

@@ -22,6 +22,24 @@ pub fn Fraction.compare(self, other: Fraction) -> Int {
   @numerator.mul(other.denominator).compare(other.numerator.mul(@denominator))
 }
 
+// This ignores both signs.
+pub fn Fraction.exceeds_in_size(self, other: Fraction) -> Bool {
+  claim result == is_smaller(other, self)
+
+  @numerator.abs().mul(other.denominator).compare(other.numerator.abs().mul(@denominator)) > 0
+}
+
+// This says that |a| < |b|.
+pub spec fn is_smaller(a: Fraction, b: Fraction) -> Bool {
+  a.numerator.magnitude.value() * b.denominator.value()
+    < b.numerator.magnitude.value() * a.denominator.value()
+}
+
+pub proof fn smaller_is_transitive(a: Fraction, b: Fraction, c: Fraction) {
+  require not is_smaller(b, a) and is_smaller(b, c)
+  claim is_smaller(a, c) and not is_smaller(c, a)
+}
+
 pub fn Fraction.sub(self, other: Fraction) -> Fraction {
   numerator = @numerator.mul(other.denominator).sub(other.numerator.mul(@denominator))
   lowest_terms(numerator, @denominator.mul(other.denominator))

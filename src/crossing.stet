@@ -1,0 +1,94 @@
+// Solves each frame of a crossing in turn, and chooses the one that the animation ends on.
+import ./bending { Peak }
+import ./contact { Rest }
+import ./elastic { Holding }
+import ./fraction
+import ./procession
+import ./scene { Scene }
+import ./statics { Load, Side }
+
+pub data Frame { lead: Int, loads: List<Load>, rest: Rest, peak: Peak }
+pub data Tip { lead: Int, side: Side }
+
+// `tip` comes after the last of `frames`. There are no frames if the empty beam tips.
+pub data Crossing { frames: List<Frame>, tip: Tip? }
+
+pub fn cross(scene: Scene) -> Crossing {
+  claim every frame in result.frames { stands(scene, frame) }
+  claim if result.tip is some(tip) {
+    statics.cannot_stand(scene.beam, procession.loads_at(scene, tip.lead))
+  }
+
+  // No frame is skipped, and only tipping ends the crossing early.
+  claim follows(result, procession.leads(scene))
+
+  var frames = List<Frame>(), holding: Holding = contact.all_supports(scene.beam)
+  leads = procession.leads(scene)
+  for i, lead in leads {
+    invariant frames.size == i and every j in 0..i { frames[j].lead == leads[j] }
+    invariant every frame in frames { stands(scene, frame) }
+
+    loads = procession.loads_at(scene, lead)
+    if statics.tipping(scene.beam, loads) is some(side) {
+      return Crossing { frames, tip: Tip { lead, side } }
+    }
+
+    rest = contact.settle(scene.beam, loads, holding)
+    holding = copy rest.holding
+    peak = bending.peak(scene.beam, loads, rest.forces)
+    frames.push(Frame { lead, loads, rest, peak })
+  }
+
+  Crossing { frames, tip: none }
+}
+
+spec fn stands(scene: Scene, frame: Frame) -> Bool {
+  frame.loads == procession.loads_at(scene, frame.lead)
+    and statics.holds_up(scene.beam, frame.loads, frame.rest.forces)
+}
+
+spec fn follows(crossing: Crossing, leads: [Int]) -> Bool {
+  count = crossing.frames.size
+  count <= leads.size
+    and (every i in 0..count { crossing.frames[i].lead == leads[i] })
+    and if crossing.tip is some(tip) { leads.get(count) == tip.lead } else { count == leads.size }
+}
+
+// Returns the number of the frame with the greatest bending, and the earliest if several tie.
+pub fn worst_frame(frames: [Frame]) -> Int? {
+  claim (result is none) == frames.is_empty()
+  claim if result is some(worst) { is_worst(frames, worst, frames.size) }
+
+  if frames.is_empty() { return none }
+  var worst = 0
+  for i in 1..frames.size {
+    invariant is_worst(frames, worst, i)
+
+    if frames[i].peak.moment.exceeds_in_size(frames[worst].peak.moment) {
+      prove every j in 0..i {
+        fraction.is_smaller(frames[j].peak.moment, frames[i].peak.moment)
+      } by {
+        fraction.smaller_is_transitive(
+          frames[j].peak.moment,
+          frames[worst].peak.moment,
+          frames[i].peak.moment,
+        )
+      }
+
+      worst = i
+    }
+  }
+
+  worst
+}
+
+// Of the first `count` frames, none bends more than `worst`, and all that come before it bend less.
+spec fn is_worst(frames: [Frame], worst: Int, count: Int) -> Bool {
+  0 <= worst < count <= frames.size
+    and (every i in 0..count {
+      not fraction.is_smaller(frames[worst].peak.moment, frames[i].peak.moment)
+    })
+    and every i in 0..worst {
+      fraction.is_smaller(frames[i].peak.moment, frames[worst].peak.moment)
+    }
+}

@@ -1,0 +1,73 @@
+import ./description
+import ./samples { plank }
+import ./scene { Support, Walker }
+
+fn crossing_of(lines: Str) -> Crossing { cross(description.parse(lines.replace("; ", "\n"))) }
+
+// Returns the leader's place in the worst frame, and the moment in newton metres.
+fn worst_of(lines: Str) -> (Int, F64) {
+  frames = crossing_of(lines).frames
+  frame = frames[worst_frame(frames) else panic("the beam stands at first")]
+  (frame.lead, bending.newton_metres(frame.peak.moment))
+}
+
+test "one walker bends a span most from its middle" {
+  expect worst_of("plank 4 m 100 N; support 0 m; support 4 m; walker 600 N") == (2000, 650.0)
+}
+
+test "two equal walkers tie, each a quarter of their spacing from the middle, and the first wins" {
+  expect worst_of(
+    "plank 4 m 0 N; support 0 m; support 4 m; walker 800 N; spacing 1 m; walker 800 N"
+  ) == (2250, 1225.0)
+}
+
+test "mirror images tie exactly, even on awkward numbers" {
+  (lead, _) = worst_of(
+    "plank 7.001 m 13.7 kg; support 0 m; support 3.5 m; support 3.501 m; support 7.001 m; "
+      + "walker 71.3 kg; step 1 mm"
+  )
+  expect lead < 3500
+}
+
+test "if nothing bends the beam, the first frame is the worst" {
+  expect worst_of("plank 4 m 0 N; support 0 m; support 4 m; walker 0 N") == (-1, 0.0)
+}
+
+test "the crossing stops at the first step past the point of balance" {
+  crossing = crossing_of("plank 4 m 600 N; support 0 m; support 3 m; walker 1200 N; step 10 cm")
+  expect crossing.tip == Tip { lead: 3600, side: :right }
+  expect crossing.frames.last()?.lead == 3500
+}
+
+test "a long step doesn't jump over the end of an overhang" {
+  crossing = crossing_of("plank 4 m 600 N; support 0 m; support 3 m; walker 601 N; step 3 m")
+  expect crossing.tip == Tip { lead: 4000, side: :right }
+}
+
+test "a beam that tips under its own weight has no frames" {
+  expect crossing_of("plank 4 m 10 N; support 0 m; support 1 m; walker 600 N")
+    == Crossing { frames: [], tip: Tip { lead: -1, side: :right } }
+}
+
+type Place = Int where 0 <= it <= 20
+type Step = Int where 1 <= it <= 50
+
+test "whatever the step, a beam that would tip at any millimetre tips" (
+  places: List<Place>,
+  followers: List<(Place, u8)>,
+  weight: u8,
+  step: Step,
+) {
+  supports = Set.of(places + [2, 14]).keys().sorted().map(at => Support { at })
+  walkers = (followers + [(0, 50)]).sorted().map(((behind, newtons)) => {
+    Walker { name: "", weight: Int(newtons) * 1_000_000, weight_label: "", behind }
+  })
+
+  scene = Scene { title: "", beam: plank(20, weight, supports), walkers, step }
+  var tips = false
+  for lead in -1..=41 {
+    if statics.tipping(scene.beam, procession.loads_at(scene, lead)) is not none { tips = true }
+  }
+
+  expect (cross(scene).tip is not none) == tips
+}
