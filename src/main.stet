@@ -1,11 +1,13 @@
 // span [FILE]
 //
-// Reads the description of a beam and its walkers, and says what's in it.
+// Reads the description of a beam and its walkers, and says how the crossing goes.
 import cli
 import io
 import system
+import ./crossing
 import ./description
 import ./scene { Scene }
+import ./wording
 
 // Reads the description of a beam and its walkers, from FILE or standard input.
 data Options { file: cli.File? }
@@ -26,7 +28,7 @@ fn read_scene(file: cli.File?) -> Scene {
 
 fn run(options: Options) {
   scene = read_scene(options.file)
-  Console.print("{scene.title}: a {scene.beam.kind} on {scene.beam.supports.size} supports")
+  for line in wording.summary(scene, crossing.cross(scene)) { Console.print(line) }
 }
 
 fn report_error(exit_code: u8, message: Str) -> u8 {

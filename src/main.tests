@@ -9,7 +9,7 @@ fn with_tool(scene: fn()) {
 
 test "reads a file or standard input" with scenarios {
   with_tool(() => {
-    expected = CommandResult { stdout: "A load crosses the span: a plank on 2 supports\n" }
+    expected = CommandResult { stdout: "Worst bending: 650 N·m sagging at 2 m, after 2 m.\n" }
     expect run_command("in") == expected
     expect run_command("", input: plank) == expected
   })

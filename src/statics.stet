@@ -32,6 +32,14 @@ pub fn Forces.newtons(self) -> List<F64> {
 
 pub type Side = left | right
 
+// Returns the place of the support that the beam turns about if that side goes down.
+pub fn tipping_point(beam: Beam, side: Side) -> Millimetres {
+  match side {
+    :left => beam.supports[0].at
+    :right => beam.supports[beam.supports.size - 1].at
+  }
+}
+
 // This is the rule for every frame, which the claims are about.
 pub spec fn holds_up(beam: Beam, loads: [Load], forces: Forces) -> Bool {
   is_balanced(beam, loads, forces) and only_fastened_pull(forces)

@@ -3,7 +3,7 @@
 set -eu
 
 printf 'plank 4 m 100 N\nsupport 0 m\nsupport 4 m\nwalker 600 N\n' > plank.txt
-"$PROGRAM" plank.txt | grep -qF 'a plank on 2 supports'
+"$PROGRAM" plank.txt | grep -qF 'Worst bending: 650'
 
 code=0
 echo 'plank 4 m' | "$PROGRAM" 2> err || code=$?

@@ -1,0 +1,68 @@
+// Puts a crossing into words, for the picture's captions and for the summary.
+import decimal
+import ./bending { Peak }
+import ./crossing { Crossing, Frame, Tip }
+import ./scene { Beam, Scene }
+import ./statics
+
+// Rounds to three significant figures, but keeps every figure before the point.
+pub fn figure(value: F64) -> Text {
+  if value == 0.0 { return "0" }
+  var places = 0
+  while value.abs() * F64(10).powi(places) < 99.95 { places += 1 }
+  value.to_fixed(places).replace("-", "−")
+}
+
+pub fn metres(millimetres: Int) -> Text {
+  "{decimal.text(millimetres, 3).without_trailing_zeros()} m"
+}
+
+pub fn moment(peak: Peak) -> Text {
+  size = "{figure(bending.newton_metres(peak.moment).abs())} N·m"
+  if peak.moment.sign() == 0 { return size }
+  sense = if peak.moment.sign() > 0 { "sagging" } else { "hogging" }
+  place = (peak.at.round() / 1000.0).to_fixed(3).without_trailing_zeros()
+  "{size} {sense} at {place} m"
+}
+
+// Says how far the leader has come, as in "after 2.5 m".
+pub fn when(lead: Int) -> Text {
+  if lead < 0 { "before anyone steps on" } else { "after {metres(lead)}" }
+}
+
+// Says that the beam has left a support. At the outermost ones, that's an end lifting.
+fn lift_off(beam: Beam, index: Int) -> Text {
+  support = "the support at {metres(beam.supports[index].at)}"
+  if index == 0 { return "The left end lifts off {support}" }
+  if index == beam.supports.size - 1 { return "The right end lifts off {support}" }
+  "The {beam.kind} lifts off {support}"
+}
+
+pub fn tipping(beam: Beam, tip: Tip) -> Text {
+  pivot = metres(statics.tipping_point(beam, tip.side))
+  "The {beam.kind} tips to the {tip.side} about the support at {pivot}, {when(tip.lead)}."
+}
+
+pub fn worst(frame: Frame, has_tipped: Bool) -> Text {
+  heading = if has_tipped { "Worst bending until then" } else { "Worst bending" }
+  "{heading}: {moment(frame.peak)}, {when(frame.lead)}."
+}
+
+// Returns a line for each support's first lift-off in the order they happen, and then how it ends.
+pub fn summary(scene: Scene, crossed: Crossing) -> List<Text> {
+  var lines = List<Text>(), reported = Set<Int>()
+  for frame in crossed.frames {
+    for index, is_lifted in frame.rest.is_lifted {
+      if not is_lifted or reported.has(index) { continue }
+      reported.add(index)
+      lines.push("{lift_off(scene.beam, index)}, first {when(frame.lead)}.")
+    }
+  }
+
+  if crossed.tip is some(tip) { lines.push(tipping(scene.beam, tip)) }
+  if crossing.worst_frame(crossed.frames) is some(index) {
+    lines.push(worst(crossed.frames[index], crossed.tip is not none))
+  }
+
+  lines
+}

@@ -1,0 +1,35 @@
+import ./description
+
+expect [0.0, 12345.6, 650.0, 99.96, -12.34, 0.012345].map(value => figure(value))
+  == ["0", "12346", "650", "100", "−12.3", "0.0123"]
+
+expect metres(2500) == "2.5 m" and metres(10_000) == "10 m" and metres(0) == "0 m"
+
+fn summary_of(lines: Str) -> List<Text> {
+  scene = description.parse(lines.replace("; ", "\n"))
+  summary(scene, crossing.cross(scene))
+}
+
+test "each end's first lift-off is reported, in order" {
+  expect summary_of("plank 4 m 0 N; support 0 m; support 2 m; support 4 m; walker 320 N") == [
+    "The right end lifts off the support at 4 m, first after 0.05 m.",
+    "The left end lifts off the support at 0 m, first after 2.05 m.",
+    "Worst bending: 160 N·m sagging at 1 m, after 1 m.",
+  ]
+}
+
+test "a tipping is reported with the worst bending before it" {
+  expect summary_of("ladder 4 m 600 N; support 0 m; support 3 m; walker 1200 N; step 50 cm") == [
+    "The ladder tips to the right about the support at 3 m, after 4 m.",
+    "Worst bending until then: 1031 N·m sagging at 1.5 m, after 1.5 m.",
+  ]
+}
+
+expect summary_of("plank 4 m 10 N; support 3 m; support 4 m; walker 600 N")
+  == ["The plank tips to the left about the support at 3 m, before anyone steps on."]
+
+expect summary_of("plank 4 m 0 N; support 0 m fastened; support 1 m; walker 600 N")
+  == ["Worst bending: 1800 N·m hogging at 1 m, after 4 m."]
+
+expect summary_of("plank 4 m 0 N; support 0 m; support 4 m; walker 0 N")
+  == ["Worst bending: 0 N·m, before anyone steps on."]
