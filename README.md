@@ -1,3 +1,3 @@
 # A Load Crosses the Span
 
-`span` will animate a beam that bends as walkers cross it. So far it sums up the crossing in words.
+`span` will animate a beam that bends as walkers cross it. So far it draws the worst moment.

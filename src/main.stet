@@ -1,21 +1,25 @@
-// span [FILE]
+// span [FILE] [--out SVG]
 //
-// Reads the description of a beam and its walkers, and says how the crossing goes.
+// Reads the description of a beam and its walkers, and writes an SVG of the crossing.
 import cli
 import io
 import system
 import ./crossing
 import ./description
+import ./film
 import ./scene { Scene }
 import ./wording
 
-// Reads the description of a beam and its walkers, from FILE or standard input.
-data Options { file: cli.File? }
+// Animates a beam bending as walkers cross it, from the description in FILE or on standard input.
+data Options {
+  file: cli.File?,
+  out: cli.File?,  // save the SVG here, and don't print it
+}
 
-Options is cli.Cli { file as "FILE" }
+Options is cli.Cli { file as "FILE", out as "-o --out SVG" }
 
 // The ways that a run can fail. Each one holds the message for the user.
-type Failure = bad_description(Text) | read_failed(Text)
+type Failure = bad_description(Text) | read_failed(Text) | out_is_input | write_failed(Text)
 
 fn read_scene(file: cli.File?) -> Scene {
   bytes = io.reader_or_stdin(file?.path()).read_all() catch e { fail Failure.read_failed("{e}") }
@@ -28,7 +32,18 @@ fn read_scene(file: cli.File?) -> Scene {
 
 fn run(options: Options) {
   scene = read_scene(options.file)
-  for line in wording.summary(scene, crossing.cross(scene)) { Console.print(line) }
+  if options.file is some(file) and options.out is some(out) {
+    is_same = io.is_same_file(file.path(), out.path()) catch e { fail Failure.write_failed("{e}") }
+    if is_same { fail Failure.out_is_input }
+  }
+
+  crossed = crossing.cross(scene)
+  svg = film.svg(scene, crossed)
+  io.save_or_print(options.out?.path(), add => add(svg)) catch e {
+    fail Failure.write_failed("couldn't write the SVG: {e}")
+  }
+
+  for line in wording.summary(scene, crossed) { io.print_error(line) }
 }
 
 fn report_error(exit_code: u8, message: Str) -> u8 {
@@ -41,6 +56,8 @@ fn main() -> u8 {
     return match failure {
       :bad_description(message) => report_error(1, message)
       :read_failed(message) => report_error(2, message)
+      :out_is_input => report_error(2, "--out would overwrite the description")
+      :write_failed(message) => report_error(3, message)
     }
   }
 

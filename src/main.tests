@@ -1,5 +1,5 @@
 // These tests run the real main on a simulated machine.
-import server/scenarios { CommandResult, run_command, write_file }
+import server/scenarios { CommandResult, read_file, run_command, write_file }
 
 const plank = "plank 4 m 100 N\nsupport 0 m\nsupport 4 m\nwalker 600 N\n"
 
@@ -7,11 +7,24 @@ fn with_tool(scene: fn()) {
   scenarios.run(main, autostart: false, files: [("in", plank)], scene)
 }
 
-test "reads a file or standard input" with scenarios {
+test "the SVG is printed or saved, and the summary goes to standard error" with scenarios {
   with_tool(() => {
-    expected = CommandResult { stdout: "Worst bending: 650 N·m sagging at 2 m, after 2 m.\n" }
-    expect run_command("in") == expected
-    expect run_command("", input: plank) == expected
+    summary = "Worst bending: 650 N·m sagging at 2 m, after 2 m.\n"
+    printed = run_command("in")
+    expect printed.exit_code == 0 and printed.stderr == summary
+    expect printed.stdout.starts_with("<svg ") and printed.stdout.ends_with("</svg>\n")
+    expect run_command("", input: plank) == printed
+    expect run_command("in --out a.svg") == CommandResult { stderr: summary }
+    expect read_file("a.svg") == printed.stdout
+  })
+}
+
+test "the description is never overwritten, and a failed save exits with 3" with scenarios {
+  with_tool(() => {
+    expect run_command("in -o ./in")
+      == CommandResult { exit_code: 2, stderr: "span: --out would overwrite the description\n" }
+    expect read_file("in") == plank
+    expect run_command("in -o nowhere/a.svg").exit_code == 3
   })
 }
 

@@ -3,7 +3,9 @@
 set -eu
 
 printf 'plank 4 m 100 N\nsupport 0 m\nsupport 4 m\nwalker 600 N\n' > plank.txt
-"$PROGRAM" plank.txt | grep -qF 'Worst bending: 650'
+"$PROGRAM" plank.txt --out plank.svg 2> err
+grep -qF 'Worst bending: 650' err
+"$PROGRAM" < plank.txt 2> err | cmp - plank.svg
 
 code=0
 echo 'plank 4 m' | "$PROGRAM" 2> err || code=$?

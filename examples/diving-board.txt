@@ -1,0 +1,6 @@
+# The bolt at the left end has to pull down once the diver has passed the second support.
+title A diving board
+plank 4 m 40 kg
+support 0 m fastened
+support 1.5 m
+walker 75 kg Diver

@@ -1,0 +1,176 @@
+// Draws the beam, its supports with their forces, and the walkers.
+import markup
+import unicode
+import ./canvas { Label, px }
+import ./crossing { Frame }
+import ./elastic
+import ./scene { Beam, Millimetres, Scene, Support }
+import ./wording
+
+const deck = 250.0  // The top of the beam when it's straight.
+const thickness = 10.0
+const ground = 325.0
+const ground_depth = 105.0
+const greatest_sag = 42.0
+const longest_arrow = 38.0
+const walker_colors = 6  // style.html has a class for each.
+
+// The height of the beam at each of `places`, in a unit of no consequence.
+pub data Shape { places: List<Millimetres>, heights: List<F64> }
+
+pub fn shape_of(beam: Beam, frame: Frame) -> Shape {
+  places = canvas.stations(beam, frame.loads)
+  exact = elastic.heights(beam, frame.loads, frame.rest.forces, frame.rest.holding, places)
+  Shape { places, heights: exact.map(height => height.to_float()) }
+}
+
+// The scales and the rows of the labels are the same in every frame.
+pub type Stage {
+  scene: read Scene,
+  sag_scale: F64,
+  force_scale: F64,
+  heaviest: F64,
+  support_rows: List<Int?>,
+  walker_labels: List<Text>,
+  walker_rows: List<Int?>,
+}
+
+pub fn Stage.new(scene: Scene, frames: [Frame], shapes: [Shape]) -> Stage {
+  var sag = 0.0, force = 0.0, heaviest = 0.0
+  for shape in shapes {
+    for height in shape.heights { sag = max(sag, height.abs()) }
+  }
+
+  for frame in frames {
+    for newtons in frame.rest.forces.newtons() { force = max(force, newtons.abs()) }
+  }
+
+  for walker in scene.walkers { heaviest = max(heaviest, F64(walker.weight)) }
+  beam = scene.beam
+  support_spots =
+    beam.supports.map(each => Label { x: canvas.x_of(beam, F64(each.at)), width: 84.0 })
+  walker_labels = scene.walkers.map(walker => Text("{walker.name} {walker.weight_label}".trim()))
+  walker_spots = List.filled_by(scene.walkers.size, i => Label {
+    x: canvas.x_of(beam, F64(scene.walkers[i].behind)),
+    width: 7.5 * F64(unicode.display_width(walker_labels[i])) + 6.0,
+  })
+
+  Stage {
+    scene,
+    sag_scale: canvas.scale_for(sag, greatest_sag),
+    force_scale: canvas.scale_for(force, longest_arrow),
+    heaviest,
+    support_rows: canvas.label_rows(support_spots, 3),
+    walker_labels,
+    walker_rows: canvas.label_rows(walker_spots, 3),
+  }
+}
+
+// Returns what never moves: the ground, a bank at each end, the supports and the unbent beam's
+// line.
+pub fn Stage.backdrop(self) -> Html {
+  left = canvas.beam_left - 16.0
+  right = canvas.beam_right + 16.0
+  supports = @scene.beam.supports.map(support => @trestle(support, "support"))
+  """
+    <path class="ground" d="M0 {deck}H{left}V{ground}H{right}V{deck}H{canvas.width}V{ground + ground_depth}H0z"/>
+    <path class="unbent" d="M{canvas.beam_left} {deck + thickness / 2.0}H{canvas.beam_right}"/>
+    {supports}
+    """
+}
+
+fn Stage.x_of(self, place: Int) -> F64 { canvas.x_of(@scene.beam, F64(place)) }
+
+fn Stage.trestle(self, support: Support, class: Str) -> Html {
+  "<path class='{class}' d='M{px(@x_of(support.at))} {deck + thickness}L{px(@x_of(support.at) + 13.0)} {ground}h-26z'/>"
+}
+
+// `id` has to be different for each beam in the file.
+pub fn Stage.frame(self, frame: Frame, shape: Shape, id: Int) -> Html {
+  "{@forces(frame)}{@beam(shape, id)}{@walkers(frame.lead, shape)}"
+}
+
+fn Stage.forces(self, frame: Frame) -> List<Html> {
+  var parts = List<Html>()
+  for i, newtons in frame.rest.forces.newtons() {
+    support = @scene.beam.supports[i]
+    x = px(@x_of(support.at))
+    is_lifted = frame.rest.is_lifted[i]
+    class = if is_lifted { "lifted" } else if newtons < 0.0 { "pull" } else { "push" }
+    if is_lifted { parts.push(@trestle(support, "vacant")) }
+    if newtons != 0.0 { parts.push(arrow(x, newtons * @force_scale, class)) }
+    row = @support_rows[i] else continue
+    verb = if newtons < 0.0 { "pulls " } else { "" }
+    label: Text = if is_lifted { "lifted off" } else { "{verb}{wording.figure(newtons.abs())} N" }
+    parts.push(
+      "<text class='force {class}' x='{x}' y='{ground + 68.0 + 15.0 * F64(row)}'>{label}</text>"
+    )
+  }
+
+  parts
+}
+
+// Draws an arrow below the ground, which points up if `length` is positive.
+fn arrow(x: Str, length: F64, class: Str) -> Html {
+  top = ground + 5.0
+  shaft = px(length.abs())
+  if length > 0.0 {
+    return "<path class='{class}' d='M{x} {top}l7 10h-5v{shaft}h-4v-{shaft}h-5z'/>"
+  }
+
+  "<path class='{class}' d='M{x} {top}h2v{shaft}h5l-7 10l-7-10h5v-{shaft}z'/>"
+}
+
+// One line is stroked several times, for a plank's edge and face, or a ladder's rungs and rails.
+fn Stage.beam(self, shape: Shape, id: Int) -> Html {
+  ys = shape.heights.map(height => deck + thickness / 2.0 - height * @sag_scale)
+  line = canvas.points(@scene.beam, shape.places, ys)
+  strokes: Html = match @scene.beam.kind {
+    :plank => "<use href='#b{id}' class='edge'/><use href='#b{id}' class='face'/>"
+    :ladder => "<use href='#b{id}' class='rungs'/><use href='#b{id}' class='rail' y='-5'/><use href='#b{id}' class='rail' y='4'/>"
+  }
+
+  var bolts = List<Html>()
+  for support in @scene.beam.supports {
+    if not support.is_fastened { continue }
+    bolts.push(
+      "<circle class='bolt' cx='{px(@x_of(support.at))}' cy='{deck + thickness / 2.0}' r='5'/>"
+    )
+  }
+
+  "<defs><polyline id='b{id}' points='{line}'/></defs>{strokes}{bolts}"
+}
+
+// Draws the walkers who are on the beam or in sight on a bank.
+fn Stage.walkers(self, lead: Int, shape: Shape) -> List<Html> {
+  var figures = List<Html>()
+  for i, walker in @scene.walkers {
+    place = F64(lead) - F64(walker.behind)
+    x = canvas.x_of(@scene.beam, place)
+    if not (-40.0 < x < canvas.width + 40.0) { continue }
+    station = shape.places.find_where(each => each == lead - walker.behind)
+    y = if station is some(on_beam) { deck - shape.heights[on_beam] * @sag_scale } else { deck }
+    figures.push(@walker(i, x, y))
+  }
+
+  figures
+}
+
+// Draws a figure whose feet are at `x` and `y`. Its stride follows from where it is.
+fn Stage.walker(self, index: Int, x: F64, y: F64) -> Html {
+  size = 0.6 + F64(@scene.walkers[index].weight) * canvas.scale_for(@heaviest, 0.4)
+  swing = (x / 17.0 + F64(index)).sin()
+  foot = 12.0 * swing
+  hand = 10.0 * swing
+  legs = "M{px(foot)} -2L{px(foot / 2.0 + 2.0)} -15L0 -29L{px(2.0 - foot / 2.0)} -15L{px(-foot)} -2"
+  arms = "M{px(hand + 2.0)} -31L1 -50L{px(2.0 - hand)} -31"
+  var label: Html = ""
+  if @walker_rows[index] is some(row) {
+    label = "<text y='{-80 - 15 * row}'>{@walker_labels[index]}</text>"
+  }
+
+  """
+    <g class="walker w{index % walker_colors}" transform="translate({px(x)} {px(y)})"><g transform="scale({size.to_fixed(2)})">
+    <path d="{legs}{arms}"/><path class="body" d="M0 -31L1 -49"/><circle cx="2" cy="-64" r="7"/></g>{label}</g>
+    """
+}
