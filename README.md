@@ -1,3 +1,3 @@
 # A Load Crosses the Span
 
-`span` will animate a beam that bends as walkers cross it. So far it draws the worst moment.
+`span` animates a beam that bends as walkers cross it, and freezes on the worst moment.

@@ -144,10 +144,10 @@ fn Draft.placed_supports(self, length: Millimetres) -> List<Support> {
   supports
 }
 
-// Returns the longest round step (1, 2 or 5 mm times a power of ten) that takes 60 or more to
+// Returns the longest round step (1, 2 or 5 mm times a power of ten) that takes 80 or more to
 // cross.
 fn default_step(length: Millimetres) -> Millimetres {
-  longest = max(length / 60, 1)
+  longest = max(length / 80, 1)
   var power = 1
   while power * 10 <= longest { power *= 10 }
   if 5 * power <= longest { 5 * power } else if 2 * power <= longest { 2 * power } else { power }

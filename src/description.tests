@@ -39,7 +39,7 @@ test "reads a file that was saved on Windows" {
 }
 
 expect parse(smallest).step == 50
-expect [1, 119, 120, 2999, 3000, 6000].map(length => default_step(length)) == [1, 1, 2, 20, 50, 100]
+expect [1, 159, 160, 3999, 4000, 8000].map(length => default_step(length)) == [1, 1, 2, 20, 50, 100]
 
 fn mistake_in(text: Str) -> Mistake? {
   _ = parse(text) catch mistake { return mistake }

@@ -1,23 +1,93 @@
-// Makes the SVG file.
+// Makes the SVG file, as a flip book. Each frame is drawn whole and shown in its turn, so nothing
+// on show is a blend of two solutions. A viewer that can't animate shows the ending.
 import markup
 import ./canvas
-import ./crossing { Crossing }
+import ./crossing { Crossing, Frame, Tip }
 import ./scene { Scene }
-import ./stage { Stage }
+import ./stage { Shape, Stage }
 import ./wording
 
 const style: Html = embed "style.html"
 
-pub fn svg(scene: Scene, crossed: Crossing) -> Text {
-  shapes = crossed.frames.map(frame => stage.shape_of(scene.beam, frame))
-  set = Stage(scene, crossed.frames, shapes)
-  var ending: Html = ""
-  if crossing.worst_frame(crossed.frames) is some(index) {
-    frame = crossed.frames[index]
-    ending = """
-      <text class="verdict" x="24" y="64">{wording.worst(frame, crossed.tip is not none)}</text>
-      {set.frame(frame, shapes[index], index)}
-      """
+const pause_seconds = 1.0  // This is for the empty beam, before and after the walkers.
+const toppling_pictures = 12
+const toppling_seconds = 0.6
+
+// The pictures that come before the ending, and how many seconds they take.
+type Reel { pictures: List<Html> = [], seconds: F64 = 0.0 }
+
+// Html's templates take no data in `begin` or `end`. This is safe because only numbers go in.
+fn set_display(is_shown: Bool, begin: F64, end: F64) -> Html {
+  display = if is_shown { "inline" } else { "none" }
+  times = "begin='{(begin * 1000.0).to_fixed(0)}ms' end='{(end * 1000.0).to_fixed(0)}ms'"
+  markup.any_html("<set attributeName='display' to='{display}' {times}/>")
+}
+
+fn Reel.show(edit self, picture: Html, seconds: F64) {
+  end = @seconds + seconds
+  @pictures.push("<g display='none'>{set_display(true, @seconds, end)}{picture}</g>\n")
+  @seconds = end
+}
+
+fn Reel.ending_with(self, ending: Html) -> Html {
+  "{@pictures}<g id='ending'>{set_display(false, 0.0, @seconds)}{ending}</g>"
+}
+
+// A frame lasts as long as a step takes to walk, but no more than a fifth of the crossing.
+fn frame_seconds(scene: Scene, crossing_time: Duration) -> F64 {
+  crossing_time.float_seconds() * min(F64(scene.step) / F64(scene.beam.length), 0.2)
+}
+
+fn caption(class: Str, row: Int, words: Str) -> Html {
+  "<text class='{class}' x='24' y='{64 + 22 * row}'>{words}</text>"
+}
+
+// Everything that's needed to draw any picture of the crossing.
+type Film { scene: read Scene, frames: [Frame], shapes: List<Shape>, stage: Stage }
+
+fn Film.new(scene: Scene, frames: [Frame]) -> Film {
+  shapes = frames.map(frame => stage.shape_of(scene.beam, frame))
+  Film { scene, frames, stage: Stage(scene, frames, shapes), shapes }
+}
+
+fn Film.walk(self, edit reel: Reel, seconds: F64) {
+  for i, frame in @frames {
+    words = caption("caption", 0, wording.progress(@scene.beam, frame))
+    picture = @stage.frame(frame, @shapes[i], reel.pictures.size)
+    reel.show("{words}{picture}", if frame.loads.is_empty() { pause_seconds } else { seconds })
+  }
+}
+
+fn Film.freeze_on_worst(self, reel: Reel) -> Html {
+  worst = crossing.worst_frame(@frames) else panic("a beam that never tips has frames")
+  words = caption("verdict", 0, wording.worst(@frames[worst], has_tipped: false))
+  reel.ending_with("{words}{@stage.frame(@frames[worst], @shapes[worst], reel.pictures.size)}")
+}
+
+fn Film.topple(self, edit reel: Reel, tip: Tip) -> Html {
+  var words = caption("verdict", 0, wording.tipping(@scene.beam, tip))
+  if crossing.worst_frame(@frames) is some(worst) {
+    words = "{words}{caption("caption", 1, wording.worst(@frames[worst], has_tipped: true))}"
+  }
+
+  for i in 0..toppling_pictures {
+    progress = (F64(i) / F64(toppling_pictures)).powi(2)
+    picture = @stage.toppling(tip, progress, reel.pictures.size)
+    reel.show("{words}{picture}", toppling_seconds / F64(toppling_pictures))
+  }
+
+  reel.ending_with("{words}{@stage.toppling(tip, 1.0, reel.pictures.size)}")
+}
+
+// `crossing_time` is how long one walker takes from end to end.
+pub fn svg(scene: Scene, crossed: Crossing, crossing_time: Duration) -> Text {
+  film = Film(scene, crossed.frames)
+  var reel = Reel {}
+  film.walk(edit reel, frame_seconds(scene, crossing_time))
+  pictures = if crossed.tip is some(tip) {
+    film.topple(edit reel, tip)
+  } else {
+    film.freeze_on_worst(reel)
   }
 
   whole: Html = """
@@ -28,8 +98,8 @@ pub fn svg(scene: Scene, crossed: Crossing) -> Text {
     <rect class="paper" width="{canvas.width}" height="{canvas.height}"/>
     <text class="title" x="24" y="36">{scene.title}</text>
     <text class="note end" x="{canvas.width - 24.0}" y="64">The sag is exaggerated.</text>
-    {set.backdrop()}
-    {ending}
+    {film.stage.backdrop()}
+    {pictures}
     </svg>
 
     """

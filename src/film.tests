@@ -2,13 +2,55 @@ import ./description
 
 fn svg_of(lines: Str) -> Text {
   scene = description.parse(lines.replace("; ", "\n"))
-  svg(scene, crossing.cross(scene))
+  svg(scene, crossing.cross(scene), 4s)
+}
+
+// Returns what's left on show when the animation is over.
+fn ending_of(lines: Str) -> Text {
+  svg_of(lines).cut_text("<g id='ending'>").1 else panic("every film has an ending")
 }
 
 test "the worst moment is drawn with its support forces" {
-  picture = svg_of("plank 4 m 0 N; support 0 m fastened; support 1 m; walker 600 N Ada")
+  picture = ending_of("plank 4 m 0 N; support 0 m fastened; support 1 m; walker 600 N Ada")
   expect picture.contains(">pulls 1800 N<") and picture.contains(">2400 N<")
   expect picture.contains(">Ada 600 N<")
+}
+
+test "the frames follow each other with no gap or overlap, and then the ending stays" {
+  picture = svg_of("plank 4 m 0 N; support 0 m; support 4 m; walker 600 N; step 80 cm")
+  times =
+    picture.split_text("<set attributeName='display' ").list()[1..].map(set => Text(set.cut('/').0))
+  expect times == [
+    "to='inline' begin='0ms' end='1000ms'",
+    "to='inline' begin='1000ms' end='1800ms'",
+    "to='inline' begin='1800ms' end='2600ms'",
+    "to='inline' begin='2600ms' end='3400ms'",
+    "to='inline' begin='3400ms' end='4200ms'",
+    "to='inline' begin='4200ms' end='5000ms'",
+    "to='inline' begin='5000ms' end='5800ms'",
+    "to='inline' begin='5800ms' end='6800ms'",
+    "to='none' begin='0ms' end='6800ms'",
+  ]
+}
+
+test "the ending is the earlier of two equally bad frames" {
+  ending =
+    ending_of("plank 4 m 0 N; support 0 m; support 4 m; walker 800 N; spacing 1 m; walker 800 N")
+  expect ending.contains("Worst bending: 1225 N·m sagging at 2.25 m, after 2.25 m.")
+  expect ending.contains(">900 N<") and ending.contains(">700 N<")
+  expect ending.cut_text(">900 N<").1?.contains(">700 N<") == true
+}
+
+test "a tipping ends the film there, with no support forces" {
+  lines = "plank 4 m 600 N; support 0 m; support 3 m; walker 1200 N; step 10 cm"
+  expect svg_of(lines).contains("Walked 3.500 m") and not svg_of(lines).contains("Walked 3.600 m")
+  ending = ending_of(lines)
+  expect ending.contains("The plank tips to the right about the support at 3 m, after 3.6 m.")
+  expect ending.contains("Worst bending until then") and not ending.contains("push")
+}
+
+test "a beam that tips under its own weight is still drawn" {
+  expect ending_of("plank 4 m 10 N; support 0 m; support 1 m; walker 600 N").contains("tips here")
 }
 
 test "a support that the beam has left is marked" {

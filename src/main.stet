@@ -1,6 +1,6 @@
-// span [FILE] [--out SVG]
+// span [FILE] [--out SVG] [--time DURATION]
 //
-// Reads the description of a beam and its walkers, and writes an SVG of the crossing.
+// Reads the description of a beam and its walkers, and writes an animated SVG of the crossing.
 import cli
 import io
 import system
@@ -10,10 +10,13 @@ import ./film
 import ./scene { Scene }
 import ./wording
 
+type CrossingTime = Duration where it > 0s, "has to be more than zero"
+
 // Animates a beam bending as walkers cross it, from the description in FILE or on standard input.
 data Options {
   file: cli.File?,
-  out: cli.File?,  // save the SVG here, and don't print it
+  out: cli.File?,           // save the SVG here, and don't print it
+  time: CrossingTime = 6s,  // how long one walker takes to cross
 }
 
 Options is cli.Cli { file as "FILE", out as "-o --out SVG" }
@@ -38,7 +41,7 @@ fn run(options: Options) {
   }
 
   crossed = crossing.cross(scene)
-  svg = film.svg(scene, crossed)
+  svg = film.svg(scene, crossed, options.time)
   io.save_or_print(options.out?.path(), add => add(svg)) catch e {
     fail Failure.write_failed("couldn't write the SVG: {e}")
   }

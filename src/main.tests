@@ -19,6 +19,13 @@ test "the SVG is printed or saved, and the summary goes to standard error" with 
   })
 }
 
+test "--time sets the pace" with scenarios {
+  with_tool(() => {
+    expect run_command("in --time 16s").stdout.contains("begin='1000ms' end='1200ms'")
+    expect run_command("in --time 0s").exit_code == 2
+  })
+}
+
 test "the description is never overwritten, and a failed save exits with 3" with scenarios {
   with_tool(() => {
     expect run_command("in -o ./in")

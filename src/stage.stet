@@ -2,9 +2,11 @@
 import markup
 import unicode
 import ./canvas { Label, px }
-import ./crossing { Frame }
+import ./crossing { Frame, Tip }
 import ./elastic
+import ./procession
 import ./scene { Beam, Millimetres, Scene, Support }
+import ./statics
 import ./wording
 
 const deck = 250.0  // The top of the beam when it's straight.
@@ -12,10 +14,12 @@ const thickness = 10.0
 const ground = 325.0
 const ground_depth = 105.0
 const greatest_sag = 42.0
+const greatest_tilt = 60.0
 const longest_arrow = 38.0
+const onto_bank = 30.0   // This keeps a walker who's just off the beam from seeming to stand on it.
 const walker_colors = 6  // style.html has a class for each.
 
-// The height of the beam at each of `places`, in a unit of no consequence.
+// The height of the beam at each of `places`, which is in pixels once it's scaled to be drawn.
 pub data Shape { places: List<Millimetres>, heights: List<F64> }
 
 pub fn shape_of(beam: Beam, frame: Frame) -> Shape {
@@ -26,7 +30,7 @@ pub fn shape_of(beam: Beam, frame: Frame) -> Shape {
 
 // The scales and the rows of the labels are the same in every frame.
 pub type Stage {
-  scene: read Scene,
+  scene: Scene,
   sag_scale: F64,
   force_scale: F64,
   heaviest: F64,
@@ -87,7 +91,28 @@ fn Stage.trestle(self, support: Support, class: Str) -> Html {
 
 // `id` has to be different for each beam in the file.
 pub fn Stage.frame(self, frame: Frame, shape: Shape, id: Int) -> Html {
-  "{@forces(frame)}{@beam(shape, id)}{@walkers(frame.lead, shape)}"
+  drawn = Shape { places: shape.places, heights: shape.heights.map(height => height * @sag_scale) }
+  "{@forces(frame)}{@beam(drawn, id)}{@walkers(frame.lead, drawn)}"
+}
+
+// Draws the beam going over, from level when `progress` is 0 to its last picture at 1. It has no
+// support forces, since none could balance it.
+pub fn Stage.toppling(self, tip: Tip, progress: F64, id: Int) -> Html {
+  beam = @scene.beam
+  pivot = statics.tipping_point(beam, tip.side)
+  slope = greatest_tilt * progress / F64(max(pivot, beam.length - pivot))
+  rise = match tip.side {
+    :left => slope
+    :right => -slope
+  }
+
+  places = canvas.stations(beam, procession.loads_at(@scene, tip.lead))
+  drawn = Shape { places, heights: places.map(at => rise * F64(at - pivot)) }
+  trestles =
+    beam.supports.map(each => @trestle(each, if each.at == pivot { "alarm" } else { "vacant" }))
+  label: Html =
+    "<text class='force alarm' x='{px(@x_of(pivot))}' y='{ground + 24.0}'>tips here</text>"
+  "{trestles}{label}{@beam(drawn, id)}{@walkers(tip.lead, drawn)}"
 }
 
 fn Stage.forces(self, frame: Frame) -> List<Html> {
@@ -123,7 +148,7 @@ fn arrow(x: Str, length: F64, class: Str) -> Html {
 
 // One line is stroked several times, for a plank's edge and face, or a ladder's rungs and rails.
 fn Stage.beam(self, shape: Shape, id: Int) -> Html {
-  ys = shape.heights.map(height => deck + thickness / 2.0 - height * @sag_scale)
+  ys = shape.heights.map(height => deck + thickness / 2.0 - height)
   line = canvas.points(@scene.beam, shape.places, ys)
   strokes: Html = match @scene.beam.kind {
     :plank => "<use href='#b{id}' class='edge'/><use href='#b{id}' class='face'/>"
@@ -146,10 +171,18 @@ fn Stage.walkers(self, lead: Int, shape: Shape) -> List<Html> {
   var figures = List<Html>()
   for i, walker in @scene.walkers {
     place = F64(lead) - F64(walker.behind)
-    x = canvas.x_of(@scene.beam, place)
+    shift = if place < 0.0 {
+      -onto_bank
+    } else if place > F64(@scene.beam.length) {
+      onto_bank
+    } else {
+      0.0
+    }
+
+    x = canvas.x_of(@scene.beam, place) + shift
     if not (-40.0 < x < canvas.width + 40.0) { continue }
     station = shape.places.find_where(each => each == lead - walker.behind)
-    y = if station is some(on_beam) { deck - shape.heights[on_beam] * @sag_scale } else { deck }
+    y = if station is some(on_beam) { deck - shape.heights[on_beam] } else { deck }
     figures.push(@walker(i, x, y))
   }
 

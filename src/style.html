@@ -17,6 +17,7 @@
   .push { fill: #1d7a55; }
   .pull { fill: #7b3fb3; }
   .lifted { fill: #b85c00; }
+  .alarm { fill: #b3261e; }
   use { fill: none; stroke-linejoin: round; }
   .edge { stroke: #7a4f22; stroke-width: 10; }
   .face { stroke: #dba765; stroke-width: 7; }

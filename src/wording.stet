@@ -38,6 +38,13 @@ fn lift_off(beam: Beam, index: Int) -> Text {
   "The {beam.kind} lifts off {support}"
 }
 
+// Describes a frame as it goes by.
+pub fn progress(beam: Beam, frame: Frame) -> Text {
+  total = statics.total_weight(beam, frame.loads).to_float() else panic("a weight fits in a float")
+  walked = decimal.text(max(frame.lead, 0), 3)
+  "Walked {walked} m  ·  Total load {figure(total / 1e6)} N  ·  Bending {moment(frame.peak)}"
+}
+
 pub fn tipping(beam: Beam, tip: Tip) -> Text {
   pivot = metres(statics.tipping_point(beam, tip.side))
   "The {beam.kind} tips to the {tip.side} about the support at {pivot}, {when(tip.lead)}."
