@@ -3,6 +3,7 @@
 import markup
 import ./canvas
 import ./crossing { Crossing, Frame, Tip }
+import ./diagram { Diagram }
 import ./scene { Scene }
 import ./stage { Shape, Stage }
 import ./wording
@@ -43,17 +44,40 @@ fn caption(class: Str, row: Int, words: Str) -> Html {
 }
 
 // Everything that's needed to draw any picture of the crossing.
-type Film { scene: read Scene, frames: [Frame], shapes: List<Shape>, stage: Stage }
+type Film {
+  scene: read Scene,
+  frames: [Frame],
+  shapes: List<Shape>,
+  stage: Stage,
+  diagram: Diagram,
+}
 
 fn Film.new(scene: Scene, frames: [Frame]) -> Film {
   shapes = frames.map(frame => stage.shape_of(scene.beam, frame))
-  Film { scene, frames, stage: Stage(scene, frames, shapes), shapes }
+  Film {
+    scene,
+    frames,
+    stage: Stage(scene, frames, shapes),
+    shapes,
+    diagram: Diagram(scene.beam, frames),
+  }
+}
+
+// Draws the frame numbered `index`, over the worst bending up to the one numbered `seen`.
+fn Film.picture(self, index: Int, seen: Int, id: Int) -> Html {
+  frame = @frames[index]
+  Html.join([
+    @stage.frame(frame, @shapes[index], id),
+    @diagram.worst_until(seen),
+    @diagram.curve(frame),
+    @diagram.dot(frame.peak),
+  ])
 }
 
 fn Film.walk(self, edit reel: Reel, seconds: F64) {
   for i, frame in @frames {
     words = caption("caption", 0, wording.progress(@scene.beam, frame))
-    picture = @stage.frame(frame, @shapes[i], reel.pictures.size)
+    picture = @picture(i, i, reel.pictures.size)
     reel.show("{words}{picture}", if frame.loads.is_empty() { pause_seconds } else { seconds })
   }
 }
@@ -61,22 +85,24 @@ fn Film.walk(self, edit reel: Reel, seconds: F64) {
 fn Film.freeze_on_worst(self, reel: Reel) -> Html {
   worst = crossing.worst_frame(@frames) else panic("a beam that never tips has frames")
   words = caption("verdict", 0, wording.worst(@frames[worst], has_tipped: false))
-  reel.ending_with("{words}{@stage.frame(@frames[worst], @shapes[worst], reel.pictures.size)}")
+  reel.ending_with("{words}{@picture(worst, @frames.size - 1, reel.pictures.size)}")
 }
 
 fn Film.topple(self, edit reel: Reel, tip: Tip) -> Html {
-  var words = caption("verdict", 0, wording.tipping(@scene.beam, tip))
+  var findings: List<Html> = [caption("verdict", 0, wording.tipping(@scene.beam, tip))]
   if crossing.worst_frame(@frames) is some(worst) {
-    words = "{words}{caption("caption", 1, wording.worst(@frames[worst], has_tipped: true))}"
+    findings.push(caption("caption", 1, wording.worst(@frames[worst], has_tipped: true)))
+    findings.push(@diagram.worst_until(@frames.size - 1))
+    findings.push(@diagram.dot(@frames[worst].peak))
   }
 
   for i in 0..toppling_pictures {
     progress = (F64(i) / F64(toppling_pictures)).powi(2)
     picture = @stage.toppling(tip, progress, reel.pictures.size)
-    reel.show("{words}{picture}", toppling_seconds / F64(toppling_pictures))
+    reel.show("{findings}{picture}", toppling_seconds / F64(toppling_pictures))
   }
 
-  reel.ending_with("{words}{@stage.toppling(tip, 1.0, reel.pictures.size)}")
+  reel.ending_with("{findings}{@stage.toppling(tip, 1.0, reel.pictures.size)}")
 }
 
 // `crossing_time` is how long one walker takes from end to end.
@@ -99,6 +125,7 @@ pub fn svg(scene: Scene, crossed: Crossing, crossing_time: Duration) -> Text {
     <text class="title" x="24" y="36">{scene.title}</text>
     <text class="note end" x="{canvas.width - 24.0}" y="64">The sag is exaggerated.</text>
     {film.stage.backdrop()}
+    {film.diagram.backdrop()}
     {pictures}
     </svg>
 

@@ -41,6 +41,15 @@ test "the ending is the earlier of two equally bad frames" {
   expect ending.cut_text(">900 N<").1?.contains(">700 N<") == true
 }
 
+test "the frozen frame is drawn over the envelope of the whole crossing" {
+  ending = ending_of("plank 4 m 0 N; support 0 m; support 4 m; walker 600 N; step 40 cm")
+  (envelope, some(curve)) = ending.cut_text("<polyline class='now'") else panic("there's a curve")
+
+  // At 3.6 m the worst is 36% of the peak, and the frozen frame has 20%. The peak is 140 pixels.
+  expect envelope.contains(" 768,528.4 ") and curve.contains(" 768,506 ")
+  expect curve.contains("<circle class='alarm' cx='480' cy='618'")
+}
+
 test "a tipping ends the film there, with no support forces" {
   lines = "plank 4 m 600 N; support 0 m; support 3 m; walker 1200 N; step 10 cm"
   expect svg_of(lines).contains("Walked 3.500 m") and not svg_of(lines).contains("Walked 3.600 m")

@@ -26,6 +26,12 @@
   .walker path { fill: none; stroke: currentColor; stroke-width: 4.5; stroke-linecap: round; stroke-linejoin: round; }
   .walker .body { stroke-width: 10; }
   .walker circle, .walker text { fill: currentColor; }
+  .heading { font-weight: bold; }
+  .axis { stroke: #66727f; }
+  .grid { stroke: #dfe1e2; }
+  .now { fill: none; stroke: #27313d; stroke-width: 2.5; stroke-linejoin: round; }
+  .sagging { fill: #4f9be0; fill-opacity: 0.4; stroke: #4f9be0; }
+  .hogging { fill: #e0648b; fill-opacity: 0.4; stroke: #e0648b; }
   .w0 { color: #1f63b5; }
   .w1 { color: #b83a6b; }
   .w2 { color: #157f86; }
