@@ -1,4 +1,4 @@
-# The bolt at the left end has to pull down once the diver has passed the second support.
+# The bolt at the left end has to pull down as the diver walks out.
 title A diving board
 plank 4 m 40 kg
 support 0 m fastened

@@ -6,6 +6,7 @@ import ./crossing { Crossing, Frame, Tip }
 import ./diagram { Diagram }
 import ./scene { Scene }
 import ./stage { Shape, Stage }
+import ./timeline { Timeline }
 import ./wording
 
 const style: Html = embed "style.html"
@@ -50,9 +51,11 @@ type Film {
   shapes: List<Shape>,
   stage: Stage,
   diagram: Diagram,
+  timeline: Timeline,
 }
 
-fn Film.new(scene: Scene, frames: [Frame]) -> Film {
+fn Film.new(scene: Scene, frames: [Frame], tip: Tip?) -> Film {
+  end = tip?.lead else frames[frames.size - 1].lead
   shapes = frames.map(frame => stage.shape_of(scene.beam, frame))
   Film {
     scene,
@@ -60,6 +63,7 @@ fn Film.new(scene: Scene, frames: [Frame]) -> Film {
     stage: Stage(scene, frames, shapes),
     shapes,
     diagram: Diagram(scene.beam, frames),
+    timeline: Timeline { end },
   }
 }
 
@@ -77,19 +81,23 @@ fn Film.picture(self, index: Int, seen: Int, id: Int) -> Html {
 fn Film.walk(self, edit reel: Reel, seconds: F64) {
   for i, frame in @frames {
     words = caption("caption", 0, wording.progress(@scene.beam, frame))
-    picture = @picture(i, i, reel.pictures.size)
-    reel.show("{words}{picture}", if frame.loads.is_empty() { pause_seconds } else { seconds })
+    picture: Html = "{words}{@picture(i, i, reel.pictures.size)}{@timeline.cursor(frame.lead)}"
+    reel.show(picture, if frame.loads.is_empty() { pause_seconds } else { seconds })
   }
 }
 
 fn Film.freeze_on_worst(self, reel: Reel) -> Html {
   worst = crossing.worst_frame(@frames) else panic("a beam that never tips has frames")
   words = caption("verdict", 0, wording.worst(@frames[worst], has_tipped: false))
-  reel.ending_with("{words}{@picture(worst, @frames.size - 1, reel.pictures.size)}")
+  marker = @timeline.marker(@frames[worst].lead, "worst")
+  reel.ending_with("{words}{@picture(worst, @frames.size - 1, reel.pictures.size)}{marker}")
 }
 
 fn Film.topple(self, edit reel: Reel, tip: Tip) -> Html {
-  var findings: List<Html> = [caption("verdict", 0, wording.tipping(@scene.beam, tip))]
+  var findings: List<Html> = [
+    caption("verdict", 0, wording.tipping(@scene.beam, tip)),
+    @timeline.marker(tip.lead, "tips"),
+  ]
   if crossing.worst_frame(@frames) is some(worst) {
     findings.push(caption("caption", 1, wording.worst(@frames[worst], has_tipped: true)))
     findings.push(@diagram.worst_until(@frames.size - 1))
@@ -107,7 +115,7 @@ fn Film.topple(self, edit reel: Reel, tip: Tip) -> Html {
 
 // `crossing_time` is how long one walker takes from end to end.
 pub fn svg(scene: Scene, crossed: Crossing, crossing_time: Duration) -> Text {
-  film = Film(scene, crossed.frames)
+  film = Film(scene, crossed.frames, crossed.tip)
   var reel = Reel {}
   film.walk(edit reel, frame_seconds(scene, crossing_time))
   pictures = if crossed.tip is some(tip) {
@@ -116,6 +124,7 @@ pub fn svg(scene: Scene, crossed: Crossing, crossing_time: Duration) -> Text {
     film.freeze_on_worst(reel)
   }
 
+  // The clip path cuts off walkers at the edge of the picture, even in a wider window.
   whole: Html = """
     <svg xmlns="http://www.w3.org/2000/svg" viewBox="0 0 {canvas.width} {canvas.height}" role="img">
     <title>{scene.title}</title>
@@ -126,7 +135,9 @@ pub fn svg(scene: Scene, crossed: Crossing, crossing_time: Duration) -> Text {
     <text class="note end" x="{canvas.width - 24.0}" y="64">The sag is exaggerated.</text>
     {film.stage.backdrop()}
     {film.diagram.backdrop()}
-    {pictures}
+    {film.timeline.backdrop(crossed.frames)}
+    <clipPath id="page"><rect width="{canvas.width}" height="{canvas.height}"/></clipPath>
+    <g clip-path="url(#page)">{pictures}</g>
     </svg>
 
     """

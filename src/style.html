@@ -32,6 +32,7 @@
   .now { fill: none; stroke: #27313d; stroke-width: 2.5; stroke-linejoin: round; }
   .sagging { fill: #4f9be0; fill-opacity: 0.4; stroke: #4f9be0; }
   .hogging { fill: #e0648b; fill-opacity: 0.4; stroke: #e0648b; }
+  .track { fill: #f0ede4; }
   .w0 { color: #1f63b5; }
   .w1 { color: #b83a6b; }
   .w2 { color: #157f86; }
