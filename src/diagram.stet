@@ -66,7 +66,7 @@ fn Diagram.rule(self, moment: F64) -> Html {
   class = if moment == 0.0 { "axis" } else { "grid" }
   """
     <path class="{class}" d="M{canvas.beam_left} {px(y)}H{canvas.beam_right}"/>
-    <text class="note end" x="{canvas.beam_left - 10.0}" y="{px(y + 4.0)}">{wording.figure(moment)}</text>
+    <text class="note end" x="{canvas.beam_left - 10.0}" y="{px(y + 4.0)}">{wording.figure(moment).without_trailing_zeros()}</text>
     """
 }
 

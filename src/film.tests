@@ -67,6 +67,11 @@ test "a support that the beam has left is marked" {
     .contains(">lifted off<")
 }
 
+test "the scale's numbers are round" {
+  picture = svg_of("plank 4 m 1 N; support 0 m; support 4 m; walker 1 N; step 1 m")
+  expect picture.contains(">0.2<") and picture.contains(">1<") and picture.contains(">1.4<")
+}
+
 test "a title or a name can't add markup" {
   picture =
     svg_of("title <b> & \u{1}; plank 4 m 0 N; support 0 m; support 4 m; walker 1 N <script>")

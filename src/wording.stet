@@ -8,6 +8,9 @@ import ./statics
 // Rounds to three significant figures, but keeps every figure before the point.
 pub fn figure(value: F64) -> Text {
   if value == 0.0 { return "0" }
+
+  // Along a row of fastened supports, forces die away without ever reaching zero.
+  if value.abs() < 1e-6 { return "≈0" }
   var places = 0
   while value.abs() * F64(10).powi(places) < 99.95 { places += 1 }
   value.to_fixed(places).replace("-", "−")

@@ -3,6 +3,7 @@ import ./description
 expect [0.0, 12345.6, 650.0, 99.96, -12.34, 0.012345].map(value => figure(value))
   == ["0", "12346", "650", "100", "−12.3", "0.0123"]
 
+expect figure(1e-6) == "0.00000100" and figure(-1e-120) == "≈0"
 expect metres(2500) == "2.5 m" and metres(10_000) == "10 m" and metres(0) == "0 m"
 
 fn summary_of(lines: Str) -> List<Text> {
