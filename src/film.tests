@@ -1,3 +1,4 @@
+import decimal
 import ./description
 
 fn svg_of(lines: Str) -> Text {
@@ -81,4 +82,57 @@ test "a title or a name can't add markup" {
 test "a scene with no weight in it has no scale, and is still drawn" {
   picture = svg_of("plank 1 mm 0 N; support 0 m; support 1 mm; walker 0 N")
   expect not picture.contains("NaN") and not picture.contains("inf")
+}
+
+type Place = Int where 0 <= it <= 8
+type Newtons = Int where 0 <= it <= 900
+
+// Returns each force that's written in a frame, from left to right, with a pull as negative.
+fn forces_written(frame: Str) -> List<F64> {
+  frame.split_text("<text class='force ").list()[1..].map(element => {
+    label = (element.cut('>').1 else panic("a tag ends")).cut('<').0
+    if label == "lifted off" { return 0.0 }
+    label.replace("pulls ", "-").trim_suffix(" N").to_float() else panic("a force is a number")
+  })
+}
+
+// This reads the numbers back from the file, and works out the loads from the description.
+test "the forces that a student reads balance the walkers in every frame, and only bolts pull" (
+  inner: [(Place, Bool); 3],
+  weights: [Newtons; 2],
+  spacing: Place,
+  beam_weight: Newtons,
+) {
+  is_fastened = Map.of_pairs([(1, false), (7, false), inner[0], inner[1], inner[2]])
+  places = is_fastened.keys().sorted()
+  var lines = "plank 8 m {beam_weight} N; step 1.5 m; spacing {spacing} m"
+  for at in places {
+    lines.add("; support {at} m {if is_fastened[at] { "fastened" } else { "" }}")
+  }
+
+  for weight in weights { lines.add("; walker {weight} N") }
+
+  // The first frame is before anyone steps on, and it too says that they've walked 0 m.
+  for i, piece in svg_of(lines).split_text(">Walked ").list()[1..] {
+    frame = piece.cut_text("<polyline").0
+    walked = decimal.read(frame.cut(' ').0, 3) else panic("the caption has a distance")
+    var force = F64(beam_weight), moment = 4.0 * F64(beam_weight), rounding = 0.0
+    for order, weight in weights {
+      at = walked - order * spacing * 1000
+      if i == 0 or not (0 <= at <= 8000) { continue }
+      force += F64(weight)
+      moment += F64(weight * at) / 1000.0
+    }
+
+    written = forces_written(frame)
+    expect written.size == places.size
+    for j, newtons in written {
+      expect newtons >= 0.0 or is_fastened[places[j]]
+      force -= newtons
+      moment -= newtons * F64(places[j])
+      rounding += min(newtons.abs() * 0.005, 0.5) + 1e-9
+    }
+
+    expect force.abs() <= rounding and moment.abs() <= 8.0 * rounding
+  }
 }

@@ -1,0 +1,36 @@
+#!/bin/sh
+# Runs the built program, $PROGRAM, on scenes far larger than a lecture would have.
+set -eu
+
+# Writes a beam of $1 metres and $2 kg, with a support of kind $3 at each metre.
+beam() {
+  echo "ladder $1 m $2 kg"
+  for at in $(seq 0 "$1"); do echo "support $at m $3"; done
+}
+
+walkers() {
+  echo 'spacing 1.3 m'
+  for number in $(seq 1 "$1"); do echo "walker $((40 + number * 37 % 70)) kg"; done
+}
+
+# Draws the scene on standard input, and checks that the file is whole and its numbers are finite.
+draw() {
+  "$PROGRAM" --out large.svg 2> summary
+  grep -q '^Worst bending: ' summary
+  test "$(tail -n 1 large.svg)" = '</svg>'
+  if grep -qE 'NaN|Infinity' large.svg; then exit 1; fi
+}
+
+{ beam 40 200 ''; walkers 40; } | draw
+{ beam 60 0 ''; walkers 2; } | draw
+{ beam 4 20 ''; walkers 3; echo 'step 2 mm'; } | draw
+{ beam 200 0 fastened; walkers 1; echo 'step 50.5 m'; } | draw
+
+# These are the largest length and weights that can be read.
+draw << 'END'
+plank 9223372036854775806 mm 9223372036854.775807 N
+support 0 mm fastened
+support 1 mm
+support 2 mm
+walker 9223372036854.775807 N
+END
