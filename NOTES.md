@@ -17,3 +17,20 @@
 4. The frozen frame is the one with the greatest bending, and the earliest if several tie.
 5. The animation stops where the beam would tip, and never stops a beam that could stand.
 6. The worst bending shown at a point is the worst that the point has had in any frame so far.
+
+## Other rules
+- There's a frame at each multiple of the step while someone is on the beam, and on both sides of
+  each stepping on or off, a millimetre apart. A walker at the very end is on the beam.
+- The worst bending, a lift-off and a tipping are given at the frame where they're seen, so they can
+  be up to a step from the true moment. A long step can miss a brief lift-off.
+- A beam whose load is centred exactly over its last support stands. A support that touches the beam
+  with no force shows 0 N, and hasn't been lifted off.
+- If several places in one frame tie for the greatest bending, the leftmost is named.
+- The frozen picture shows the worst bending of the whole crossing, including the later frames.
+- The sag has one scale throughout, which draws the largest movement at a fixed size. Sagging moments
+  are positive, and are drawn downward.
+- Numbers are shown to three figures or the nearest whole unit, so a frame's forces may not add up
+  in the last figure. One below a millionth is shown as ≈0.
+- In a crowd of walkers or supports, a label that has no room is left out.
+- Every frame is in the file, at about 5 kB each, so a very short step makes a very large file.
+- `--out` is refused if it names the description.

@@ -1,3 +1,69 @@
 # A Load Crosses the Span
 
-`span` animates a beam that bends as walkers cross it, and freezes on the worst moment.
+`span` makes an animated SVG of a plank or ladder that bends as a procession walks across it. It
+shows the exaggerated sag, the force at each support, the bending moment, the worst bending that
+each point has had so far, and when an end lifts off. It ends frozen on the worst moment, unless the
+beam tips first.
+
+    stet release -o out/span
+    out/span examples/painters.txt --out painters.svg
+    out/span --time 12s < examples/overhang.txt > overhang.svg
+
+Open the SVG in a browser, and reload it to play it again. A viewer that can't animate shows the last
+picture. `--time` is how long one walker takes to cross, which is otherwise 6 seconds. A summary goes
+to standard error, which for the painters is:
+
+    The right end lifts off the support at 6 m, first after 0.6 m.
+    The left end lifts off the support at 0 m, first after 5.55 m.
+    Worst bending: 789 N·m sagging at 1.25 m, after 2.35 m.
+
+"At" is a place on the beam, and "after" is how far the leader has walked. The exit code is 1 for a
+mistake in the description, 2 for a wrong option or a file that can't be read, and 3 if the SVG can't
+be written. A beam that tips isn't an error.
+
+## Describing a scene
+
+    # A line that begins with # is a comment.
+    title Two painters
+    plank 5 m 20 kg
+    support 0 m fastened
+    support 3.5 m
+    walker 62 kg Ada
+    spacing 1.2 m
+    walker 850 N Ben
+    step 5 cm
+
+| Line | What it gives |
+|-|-|
+| `plank` or `ladder` | The beam's length and its own weight, which may be 0. The two only look different. |
+| `support` | A place, from the left end. There have to be two or more. Only a `fastened` one can pull down. |
+| `walker` | A weight, and a name if you like. The first walker leads, and they go from left to right. |
+| `spacing` | How far each walker after this line is behind the one before. |
+| `step` | Optional. How far the walkers move between frames. Without it, a crossing takes 80 to 200 steps. |
+| `title` | Optional. The picture's heading. |
+
+Lengths are in `m`, `cm` or `mm`, to the millimetre. Weights are in `kg` (to the gram, with gravity
+at 9.81 m/s²), `N` or `kN`. Put a space before the unit.
+
+The beam is level, uniform and elastic, the supports are rigid, and the walkers don't bounce. Forces
+and bending don't then depend on the stiffness, so none is asked for. They're solved in exact
+fractions, and are only rounded to be shown.
+
+## What's proved, and what's tested
+
+These are proved, for any run that finishes:
+- In every frame, the support forces balance the beam and the walkers on it, as forces and as moments.
+- An unfastened support never pulls.
+- The crossing stops at the first frame in which no such forces exist, and at no other. Which frames
+  there are, and where the walkers stand in each, is only tested.
+- The frame that's chosen as the worst has the greatest bending, and is the earliest if tied. Working
+  out each frame's bending is only tested.
+
+These are only tested:
+- Three or more supports share the load as an elastic beam would, and the beam never sinks through a
+  support or leaves a fastened one. The tests use textbook formulas and a numerical integration.
+- The search for the supports that hold the beam comes to an end.
+- A long step can't jump over a tipping.
+- The worst bending so far at each point.
+- Reading the description, and all of the drawing, including that the file shows the solved forces
+  and ends on the chosen frame.
