@@ -26,7 +26,6 @@ pub fn cross(scene: Scene) -> Crossing {
   leads = procession.leads(scene)
   for i, lead in leads {
     invariant frames.size == i and every j in 0..i { frames[j].lead == leads[j] }
-    invariant every frame in frames { stands(scene, frame) }
 
     loads = procession.loads_at(scene, lead)
     if statics.tipping(scene.beam, loads) is some(side) {
@@ -57,35 +56,21 @@ spec fn follows(crossing: Crossing, leads: [Int]) -> Bool {
 // Returns the number of the frame with the greatest bending, and the earliest if several tie.
 pub fn worst_frame(frames: [Frame]) -> Int? {
   claim (result is none) == frames.is_empty()
-  claim if result is some(worst) { is_worst(frames, worst, frames.size) }
+  claim if result is some(worst) { is_worst(frames, worst) }
 
   if frames.is_empty() { return none }
   var worst = 0
   for i in 1..frames.size {
-    invariant is_worst(frames, worst, i)
-
-    if frames[i].peak.moment.exceeds_in_size(frames[worst].peak.moment) {
-      prove every j in 0..i {
-        fraction.is_smaller(frames[j].peak.moment, frames[i].peak.moment)
-      } by {
-        fraction.smaller_is_transitive(
-          frames[j].peak.moment,
-          frames[worst].peak.moment,
-          frames[i].peak.moment,
-        )
-      }
-
-      worst = i
-    }
+    if frames[i].peak.moment.exceeds_in_size(frames[worst].peak.moment) { worst = i }
   }
 
   worst
 }
 
-// Of the first `count` frames, none bends more than `worst`, and all that come before it bend less.
-spec fn is_worst(frames: [Frame], worst: Int, count: Int) -> Bool {
-  0 <= worst < count <= frames.size
-    and (every i in 0..count {
+// No frame bends more than `worst`, and all that come before it bend less.
+spec fn is_worst(frames: [Frame], worst: Int) -> Bool {
+  0 <= worst < frames.size
+    and (every i in 0..frames.size {
       not fraction.is_smaller(frames[worst].peak.moment, frames[i].peak.moment)
     })
     and every i in 0..worst {

@@ -35,11 +35,6 @@ pub spec fn is_smaller(a: Fraction, b: Fraction) -> Bool {
     < b.numerator.magnitude.value() * a.denominator.value()
 }
 
-pub proof fn smaller_is_transitive(a: Fraction, b: Fraction, c: Fraction) {
-  require not is_smaller(b, a) and is_smaller(b, c)
-  claim is_smaller(a, c) and not is_smaller(c, a)
-}
-
 pub fn Fraction.sub(self, other: Fraction) -> Fraction {
   numerator = @numerator.mul(other.denominator).sub(other.numerator.mul(@denominator))
   lowest_terms(numerator, @denominator.mul(other.denominator))

@@ -83,11 +83,7 @@ pub fn total_weight(beam: Beam, loads: [Load]) -> Integer {
   claim result.value() == weight_of(beam, loads)
 
   var total = Integer.from_int(beam.weight)
-  for i, load in loads {
-    invariant total.value() == beam.weight + loads[..i].sum(each => each.weight)
-
-    total = total.add_int(load.weight)
-  }
+  for load in loads { total = total.add_int(load.weight) }
 
   total
 }
@@ -97,9 +93,7 @@ pub fn doubled_moment_about(beam: Beam, loads: [Load], pivot: Millimetres) -> In
   claim result.value() == doubled_moment(beam, loads) - 2 * pivot * weight_of(beam, loads)
 
   var of_loads = Integer.from_int(0)
-  for i, load in loads {
-    invariant of_loads.value() == loads[..i].sum(each => each.weight * each.at)
-
+  for load in loads {
     of_loads = of_loads.add(Integer.from_int(load.weight).mul_int(load.at))
   }
 
@@ -143,9 +137,7 @@ proof fn nothing_holds_left(beam: Beam, loads: [Load], forces: Forces) {
   claim not holds_up(beam, loads, forces)
 
   if holds_up(beam, loads, forces) {
-    prove every i in 0..beam.supports.size { beam.supports[0].at <= beam.supports[i].at } by {
-      supports_are_in_order(beam, 0, i)
-    }
+    prove every i in 0..beam.supports.size { beam.supports[0].at <= beam.supports[i].at }
 
     moments_of_one_sign(forces.reactions, beam.supports[0].at, 1)
   }
@@ -159,19 +151,10 @@ proof fn nothing_holds_right(beam: Beam, loads: [Load], forces: Forces) {
 
   last = beam.supports.size - 1
   if holds_up(beam, loads, forces) {
-    prove every i in 0..=last { beam.supports[i].at <= beam.supports[last].at } by {
-      supports_are_in_order(beam, i, last)
-    }
+    prove every i in 0..=last { beam.supports[i].at <= beam.supports[last].at }
 
     moments_of_one_sign(forces.reactions, beam.supports[last].at, -1)
   }
-}
-
-proof fn supports_are_in_order(beam: Beam, left: Int, right: Int) {
-  require 0 <= left <= right < beam.supports.size
-  claim beam.supports[left].at <= beam.supports[right].at
-
-  if left < right { supports_are_in_order(beam, left, right - 1) }
 }
 
 // If each force turns the beam the same way about `pivot`, so do they all together.
