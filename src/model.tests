@@ -1,0 +1,98 @@
+// A crossing as a student would work it out, in floats, beside the SVG that was made of it. Only
+// the frames' leads and support forces come from the program.
+import ./crossing { Crossing }
+import ./description
+import ./film
+import ./readback { Animation }
+import ./scene { Scene }
+
+pub data Run { scene: Scene, crossed: Crossing, seen: Animation }
+
+// `lines` is a description with semicolons between its lines.
+pub fn Run.new(lines: Str) -> Run {
+  scene = description.parse(lines.replace("; ", "\n"))
+  crossed = crossing.cross(scene)
+  Run { scene, crossed, seen: Animation(film.svg(scene, crossed, 4s)) }
+}
+
+// Places are in millimetres.
+pub fn Run.x_of(self, place: F64) -> F64 {
+  @seen.left + (@seen.right - @seen.left) * place / F64(@scene.beam.length)
+}
+
+pub fn Run.place_of(self, x: F64) -> F64 {
+  F64(@scene.beam.length) * (x - @seen.left) / (@seen.right - @seen.left)
+}
+
+// An upward force on the beam.
+data Push { at: F64, newtons: F64 }
+
+pub data FreeBody { pushes: List<Push>, length: F64, own_newtons: F64 }
+
+// Returns every force on the beam in the frame numbered `index`.
+pub fn Run.free_body(self, index: Int) -> FreeBody {
+  beam = @scene.beam
+  frame = @crossed.frames[index]
+  var pushes = List<Push>()
+  for i, newtons in frame.rest.forces.newtons() {
+    pushes.push(Push { at: F64(beam.supports[i].at), newtons })
+  }
+
+  for walker in @scene.walkers {
+    at = frame.lead - walker.behind
+    if 0 <= at <= beam.length {
+      pushes.push(Push { at: F64(at), newtons: -F64(walker.weight) / 1e6 })
+    }
+  }
+
+  FreeBody { pushes, length: F64(beam.length), own_newtons: F64(beam.weight) / 1e6 }
+}
+
+// Returns the sagging moment in newton metres. It adds up what's to the right of `at`, where the
+// program takes what's to the left.
+pub fn FreeBody.moment(self, at: F64) -> F64 {
+  beyond = @length - at
+  var moment = -@own_newtons * beyond / @length * beyond / 2.0
+  for push in @pushes { moment += push.newtons * max(push.at - at, 0.0) }
+  moment / 1000.0
+}
+
+type Place = Int where 0 <= it <= 8
+type Newtons = Int where 0 <= it <= 900
+type Spacing = Int where 0 <= it <= 100
+type Unit = Int where 10 <= it <= 1000
+
+// What's generated for a scene. The beam is 8 units long, and `spacing` is in tenths of a unit.
+pub data Sketch {
+  is_ladder: Bool,
+  unit: Unit,
+  beam_weight: Newtons,
+  supports: [(Place, Bool); 3],
+  weights: [Newtons; 2],
+  spacing: Spacing,
+}
+
+pub fn Sketch.lines(self) -> Text {
+  var lines = "{if @is_ladder { "ladder" } else { "plank" }} {8 * @unit} mm {@beam_weight} N"
+  is_fastened = Map.of_pairs([(1, false), (7, false), @supports[0], @supports[1], @supports[2]])
+  for at, fastened in is_fastened {
+    lines.add("; support {at * @unit} mm {if fastened { "fastened" } else { "" }}")
+  }
+
+  lines.add("; step {@unit * 17 / 10} mm; spacing {@spacing * @unit / 10} mm")
+  lines + "; walker {@weights[0]} N Ada; walker {@weights[1]} N Ben"
+}
+
+// Between them, these have lift-offs, a pull, an overhang, a tie and a tipping to each side.
+pub const scenes: List<Text> = [
+  "plank 6 m 15 kg; support 0 m; support 3 m; support 6 m; step 70 cm; "
+    + "walker 62 kg Ada; spacing 1.1 m; walker 90 kg Ben; spacing 2.4 m; walker 35 kg Kit",
+  "plank 4 m 40 kg; support 0 m fastened; support 1.5 m; step 60 cm; walker 75 kg Ada",
+  "ladder 5 m 9 N; support 0 m fastened; support 2 m; support 4 m; step 50 cm; walker 400 N Ada",
+  "plank 4 m 0 N; support 0 m; support 4 m; step 25 cm; walker 800 N Ada; spacing 1 m; "
+    + "walker 800 N Ben",
+  "ladder 5 m 20 kg; support 0.2 m; support 3.8 m; step 45 cm; walker 55 kg Ada; spacing 2 m; "
+    + "walker 85 kg Ben",
+  "plank 5 m 30 kg; support 1 m; support 3 m; support 5 m; step 40 cm; walker 20 kg Ada; "
+    + "spacing 2 m; walker 95 kg Ben",
+]
