@@ -29,20 +29,26 @@ data Push { at: F64, newtons: F64 }
 
 pub data FreeBody { pushes: List<Push>, length: F64, own_newtons: F64 }
 
+fn Run.walkers_on_beam(self, lead: Int) -> List<Push> {
+  @scene.walkers
+    .map(walker => Push { at: F64(lead - walker.behind), newtons: -F64(walker.weight) / 1e6 })
+    .filter(push => 0.0 <= push.at <= F64(@scene.beam.length))
+}
+
+// Returns the place where the weight of the beam and its walkers acts.
+pub fn Run.centre_of_load(self, lead: Int) -> F64 {
+  own = Push { at: F64(@scene.beam.length) / 2.0, newtons: -F64(@scene.beam.weight) / 1e6 }
+  weights = @walkers_on_beam(lead) + [own]
+  weights.sum(push => push.newtons * push.at) / weights.sum(push => push.newtons)
+}
+
 // Returns every force on the beam in the frame numbered `index`.
 pub fn Run.free_body(self, index: Int) -> FreeBody {
   beam = @scene.beam
   frame = @crossed.frames[index]
-  var pushes = List<Push>()
+  var pushes = @walkers_on_beam(frame.lead)
   for i, newtons in frame.rest.forces.newtons() {
     pushes.push(Push { at: F64(beam.supports[i].at), newtons })
-  }
-
-  for walker in @scene.walkers {
-    at = frame.lead - walker.behind
-    if 0 <= at <= beam.length {
-      pushes.push(Push { at: F64(at), newtons: -F64(walker.weight) / 1e6 })
-    }
   }
 
   FreeBody { pushes, length: F64(beam.length), own_newtons: F64(beam.weight) / 1e6 }

@@ -52,6 +52,12 @@ pub fn Picture.only(self, start: Str) -> Element {
 // Returns the beam's centre line.
 pub fn Picture.beam(self) -> List<Point> { @only("polyline id=").points() }
 
+// Returns true if `drawn` is `exact`, rounded to a tenth of a pixel.
+pub fn are_near(drawn: [F64], exact: [F64]) -> Bool {
+  drawn.size == exact.size
+    and List.filled_by(drawn.size, i => drawn[i] - exact[i]).all(error => error.abs() <= 0.06)
+}
+
 // Returns the y of a line at `x`.
 pub fn y_at(line: [Point], x: F64) -> F64 {
   next = line.partition_point(point => point.x < x).clamp(1, line.size - 1)

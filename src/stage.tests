@@ -1,7 +1,7 @@
-// These tests read the beam and the walkers back from the SVG. Positions there are rounded to a
-// tenth of a pixel, which is what the tolerances allow for.
+// These tests read the beam, supports and walkers back from the SVG. Positions there are rounded to
+// a tenth of a pixel, which is what the tolerances allow for.
 import ./model { FreeBody, Run, Sketch }
-import ./readback { Picture, Point, y_at }
+import ./readback { Element, Picture, Point, are_near, y_at }
 
 const slices = 400
 
@@ -85,4 +85,102 @@ test "the beam bends as its forces would bend it, and the walkers stand on it" {
 
 test "in any scene, the beam and the walkers are drawn where they are" (sketch: Sketch) {
   expect_walk(Run(sketch.lines()))
+}
+
+// Returns the place of an arrow, and its length, which is positive if it points up.
+fn arrow_of(path: Element) -> (F64, F64) {
+  numbers = path.numbers("d")
+  (numbers[0], if path.attribute("d").contains("l7 10h") { numbers[5] } else { -numbers[3] })
+}
+
+fn expect_supports(run: Run) {
+  supports = run.scene.beam.supports
+  xs = supports.map(support => run.x_of(F64(support.at)))
+  expect are_near(run.seen.backdrop.all("path class='support'").map(path => path.number("d")), xs)
+  bolted = supports.filter(support => support.is_fastened).map(support => run.x_of(F64(support.at)))
+  all_forces = run.crossed.frames.map(frame => frame.rest.forces.newtons())
+  largest = all_forces.flat_map(forces => forces.map(force => force.abs())).max() else 0.0
+  for i, picture in run.seen.walk {
+    expect are_near(picture.all("circle class='bolt'").map(bolt => bolt.number("cx")), bolted)
+    labels = picture.all("text class='force ")
+    expect are_near(labels.map(label => label.number("x")), xs)
+    arrows = (picture.all("path class='push'") + picture.all("path class='pull'")).map(arrow_of)
+    vacant = picture.all("path class='vacant'").map(path => path.number("d"))
+    line = picture.beam()
+    for j, x in xs {
+      force = all_forces[i][j]
+      length = arrows.first_where(((at, _)) => at.is_near(x, 0.06))?.1
+      expect (length is none) == (force == 0.0)
+      if length is some(drawn) { expect drawn.is_near(38.0 * force / largest, 0.06) }
+
+      // The beam is never drawn through a support, and only clears one that says so.
+      gap = run.seen.level - y_at(line, labels[j].number("x"))
+      is_lifted = labels[j].text == "lifted off"
+      expect is_lifted == run.crossed.frames[i].rest.is_lifted[j]
+      expect is_lifted == vacant.any(at => at.is_near(x, 0.06))
+      expect if is_lifted { gap >= 0.0 and length is none } else { gap == 0.0 }
+    }
+  }
+}
+
+test "each support's arrow shows its force, and the beam is on it unless it's lifted off" {
+  expect_supports(Run(each(model.scenes)))
+}
+
+test "in any scene, the supports show their forces and lift-offs" (sketch: Sketch) {
+  expect_supports(Run(sketch.lines()))
+}
+
+fn expect_toppling(run: Run) {
+  tip = run.crossed.tip else {
+    expect run.seen.toppling.is_empty()
+    return
+  }
+
+  beam = run.scene.beam
+  centre = run.centre_of_load(tip.lead)
+  first = F64(beam.supports[0].at)
+  pivot =
+    run.x_of(if centre < first { first } else { F64(beam.supports[beam.supports.size - 1].at) })
+  var drops = List<F64>()
+  for picture in run.seen.toppling + [run.seen.ending] {
+    line = picture.beam()
+    expect y_at(line, pivot).is_near(run.seen.level, 0.06)
+    expect picture.only("path class='alarm'").number("d").is_near(pivot, 0.06)
+    expect picture.only("text class='force ").number("x").is_near(pivot, 0.06)
+    for support in beam.supports {
+      expect y_at(line, run.x_of(F64(support.at))) <= run.seen.level + 0.06
+    }
+
+    expect_walkers(run, picture, tip.lead)
+    drops.push(line[if centre < first { 0 } else { line.size - 1 }].y - run.seen.level)
+  }
+
+  // The end that's nearer to the load starts level, and goes steadily down.
+  expect drops[0] == 0.0 and drops.is_sorted() and drops[drops.size - 1] > 5.0
+}
+
+test "a beam topples toward its load, about its last support, with the walkers on it" {
+  (supports, ends) =
+    each(("support 0 m; support 3 m", [195.0, 275.0]), ("support 1 m; support 4 m", [275.0, 195.0]))
+  run = Run("plank 4 m 600 N; {supports}; walker 1200 N Ada; step 50 cm")
+  expect [120.0, 840.0].map(x => y_at(run.seen.ending.beam(), x)) == ends
+  expect_toppling(run)
+}
+
+test "the sample scenes topple the right way" { expect_toppling(Run(each(model.scenes))) }
+
+test "in any scene, a beam that tips topples the right way" (sketch: Sketch) {
+  expect_toppling(Run(sketch.lines()))
+}
+
+test "every picture strokes its own beam, as a ladder or as a plank" {
+  (kind, count) = each(("ladder", 3), ("plank", 2))
+  seen = Run("{kind} 4 m 600 N; support 0 m; support 3 m; walker 1200 N; step 1 m").seen
+  var ids = Set<Text>()
+  for picture in seen.walk + seen.toppling + [seen.ending] {
+    id = picture.only("polyline id=").attribute("id")
+    expect not ids.has(id) and picture.all("use href='#{id}'").size == count
+    ids.add(id)
+  }
 }
