@@ -25,7 +25,7 @@ pub fn Run.place_of(self, x: F64) -> F64 {
 }
 
 // An upward force on the beam.
-data Push { at: F64, newtons: F64 }
+pub data Push { at: F64, newtons: F64 }
 
 pub data FreeBody { pushes: List<Push>, length: F64, own_newtons: F64 }
 
@@ -61,6 +61,12 @@ pub fn FreeBody.moment(self, at: F64) -> F64 {
   var moment = -@own_newtons * beyond / @length * beyond / 2.0
   for push in @pushes { moment += push.newtons * max(push.at - at, 0.0) }
   moment / 1000.0
+}
+
+// Returns the size of the greatest moment at any force, or at any 400th of the beam.
+pub fn FreeBody.greatest_bending(self) -> F64 {
+  places = @pushes.map(push => push.at) + List.filled_by(401, i => @length * F64(i) / 400.0)
+  places.map(at => @moment(at).abs()).max() else panic("there are places")
 }
 
 type Place = Int where 0 <= it <= 8

@@ -1,0 +1,108 @@
+// These tests read the bending back from the SVG, by the numbers on its scale.
+import ./crossing
+import ./model { Run, Sketch }
+import ./readback { Picture, y_at }
+
+// Rounding the scale's lines, and a point's x and y, adds up to less than this many pixels.
+const tolerance = 0.5
+
+data Scale { zero: F64, pixels_per_newton_metre: F64 }
+
+fn Scale.y_of(self, moment: F64) -> F64 { @zero + moment * @pixels_per_newton_metre }
+
+// Each number on the scale comes just after its line. This goes by the two that are furthest apart.
+fn scale_of(backdrop: Picture) -> Scale {
+  var marks = List<(F64, F64)>()
+  for i, line in backdrop.elements {
+    if not line.tag.starts_with("path class='grid'") and not line.tag.contains("'axis'") {
+      continue
+    }
+
+    if not line.attribute("d").contains("H") { continue }
+    moment = backdrop.elements[i + 1].text.replace("−", "-").to_float() else panic("it's a number")
+    marks.push((moment, line.numbers("d")[1]))
+  }
+
+  ((low, low_y), (high, high_y)) = (marks[0], marks[marks.size - 1])
+  scale = Scale {
+    zero: backdrop.only("path class='axis'").numbers("d")[1],
+    pixels_per_newton_metre: if low == high { 0.0 } else { (high_y - low_y) / (high - low) },
+  }
+
+  expect scale.pixels_per_newton_metre >= 0.0
+  for (moment, y) in marks { expect y.is_near(scale.y_of(moment), tolerance) }
+  scale
+}
+
+// Expects the curve and the dot to be those of the frame numbered `index`.
+fn expect_curve(run: Run, scale: Scale, picture: Picture, index: Int) {
+  body = run.free_body(index)
+  curve = picture.only("polyline class='now'").points()
+  expect curve[0].x == run.seen.left and curve[curve.size - 1].x == run.seen.right
+  for point in curve {
+    expect point.y.is_near(scale.y_of(body.moment(run.place_of(point.x))), tolerance)
+  }
+
+  for push in body.pushes {
+    expect curve.any(point => point.x.is_near(run.x_of(push.at), 0.06))
+  }
+
+  expect_dot(run, scale, picture, index)
+}
+
+fn expect_dot(run: Run, scale: Scale, picture: Picture, index: Int) {
+  body = run.free_body(index)
+  dot = picture.only("circle class='alarm'")
+  expect dot.number("cy")
+    .is_near(scale.y_of(body.moment(run.place_of(dot.number("cx")))), tolerance)
+  expect (dot.number("cy") - scale.zero).abs()
+    .is_near(body.greatest_bending() * scale.pixels_per_newton_metre, tolerance)
+}
+
+// Expects the shading to be the worst of the first `count` frames.
+fn expect_shading(run: Run, scale: Scale, picture: Picture, count: Int) {
+  bodies = List.filled_by(count, i => run.free_body(i))
+  for (class, sign) in [("sagging", 1.0), ("hogging", -1.0)] {
+    outline = picture.only("polygon class='{class}'").points()
+    expect outline[0].x == run.seen.left and outline[outline.size - 1].x == run.seen.right
+    for point in outline {
+      var worst = 0.0
+      for body in bodies {
+        worst = max(worst, sign * body.moment(run.place_of(point.x)))
+      }
+
+      expect point.y.is_near(scale.y_of(sign * worst), tolerance)
+    }
+  }
+}
+
+fn expect_diagram(run: Run) {
+  scale = scale_of(run.seen.backdrop)
+  count = run.seen.walk.size
+  for i, picture in run.seen.walk {
+    expect_curve(run, scale, picture, i)
+    expect_shading(run, scale, picture, i + 1)
+  }
+
+  worst = crossing.worst_frame(run.crossed.frames) else return
+  for picture in run.seen.toppling + [run.seen.ending] {
+    expect_dot(run, scale, picture, worst)
+    expect_shading(run, scale, picture, count)
+  }
+
+  if run.crossed.tip is none { expect_curve(run, scale, run.seen.ending, worst) }
+}
+
+test "the shading in the middle of a span grows as the walker nears it, and then stays" {
+  seen = Run("plank 4 m 0 N; support 0 m; support 4 m; walker 600 N; step 1 m").seen
+  expect seen.walk.map(picture => y_at(picture.only("polygon class='sagging'").points(), 480.0))
+    == [478.0, 478.0, 548.0, 618.0, 618.0, 618.0, 618.0]
+}
+
+test "each picture has its own frame's bending, over the worst so far" {
+  expect_diagram(Run(each(model.scenes)))
+}
+
+test "in any scene, the diagram has the bending now and the worst so far" (sketch: Sketch) {
+  expect_diagram(Run(sketch.lines()))
+}
