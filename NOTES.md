@@ -27,10 +27,14 @@
   with no force shows 0 N, and hasn't been lifted off.
 - If several places in one frame tie for the greatest bending, the leftmost is named.
 - The frozen picture shows the worst bending of the whole crossing, including the later frames.
+- The sag and the bending are drawn as 90 straight pieces, with corners at supports and walkers too.
+  The shading has a corner wherever a walker has stood, unless leaving it out cuts no more than 2
+  pixels off it, or the piece that it's in is no more than 2 pixels wide.
 - The sag has one scale throughout, which draws the largest movement at a fixed size. Sagging moments
   are positive, and are drawn downward.
 - Numbers are shown to three figures or the nearest whole unit, so a frame's forces may not add up
   in the last figure. One below a millionth is shown as ≈0.
 - In a crowd of walkers or supports, a label that has no room is left out.
-- Every frame is in the file, at about 5 kB each, so a very short step makes a very large file.
+- Every frame is in the file, at about 5 kB each, or up to 20 kB if the spans are short. So a very
+  short step makes a very large file.
 - `--out` is refused if it names the description.

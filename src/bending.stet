@@ -13,11 +13,13 @@ pub fn newton_metres(moment: Fraction) -> F64 { moment.to_float() / 1e9 }
 pub fn moment_at(beam: Beam, loads: [Load], forces: Forces, at: Millimetres) -> Fraction {
   var of_supports = Integer.from_int(0), of_loads = Integer.from_int(0)
   for reaction in forces.reactions {
-    of_supports = of_supports.add(reaction.force.mul_int(max(at - reaction.support.at, 0)))
+    if reaction.support.at >= at { continue }
+    of_supports = of_supports.add(reaction.force.mul_int(at - reaction.support.at))
   }
 
   for load in loads {
-    of_loads = of_loads.add(Integer.from_int(load.weight).mul_int(max(at - load.at, 0)))
+    if load.at >= at { continue }
+    of_loads = of_loads.add(Integer.from_int(load.weight).mul_int(at - load.at))
   }
 
   doubled_length = Integer.from_int(beam.length).mul_int(2)

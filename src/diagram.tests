@@ -106,3 +106,38 @@ test "each picture has its own frame's bending, over the worst so far" {
 test "in any scene, the diagram has the bending now and the worst so far" (sketch: Sketch) {
   expect_diagram(Run(sketch.lines()))
 }
+
+// The shading is straight between its points, so it can be right at each, and still cut a corner.
+fn expect_no_corner_cut(run: Run) {
+  for i, picture in run.seen.walk {
+    sagging = picture.only("polygon class='sagging'").points()
+    hogging = picture.only("polygon class='hogging'").points()
+    for earlier in run.seen.walk[..i + 1] {
+      for point in earlier.only("polyline class='now'").points() {
+        expect y_at(hogging, point.x) - tolerance <= point.y
+        expect point.y <= y_at(sagging, point.x) + 2.0 + tolerance
+      }
+    }
+
+    expect (sagging + hogging).all(point => top <= point.y <= bottom)
+  }
+}
+
+// The shading once fell a tenth short of the worst bending here.
+test "the shading reaches the bending under a walker, even on short spans" {
+  supports = List.filled_by(11, i => "support {i} m").join("; ")
+  expect_no_corner_cut(Run("plank 10 m 5 kg; {supports}; walker 70 kg; step 50 cm"))
+}
+
+test "no curve that has been drawn sticks out of the shading" {
+  expect_no_corner_cut(Run(each(model.scenes)))
+}
+
+test "in any scene, no curve sticks out of the shading" (sketch: Sketch) {
+  expect_no_corner_cut(Run(sketch.lines()))
+}
+
+test "a long span's shading needs no more points" {
+  seen = Run("plank 4 m 0 N; support 0 m; support 4 m; walker 600 N; step 30 cm").seen
+  expect seen.ending.only("polygon class='sagging'").points().size == 91
+}

@@ -26,3 +26,17 @@ test "a point that bends both ways keeps the worst of each" {
     history_of("plank 4 m 0 N; support 0 m fastened; support 2 m; walker 400 N", [1000, 2000])
   expect history[history.size - 1] == [(200.0, -400.0), (0.0, -800.0)]
 }
+
+test "a piece is split at its worst corner, until the cut is small or the piece is short" {
+  scene = description.parse("plank 4 m 0 N\nsupport 0 m\nsupport 4 m\nwalker 400 N\nstep 1 m")
+  frames = crossing.cross(scene).frames
+
+  // The corners stand out by 300, 400 and 300 N·m, and then by 200 from each half.
+  (cut, shortest_piece, places) = each(
+    (401.0, 0.0, "[0, 4000]"),
+    (201.0, 0.0, "[0, 2000, 4000]"),
+    (199.0, 0.0, "[0, 1000, 2000, 3000, 4000]"),
+    (0.0, 2000.0, "[0, 2000, 4000]"),
+  )
+  expect "{places_for(scene.beam, frames, [0, 4000], Resolution { cut, shortest_piece })}" == places
+}
