@@ -1,5 +1,7 @@
 import decimal
 import ./description
+import ./model { Run, Sketch }
+import ./readback { Picture }
 
 fn svg_of(lines: Str) -> Text {
   scene = description.parse(lines.replace("; ", "\n"))
@@ -135,4 +137,95 @@ test "the forces that a student reads balance the walkers in every frame, and on
 
     expect force.abs() <= rounding and moment.abs() <= 8.0 * rounding
   }
+}
+
+// Returns what a picture shows of its own frame.
+fn frame_shown(picture: Picture) -> List<Text> {
+  var shown: List<Text> = [picture.only("polyline id=").attribute("points")]
+  for start in [
+    "text class='force ",
+    "path class='pu",
+    "g class='walker ",
+    "polyline class='now'",
+  ] {
+    for element in picture.all(start) { shown.push("{element.tag}>{element.text}") }
+  }
+
+  shown
+}
+
+// Returns the number that follows `label` in a caption.
+fn number_after(words: Str, label: Str) -> F64 {
+  rest = words.cut_text(label).1 else panic("{words} has no {label}")
+  rest.cut(' ').0.trim_prefix("≈").to_float() else panic("a number follows {label}")
+}
+
+fn is_three_figures_of(written: F64, exact: F64) -> Bool {
+  written.is_near(exact, min(exact * 0.0051, 0.51) + 1e-6)
+}
+
+// Expects the words to give the size, sense and place of the frame's greatest bending.
+fn expect_bending(run: Run, index: Int, words: Str, label: Str) {
+  body = run.free_body(index)
+  size = number_after(words, label)
+  expect is_three_figures_of(size, body.greatest_bending())
+  if not words.contains(" at ") { return }
+  moment = body.moment(1000.0 * number_after(words, " at "))
+
+  // The place is rounded to a millimetre, which a short beam's own weight makes a difference to.
+  slack = body.own_newtons / body.length / 8000.0
+  sign = if words.contains("sagging") { 1.0 } else { -1.0 }
+  expect moment.is_near(sign * body.greatest_bending(), slack + 1e-6)
+}
+
+fn expect_captions(run: Run) {
+  for i, picture in run.seen.walk {
+    words = picture.only("text class='caption'").text
+    lead = run.crossed.frames[i].lead
+    expect number_after(words, "Walked ") == F64(max(lead, 0)) / 1000.0
+    carried = run.crossed.frames[i].rest.forces.newtons().sum()
+    expect is_three_figures_of(number_after(words, "Total load "), carried)
+    expect_bending(run, i, words, "Bending ")
+  }
+}
+
+// This finds the worst frame by the model, in which a tie is only exact to within rounding.
+fn expect_ending(run: Run) {
+  sizes = List.filled_by(run.seen.walk.size, i => run.free_body(i).greatest_bending())
+  greatest = sizes.max() else return
+  worst = sizes.find_where(size => size >= greatest - 1e-9) else panic("one is the greatest")
+  has_tipped = run.crossed.tip is not none
+  words =
+    run.seen.ending.only(if has_tipped { "text class='caption'" } else { "text class='verdict'" })
+  expect_bending(run, worst, words.text, ": ")
+  expect words.text.ends_with(", {wording.when(run.crossed.frames[worst].lead)}.")
+  if not has_tipped {
+    expect frame_shown(run.seen.ending) == frame_shown(run.seen.walk[worst])
+  }
+}
+
+test "the captions are true, and the frozen picture is that of the worst frame" {
+  run = Run(each(model.scenes))
+  expect_captions(run)
+  expect_ending(run)
+}
+
+test "in any scene, the captions are true and the worst frame is the one frozen" (sketch: Sketch) {
+  run = Run(sketch.lines())
+  expect_captions(run)
+  expect_ending(run)
+}
+
+test "the toppling is played after the last frame, and before the ending" {
+  seen = Run("plank 4 m 600 N; support 0 m; support 3 m; walker 1200 N; step 80 cm").seen
+  var now = 0.0
+  for picture in seen.walk + seen.toppling {
+    set = picture.only("set ")
+    expect set.attribute("to") == "inline"
+      and set.number("begin") == now
+      and set.number("end") > now
+    now = set.number("end")
+  }
+
+  expect now == 5600.0 and seen.ending.only("set ").number("end") == now
 }

@@ -63,10 +63,17 @@ pub fn FreeBody.moment(self, at: F64) -> F64 {
   moment / 1000.0
 }
 
-// Returns the size of the greatest moment at any force, or at any 400th of the beam.
+// Returns the size of the greatest moment, which is at a force or where the shear is zero.
 pub fn FreeBody.greatest_bending(self) -> F64 {
-  places = @pushes.map(push => push.at) + List.filled_by(401, i => @length * F64(i) / 400.0)
-  places.map(at => @moment(at).abs()).max() else panic("there are places")
+  var places = @pushes.map(push => push.at)
+  for push in @pushes {
+    from_here_on = @pushes.filter(other => other.at >= push.at).sum(other => other.newtons)
+    if 0.0 < from_here_on < @own_newtons {
+      places.push(@length * (1.0 - from_here_on / @own_newtons))
+    }
+  }
+
+  places.map(at => @moment(at).abs()).max() else panic("there are supports")
 }
 
 type Place = Int where 0 <= it <= 8

@@ -1,4 +1,5 @@
 import ./description
+import ./model { Run, Sketch }
 
 fn stretches_of(lines: Str) -> List<List<(Int, Int)>> {
   frames = crossing.cross(description.parse(lines.replace("; ", "\n"))).frames
@@ -20,4 +21,47 @@ test "a middle support has its own lane" {
   expect stretches_of(
     "plank 5 m 0 N; support 0 m fastened; support 2 m; support 4 m fastened; walker 9 N"
   ) == [[], [(4050, 5001)], []]
+}
+
+// This reads the strip back from the SVG. It runs from a millimetre before the leader steps on.
+fn expect_strip(run: Run) {
+  frames = run.crossed.frames
+  end = run.crossed.tip?.lead else frames[frames.size - 1].lead
+  scale = if end < 0 { 0.0 } else { (run.seen.right - run.seen.left) / F64(end + 1) }
+  bars = run.seen.backdrop.all("rect class='vacant'")
+  for i, picture in run.seen.walk {
+    x = run.seen.left + scale * F64(frames[i].lead + 1)
+    expect picture.only("path class='now'").number("d").is_near(x, 0.06)
+    expect picture.only("rect class='track'").number("x").is_near(x, 0.06)
+
+    // A bar is at least a pixel wide, so look well after this frame and before the next.
+    next = run.seen.left + scale * F64((frames.get(i + 1)?.lead else end) + 1)
+    if next - x < 4.0 { continue }
+    lifted = picture.all("text class='force ").map(label => label.text == "lifted off")
+    for (label, is_lifted) in [
+      ("left end lifted", lifted[0]),
+      ("middle lifted", lifted[1..lifted.size - 1].has(true)),
+      ("right end lifted", lifted[lifted.size - 1]),
+    ] {
+      name =
+        run.seen.backdrop.elements.first_where(each => each.text == label) else panic("{label}")
+      expect is_lifted == bars.any(bar => {
+        bar.number("y") + 8.0 == name.number("y")
+          and 0.0 < (x + next) / 2.0 - bar.number("x") < bar.number("width")
+      })
+    }
+  }
+
+  ends_on =
+    run.crossed.tip?.lead else frames[crossing.worst_frame(frames) else panic("it stands")].lead
+  marker = run.seen.ending.only("rect class='alarm'")
+  expect (marker.number("x") + 1.5).is_near(run.seen.left + scale * F64(ends_on + 1), 0.06)
+}
+
+test "the strip records the lift-offs that the frames show, and marks the ending" {
+  expect_strip(Run(each(model.scenes)))
+}
+
+test "in any scene, the strip agrees with the frames" (sketch: Sketch) {
+  expect_strip(Run(sketch.lines()))
 }
