@@ -43,6 +43,7 @@ pub fn cross(scene: Scene) -> Crossing {
 
 spec fn stands(scene: Scene, frame: Frame) -> Bool {
   frame.loads == procession.loads_at(scene, frame.lead)
+    and procession.are_the_walkers(scene, frame.lead, frame.loads)
     and statics.holds_up(scene.beam, frame.loads, frame.rest.forces)
 }
 
