@@ -47,13 +47,44 @@ pub spec fn moment_on_beam(scene: Scene, lead: Int) -> Int {
 // on both sides of each stepping on or off. Between those, the load's centre moves steadily one
 // way, so however long the step is, it can't jump over a tipping.
 pub fn leads(scene: Scene) -> List<Int> {
+  claim every i in 1..result.size { result[i - 1] < result[i] }
+  claim every walker in scene.walkers { has_stepping_on_and_off(scene, walker, result) }
+  claim every walker in scene.walkers { has_each_step(scene, walker, result) }
+  claim every lead in result {
+    any walker in scene.walkers { is_frame_of(scene, walker, lead) }
+  }
+
   var found = List<Int>(), next_step = 0
-  for walker in scene.walkers {
+  for i, walker in scene.walkers {
+    invariant every j in 0..i { has_stepping_on_and_off(scene, scene.walkers[j], found) }
+    invariant every j in 0..i { has_each_step(scene, scene.walkers[j], found) }
+    invariant every lead in found {
+      any other in scene.walkers { is_frame_of(scene, other, lead) }
+    }
+
+    invariant next_step
+      == if i == 0 {
+        0
+      } else {
+        (scene.walkers[i - 1].behind + scene.beam.length) / scene.step + 1
+      }
+
     on = walker.behind
     off = on + scene.beam.length
     found.extend([on - 1, on, off, off + 1])
+    spec before = found
     last_step = off / scene.step
-    for step in max(next_step, on.ceil_div(scene.step))..=last_step {
+    for step in max(next_step, on.ceil_div(scene.step))..last_step + 1 {
+      invariant found.size >= before.size and every k in 0..before.size { found[k] == before[k] }
+      invariant every count in max(next_step, on.ceil_div(scene.step))..step {
+        found.has(count * scene.step)
+      }
+
+      invariant every lead in found {
+        any other in scene.walkers { is_frame_of(scene, other, lead) }
+      }
+
+      prove is_frame_of(scene, walker, step * scene.step)
       found.push(step * scene.step)
     }
 
@@ -63,4 +94,27 @@ pub fn leads(scene: Scene) -> List<Int> {
   found.sort()
   found.dedup()
   found
+}
+
+pub spec fn has_stepping_on_and_off(scene: Scene, walker: Walker, leads: [Int]) -> Bool {
+  last = walker.behind + scene.beam.length
+  leads.has(walker.behind - 1)
+    and leads.has(walker.behind)
+    and leads.has(last)
+    and leads.has(last + 1)
+}
+
+pub spec fn has_each_step(scene: Scene, walker: Walker, leads: [Int]) -> Bool {
+  every count: Int {
+    if is_on_beam(scene, walker, count * scene.step) { leads.has(count * scene.step) }
+  }
+}
+
+spec fn is_frame_of(scene: Scene, walker: Walker, lead: Int) -> Bool {
+  at = lead - walker.behind
+  at == -1
+    or at == 0
+    or at == scene.beam.length
+    or at == scene.beam.length + 1
+    or (is_on_beam(scene, walker, lead) and lead % scene.step == 0)
 }

@@ -25,4 +25,7 @@ pub data Walker { name: Text, weight: Micronewtons, weight_label: Text, behind: 
 
 // The walkers are in order, from the leader back. They advance by `step` from frame to frame.
 pub data Scene { title: Text, beam: Beam, walkers: List<Walker>, step: Millimetres }
-  where step > 0 and walkers.size > 0
+  where step > 0
+    and walkers.size > 0
+    and walkers[0].behind == 0
+    and every i in 1..walkers.size { walkers[i - 1].behind <= walkers[i].behind }
