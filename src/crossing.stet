@@ -21,14 +21,22 @@ pub fn cross(scene: Scene) -> Crossing {
 
   // No frame is skipped, and only tipping ends the crossing early.
   claim follows(result, procession.leads(scene))
+  claim if result.tip is some(tip) { procession.tips_to(scene, tip.lead, tip.side) }
+
+  // However long the step is, nobody walks on past a millimetre at which the beam would tip.
+  claim every lead: Int {
+    if lead >= -1 and procession.tips_at(scene, lead) { stops_by(scene, result, lead) }
+  }
 
   var frames = List<Frame>(), holding: Holding = contact.all_supports(scene.beam)
   leads = procession.leads(scene)
   for i, lead in leads {
     invariant frames.size == i and every j in 0..i { frames[j].lead == leads[j] }
+    invariant every j in 0..i { not procession.tips_at(scene, leads[j]) }
 
     loads = procession.loads_at(scene, lead)
     if statics.tipping(scene.beam, loads) is some(side) {
+      proof procession.no_tipping_is_missed(scene, leads, i)
       return Crossing { frames, tip: Tip { lead, side } }
     }
 
@@ -38,6 +46,7 @@ pub fn cross(scene: Scene) -> Crossing {
     frames.push(Frame { lead, loads, rest, peak })
   }
 
+  proof procession.no_tipping_is_missed(scene, leads, leads.size)
   Crossing { frames, tip: none }
 }
 
@@ -45,6 +54,13 @@ spec fn stands(scene: Scene, frame: Frame) -> Bool {
   frame.loads == procession.loads_at(scene, frame.lead)
     and procession.are_the_walkers(scene, frame.lead, frame.loads)
     and statics.holds_up(scene.beam, frame.loads, frame.rest.forces)
+}
+
+// Every frame comes before `lead`, and the tipping is shown less than a step after it.
+spec fn stops_by(scene: Scene, crossing: Crossing, lead: Int) -> Bool {
+  (every frame in crossing.frames { frame.lead < lead })
+    and crossing.tip is some(tip)
+    and tip.lead < lead + scene.step
 }
 
 spec fn follows(crossing: Crossing, leads: [Int]) -> Bool {

@@ -1,7 +1,9 @@
 // Where the walkers are in each frame. A frame is named by its `lead`, which is the leader's place
 // in millimetres, and goes on growing after the leader has stepped off.
 import ./scene { Scene, Walker }
-import ./statics { Load }
+import ./statics { Load, Side }
+
+part proofs/procession
 
 // A walker at either very end is on the beam.
 pub fn loads_at(scene: Scene, lead: Int) -> List<Load> {
@@ -43,13 +45,19 @@ pub spec fn moment_on_beam(scene: Scene, lead: Int) -> Int {
   })
 }
 
+pub spec fn tips_to(scene: Scene, lead: Int, side: Side) -> Bool {
+  statics.goes_down(scene.beam, side, weight_on_beam(scene, lead), moment_on_beam(scene, lead))
+}
+
+pub spec fn tips_at(scene: Scene, lead: Int) -> Bool {
+  tips_to(scene, lead, :left) or tips_to(scene, lead, :right)
+}
+
 // Returns, in order, each multiple of the step at which someone is on the beam, and the millimetres
 // on both sides of each stepping on or off. Between those, the load's centre moves steadily one
 // way, so however long the step is, it can't jump over a tipping.
 pub fn leads(scene: Scene) -> List<Int> {
-  claim every i in 1..result.size { result[i - 1] < result[i] }
-  claim every walker in scene.walkers { has_stepping_on_and_off(scene, walker, result) }
-  claim every walker in scene.walkers { has_each_step(scene, walker, result) }
+  claim covers_the_walk(scene, result)
   claim every lead in result {
     any walker in scene.walkers { is_frame_of(scene, walker, lead) }
   }
@@ -88,15 +96,36 @@ pub fn leads(scene: Scene) -> List<Int> {
       found.push(step * scene.step)
     }
 
+    // A step that was skipped here is one that the walker ahead was on the beam for.
+    prove every count: Int {
+      if is_on_beam(scene, walker, count * scene.step) {
+        on.ceil_div(scene.step) <= count <= last_step
+          and if count < next_step {
+            i > 0 and is_on_beam(scene, scene.walkers[i - 1], count * scene.step)
+          }
+      }
+    }
+
+    prove has_each_step(scene, walker, found)
     next_step = last_step + 1
   }
 
   found.sort()
   found.dedup()
+  prove has_stepping_on_and_off(scene, scene.walkers[0], found)
+  prove every lead in found { lead >= -1 }
+  prove every i in 0..found.size { found[0] <= found[i] }
   found
 }
 
-pub spec fn has_stepping_on_and_off(scene: Scene, walker: Walker, leads: [Int]) -> Bool {
+pub spec fn covers_the_walk(scene: Scene, leads: [Int]) -> Bool {
+  leads.first() == -1
+    and (every i in 1..leads.size { leads[i - 1] < leads[i] })
+    and (every walker in scene.walkers { has_stepping_on_and_off(scene, walker, leads) })
+    and every walker in scene.walkers { has_each_step(scene, walker, leads) }
+}
+
+spec fn has_stepping_on_and_off(scene: Scene, walker: Walker, leads: [Int]) -> Bool {
   last = walker.behind + scene.beam.length
   leads.has(walker.behind - 1)
     and leads.has(walker.behind)
@@ -104,7 +133,7 @@ pub spec fn has_stepping_on_and_off(scene: Scene, walker: Walker, leads: [Int]) 
     and leads.has(last + 1)
 }
 
-pub spec fn has_each_step(scene: Scene, walker: Walker, leads: [Int]) -> Bool {
+spec fn has_each_step(scene: Scene, walker: Walker, leads: [Int]) -> Bool {
   every count: Int {
     if is_on_beam(scene, walker, count * scene.step) { leads.has(count * scene.step) }
   }

@@ -101,12 +101,32 @@ pub fn doubled_moment_about(beam: Beam, loads: [Load], pivot: Millimetres) -> In
   of_beam.add(of_loads.sub(total_weight(beam, loads).mul_int(pivot)).mul_int(2))
 }
 
-// Returns the side that goes down if the beam tips. It does so when its load is centred beyond the
-// outermost support, and no other support is fastened. If it's exactly over that support, it
-// stands.
+// A side goes down when the load is centred beyond its outermost support, and no other support is
+// fastened. If it's exactly over that support, the beam stands. `weight` and `moment` are those of
+// the walkers, about the left end.
+pub spec fn goes_down(beam: Beam, side: Side, weight: Int, moment: Int) -> Bool {
+  last = beam.supports.size - 1
+  doubled = beam.weight * beam.length + 2 * moment
+  match side {
+    :left => doubled < 2 * beam.supports[0].at * (beam.weight + weight)
+      and not beam.supports[1..].any(support => support.is_fastened)
+    :right => doubled > 2 * beam.supports[last].at * (beam.weight + weight)
+      and not beam.supports[..last].any(support => support.is_fastened)
+  }
+}
+
+// Returns the side that goes down, if the beam tips.
 pub fn tipping(beam: Beam, loads: [Load]) -> Side? {
   // A beam is only said to tip if no forces that its supports can give would hold it.
   claim if result is not none { cannot_stand(beam, loads) }
+  claim every side: Side {
+    (result == side) == goes_down(
+      beam,
+      side,
+      loads.sum(load => load.weight),
+      loads.sum(load => load.weight * load.at),
+    )
+  }
 
   last = beam.supports.size - 1
   zero = Integer.from_int(0)
