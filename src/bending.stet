@@ -1,23 +1,96 @@
 // The bending moment along a balanced beam. Sagging is positive, and hogging is negative.
 import big { Integer }
-import ./fraction { Fraction }
+import ./fraction { Fraction, is_ratio, is_within, sizes_chain, within_larger }
+import ./proofs/parabolas { Parabola }
 import ./scene { Beam, Millimetres }
 import ./statics { Forces, Load }
 
+part proofs/bending
+
 // The greatest bending in a frame. `at` is in millimetres, and `moment` in µN·mm.
-pub data Peak { at: F64, moment: Fraction }
+pub data Peak { at: Fraction, moment: Fraction }
 
 pub fn newton_metres(moment: Fraction) -> F64 { moment.to_float() / 1e9 }
 
+// This is the bending at `top / bottom` millimetres, times `scale_of` and `bottom` squared. It's
+// the moment about that place of all that's to its left: supports, walkers and the beam's own
+// weight.
+pub spec fn scaled_moment(beam: Beam, loads: [Load], forces: Forces, top: Int, bottom: Int) -> Int {
+  2 * beam.length * bottom * point_moment(loads, forces, top, bottom)
+    - forces.denominator.value() * beam.weight * top * top
+}
+
+spec fn point_moment(loads: [Load], forces: Forces, top: Int, bottom: Int) -> Int {
+  forces.reactions.sum(each => each.force.value() * lever(each.support.at, top, bottom))
+    - forces.denominator.value() * loads.sum(load => load.weight * lever(load.at, top, bottom))
+}
+
+spec fn lever(force_at: Int, top: Int, bottom: Int) -> Int { max(top - force_at * bottom, 0) }
+
+pub spec fn scale_of(beam: Beam, forces: Forces) -> Int {
+  2 * beam.length * forces.denominator.value()
+}
+
+// The peak's moment is the bending at its place, and no place on the beam bends more. That covers
+// every fraction of a millimetre.
+pub spec fn is_peak(beam: Beam, loads: [Load], forces: Forces, peak: Peak) -> Bool {
+  is_reached(beam, loads, forces, peak)
+    and never_exceeds(beam, loads, forces, beam.length, peak.moment)
+}
+
+spec fn is_reached(beam: Beam, loads: [Load], forces: Forces, peak: Peak) -> Bool {
+  (top, bottom) = (peak.at.numerator.value(), peak.at.denominator.value())
+  moment = scaled_moment(beam, loads, forces, top, bottom)
+  is_up_to(peak.at, beam.length)
+    and is_ratio(moment, scale_of(beam, forces) * bottom * bottom, peak.moment)
+}
+
+// From the left end to `until`, the bending is nowhere greater in size than `limit`.
+pub spec fn never_exceeds(
+  beam: Beam,
+  loads: [Load],
+  forces: Forces,
+  until: Int,
+  limit: Fraction,
+) -> Bool {
+  every place: Fraction {
+    if is_up_to(place, until) { bends_within(beam, loads, forces, place, limit) }
+  }
+}
+
+spec fn is_up_to(place: Fraction, until: Int) -> Bool {
+  0 <= place.numerator.value() <= until * place.denominator.value()
+}
+
+spec fn bends_within(
+  beam: Beam,
+  loads: [Load],
+  forces: Forces,
+  place: Fraction,
+  limit: Fraction,
+) -> Bool {
+  (top, bottom) = (place.numerator.value(), place.denominator.value())
+  moment = scaled_moment(beam, loads, forces, top, bottom)
+  is_within(moment, scale_of(beam, forces) * bottom * bottom, limit)
+}
+
 // Returns the moment in µN·mm. Its denominator is the same at every place.
 pub fn moment_at(beam: Beam, loads: [Load], forces: Forces, at: Millimetres) -> Fraction {
+  claim result.numerator.value() == scaled_moment(beam, loads, forces, at, 1)
+  claim result.denominator.value() == scale_of(beam, forces)
+
   var of_supports = Integer.from_int(0), of_loads = Integer.from_int(0)
-  for reaction in forces.reactions {
+  for i, reaction in forces.reactions {
+    invariant of_supports.value()
+      == forces.reactions[..i].sum(each => each.force.value() * lever(each.support.at, at, 1))
+
     if reaction.support.at >= at { continue }
     of_supports = of_supports.add(reaction.force.mul_int(at - reaction.support.at))
   }
 
-  for load in loads {
+  for i, load in loads {
+    invariant of_loads.value() == loads[..i].sum(each => each.weight * lever(each.at, at, 1))
+
     if load.at >= at { continue }
     of_loads = of_loads.add(Integer.from_int(load.weight).mul_int(at - load.at))
   }
@@ -33,19 +106,42 @@ pub fn moment_at(beam: Beam, loads: [Load], forces: Forces, at: Millimetres) -> 
 
 // Returns the greatest bending anywhere along the beam, and the leftmost if several places tie.
 pub fn peak(beam: Beam, loads: [Load], forces: Forces) -> Peak {
-  var corners =
-    beam.supports.map(support => support.at) + loads.map(load => load.at) + [beam.length]
-  corners.sort()
+  proved require statics.is_balanced(beam, loads, forces)
+  proved require every load in loads { load.at <= beam.length }
+  claim is_peak(beam, loads, forces, result)
+
+  corners = corners_of(beam, loads)
   own_weight = forces.denominator.mul_int(beam.weight)
   var from = 0, from_moment = moment_at(beam, loads, forces, 0)
-  var greatest = Peak { at: 0.0, moment: from_moment }
-  for to in corners {
+  var greatest = Peak { at: Fraction.from_int(0), moment: from_moment }
+  proof left_end_is_free(beam, loads, forces, greatest.moment)
+  for i, to in corners {
+    invariant from == if i == 0 { 0 } else { corners[i - 1] }
+    invariant is_moment_at(beam, loads, forces, from, from_moment)
+    invariant is_reached(beam, loads, forces, greatest)
+    invariant never_exceeds(beam, loads, forces, from, greatest.moment)
+    invariant not fraction.is_smaller(greatest.moment, from_moment)
+
     to_moment = moment_at(beam, loads, forces, to)
-    if crest(from, from_moment, to, to_moment, own_weight) is some(between) {
-      greatest.raise_to(between)
+    between = crest(from, from_moment, to, to_moment, own_weight)
+    spec piece = Piece { from, from_moment, to, to_moment, own_weight: own_weight.value() }
+    prove piece.is_of(beam, loads, forces) by { no_force_between(beam, loads, forces, corners, i) }
+    spec before = greatest.moment
+    if between is some(top) {
+      proof crest_is_reached(beam, loads, forces, piece, top)
+      greatest.raise_to(top)
     }
 
-    greatest.raise_to(Peak { at: F64(to), moment: to_moment })
+    spec middle = greatest.moment
+    greatest.raise_to(Peak { at: Fraction.from_int(to), moment: to_moment })
+    prove never_exceeds(beam, loads, forces, to, greatest.moment) by {
+      sizes_chain(before, middle, greatest.moment)
+      sizes_chain(from_moment, before, greatest.moment)
+      if between is some(top) { sizes_chain(top.moment, middle, greatest.moment) }
+      limit_grows(beam, loads, forces, from, before, greatest.moment)
+      limit_extends(beam, loads, forces, piece, between, greatest.moment)
+    }
+
     from = to
     from_moment = to_moment
   }
@@ -53,7 +149,19 @@ pub fn peak(beam: Beam, loads: [Load], forces: Forces) -> Peak {
   greatest
 }
 
+// Returns, in order, the places of the point forces and the right end.
+fn corners_of(beam: Beam, loads: [Load]) -> List<Millimetres> {
+  proved require every load in loads { load.at <= beam.length }
+  claim are_corners(beam, loads, result)
+
+  (beam.supports.map(support => support.at) + loads.map(load => load.at) + [beam.length]).sorted()
+}
+
 fn Peak.raise_to(edit self, other: Peak) {
+  claim identical(self, old self) or identical(self, other)
+  claim not fraction.is_smaller(@moment, old @moment)
+  claim not fraction.is_smaller(@moment, other.moment)
+
   if other.moment.exceeds_in_size(@moment) { self = other }
 }
 
@@ -66,14 +174,19 @@ fn crest(
   to_moment: Fraction,
   own_weight: Integer,
 ) -> Peak? {
+  claim Piece { from, from_moment, to, to_moment, own_weight: own_weight.value() }.has_crest(result)
+
   // At a fraction t of the way, the numerator has grown by `rise` × t - `bow` × t².
   bow = own_weight.mul_int(to - from).mul_int(to - from)
   rise = to_moment.numerator.sub(from_moment.numerator).add(bow)
   if rise.sign() <= 0 or rise.compare(bow.mul_int(2)) >= 0 { return none }
 
-  t = Fraction { numerator: rise, denominator: bow.mul_int(2) }
+  // The top is at t = `rise` / (2 × `bow`).
   Peak {
-    at: F64(from) + t.to_float() * F64(to - from),
+    at: Fraction {
+      numerator: bow.mul_int(2).mul_int(from).add(rise.mul_int(to - from)),
+      denominator: bow.mul_int(2),
+    },
     moment: Fraction {
       numerator: from_moment.numerator.mul(bow).mul_int(4).add(rise.mul(rise)),
       denominator: from_moment.denominator.mul(bow).mul_int(4),

@@ -8,7 +8,7 @@ fn forces_on(beam: Beam, loads: [Load]) -> Forces {
 // Returns the place in millimetres, and the moment in newton metres.
 fn peak_of(beam: Beam, loads: [Load]) -> (F64, F64) {
   greatest = peak(beam, loads, forces_on(beam, loads))
-  (greatest.at, newton_metres(greatest.moment))
+  (greatest.at.to_float(), newton_metres(greatest.moment))
 }
 
 test "one span has Pab/L under a load, and WL/8 under its own weight" {
@@ -51,7 +51,12 @@ test "no place bends more than the peak, and the place beside it bends almost as
   }
 
   // Half a millimetre from its top, the parabola is lower by the weight per millimetre, over 8.
-  beside = moment_at(beam, loads, forces, greatest.at.round().to_int() else panic("it's a place"))
+  beside = moment_at(
+    beam,
+    loads,
+    forces,
+    greatest.at.to_float().round().to_int() else panic("it's a place"),
+  )
   expect greatest.moment.sub(beside).abs().compare(Fraction.from_int(beam.weight / 800)) <= 0
   expect moment_at(beam, loads, forces, 100).sign() == 0
 }

@@ -117,5 +117,5 @@ pub fn Diagram.curve(self, frame: Frame) -> Html {
 // Marks a frame's greatest bending.
 pub fn Diagram.dot(self, peak: Peak) -> Html {
   y = @y_of(bending.newton_metres(peak.moment))
-  "<circle class='alarm' cx='{px(canvas.x_of(@beam, peak.at))}' cy='{px(y)}' r='5'/>"
+  "<circle class='alarm' cx='{px(canvas.x_of(@beam, peak.at.to_float()))}' cy='{px(y)}' r='5'/>"
 }

@@ -24,7 +24,7 @@ pub fn moment(peak: Peak) -> Text {
   size = "{figure(bending.newton_metres(peak.moment).abs())} N·m"
   if peak.moment.sign() == 0 { return size }
   sense = if peak.moment.sign() > 0 { "sagging" } else { "hogging" }
-  place = (peak.at.round() / 1000.0).to_fixed(3).without_trailing_zeros()
+  place = (peak.at.to_float().round() / 1000.0).to_fixed(3).without_trailing_zeros()
   "{size} {sense} at {place} m"
 }
 
