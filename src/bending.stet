@@ -31,6 +31,21 @@ pub spec fn scale_of(beam: Beam, forces: Forces) -> Int {
   2 * beam.length * forces.denominator.value()
 }
 
+// This checks the formula against equilibrium: nothing holds the ends, so they can't be bent.
+pub proof fn ends_are_not_bent(beam: Beam, loads: [Load], forces: Forces) {
+  require statics.is_balanced(beam, loads, forces), every load in loads { load.at <= beam.length }
+  claim scaled_moment(beam, loads, forces, 0, 1) == 0
+  claim scaled_moment(beam, loads, forces, beam.length, 1) == 0
+
+  levers_to_the_end(
+    forces.reactions,
+    each => each.force.value(),
+    each => each.support.at,
+    beam.length,
+  )
+  levers_to_the_end(loads, load => load.weight, load => load.at, beam.length)
+}
+
 // The peak's moment is the bending at its place, and no place on the beam bends more. That covers
 // every fraction of a millimetre.
 pub spec fn is_peak(beam: Beam, loads: [Load], forces: Forces, peak: Peak) -> Bool {

@@ -95,3 +95,20 @@ spec fn is_worst(frames: [Frame], worst: Int) -> Bool {
       fraction.is_smaller(frames[i].peak.moment, frames[worst].peak.moment)
     }
 }
+
+// No place on the beam, in any frame, bends more than the peak of the frame that's chosen.
+pub proof fn nothing_bends_more(scene: Scene, frames: [Frame], worst: Int) {
+  require cross(scene).frames == frames, worst_frame(frames) == worst
+  claim every frame in frames {
+    bending.never_exceeds(
+      scene.beam,
+      frame.loads,
+      frame.rest.forces,
+      scene.beam.length,
+      frames[worst].peak.moment,
+    )
+  } by {
+    (beam, limit) = (scene.beam, frames[worst].peak.moment)
+    bending.limit_grows(beam, frame.loads, frame.rest.forces, beam.length, frame.peak.moment, limit)
+  }
+}

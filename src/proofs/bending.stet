@@ -272,3 +272,18 @@ proof fn lever_is_straight(force: Int, at: Int, from: Int, to: Int, top: Int, bo
   scaling_keeps_order(from, to, bottom)
   if at <= from { mul_monotonic(at, from, bottom) } else { mul_monotonic(to, at, bottom) }
 }
+
+proof fn levers_to_the_end<T: Exact>(
+  items: [T],
+  force: fn(T) -> Int,
+  place: fn(T) -> Int,
+  end: Int,
+) {
+  require every each in items { place(each) <= end }
+  claim items.sum(each => force(each) * lever(place(each), end, 1))
+    == end * items.sum(each => force(each)) - items.sum(each => force(each) * place(each))
+
+  if items.size > 0 {
+    levers_to_the_end(items[..items.size - 1], force, place, end)
+  }
+}
