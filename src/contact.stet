@@ -18,6 +18,7 @@ pub fn all_supports(beam: Beam) -> Holding { List.filled_by(beam.supports.size, 
 pub fn settle(beam: Beam, loads: [Load], start: Holding) -> Rest {
   require statics.tipping(beam, loads) is none
   claim statics.holds_up(beam, loads, result.forces)
+  claim rests_on_supports(beam, loads, result)
 
   places = beam.supports.map(support => support.at)
   var holding: Holding = copy start
@@ -31,18 +32,73 @@ pub fn settle(beam: Beam, loads: [Load], start: Holding) -> Rest {
     }
 
     gaps = elastic.heights(beam, loads, forces, holding, places)
-    sunk = deepest(gaps)
-      else return Rest { forces, holding, is_lifted: gaps.map(gap => gap.sign() > 0) }
+    sunk = deepest(gaps) else {
+      is_lifted = gaps.map(gap => gap.sign() > 0)
+      if not may_have_left(forces, is_lifted) {
+        panic("the beam touches the supports that hold it")
+      }
+
+      return Rest { forces, holding, is_lifted }
+    }
 
     allowed = as_fractions(forces)
     holding = engaged(holding, sunk)
   }
 }
 
+// Bent by these forces, and set down on two of its supports, the beam is below none of them. It's
+// above just those that are said to be lifted off, and they aren't fastened and carry nothing.
+pub spec fn rests_on_supports(beam: Beam, loads: [Load], rest: Rest) -> Bool {
+  left = beam.supports.get(rest.holding[0]) else return false
+  right = beam.supports.get(rest.holding[rest.holding.size - 1]) else return false
+  left.at < right.at
+    and rest.is_lifted.size == beam.supports.size
+    and rest.forces.reactions.size == beam.supports.size
+    and every i, support in beam.supports {
+      gap = elastic.scaled_height(beam, loads, rest.forces, left.at, right.at, support.at)
+      gap >= 0
+        and rest.is_lifted[i] == (gap > 0)
+        and if gap > 0 {
+          not support.is_fastened and rest.forces.reactions[i].force.value() == 0
+        }
+    }
+}
+
+// Checks that each support that the beam has left is unfastened, and carries nothing. The
+// three-moment equations aren't proved, so this is what keeps a slip in them out of the picture.
+fn may_have_left(forces: Forces, is_lifted: [Bool]) -> Bool {
+  claim if result {
+    every i, reaction in forces.reactions {
+      if is_lifted.get(i) == true {
+        not reaction.support.is_fastened and reaction.force.value() == 0
+      }
+    }
+  }
+
+  for i, reaction in forces.reactions {
+    if is_lifted[i] and (reaction.support.is_fastened or not reaction.force.is_zero()) {
+      return false
+    }
+  }
+
+  true
+}
+
 // Returns the support that the beam has sunk furthest through, if there's any.
 fn deepest(gaps: [Fraction]) -> Int? {
+  claim if result is some(i) {
+    gaps[i].sign() < 0
+  } else {
+    every gap in gaps { gap.numerator.value() >= 0 }
+  }
+
   var lowest = 0
   for i, gap in gaps {
+    invariant 0 <= lowest and (lowest < gaps.size or i == 0)
+    invariant if any j in 0..i { gaps[j].numerator.value() < 0 } {
+      gaps[lowest].numerator.value() < 0
+    }
+
     if gap.compare(gaps[lowest]) < 0 { lowest = i }
   }
 

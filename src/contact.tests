@@ -30,6 +30,13 @@ test "the beam rocks over a middle support and comes down on the other side" {
   expect settle(beam, [load(1000, 320)], [1, 2]).is_lifted == [false, false, true]
 }
 
+test "the check refuses a gap above a support that's fastened or carries anything" {
+  beam = plank(4000, 0, [fastened(0), resting(2000), resting(4000)])
+  forces = settled(beam, [load(2000, 320)]).forces
+  expect forces.newtons() == [0.0, 320.0, 0.0] and may_have_left(forces, [false, false, true])
+  expect not may_have_left(forces, each([true, false, false], [false, true, false]))
+}
+
 // Mending the leftmost fault first took time that doubled with each support here.
 test "a weightless beam on many supports rests on just the two beside its load" {
   beam = plank(40_000, 0, List.filled_by(41, i => resting(i * 1000)))

@@ -54,6 +54,7 @@ spec fn stands(scene: Scene, frame: Frame) -> Bool {
   frame.loads == procession.loads_at(scene, frame.lead)
     and procession.are_the_walkers(scene, frame.lead, frame.loads)
     and statics.holds_up(scene.beam, frame.loads, frame.rest.forces)
+    and contact.rests_on_supports(scene.beam, frame.loads, frame.rest)
     and bending.is_peak(scene.beam, frame.loads, frame.rest.forces, frame.peak)
 }
 

@@ -12,14 +12,20 @@ pub type Holding = List<Int> where it.size >= 2
 
 // Returns Macaulay's bracket cubed, times `force`.
 fn cubic_from(start: Millimetres, at: Millimetres, force: Integer) -> Integer {
+  claim result.value() == force.value() * cubed_from(start, at)
+
   distance = max(at - start, 0)
   force.mul_int(distance).mul_int(distance).mul_int(distance)
 }
 
 // Returns how far the loads alone would bend the beam down, times 24 times its length.
 fn droop(beam: Beam, loads: [Load], at: Millimetres) -> Integer {
+  claim result.value() == bent_down(beam, loads, at)
+
   var cubics = Integer.from_int(0)
-  for load in loads {
+  for i, load in loads {
+    invariant cubics.value() == loads[..i].sum(each => each.weight * cubed_from(each.at, at))
+
     cubics = cubics.add(cubic_from(load.at, at, Integer.from_int(load.weight)))
   }
 
@@ -83,6 +89,36 @@ pub fn forces_when_held(beam: Beam, loads: [Load], holding: Holding) -> Forces {
   statics.balance_on(beam, loads, known, holding[0], holding[last])
 }
 
+// This is a positive multiple of the height at `at` of the beam that these forces bend, if it's at
+// zero at `left` and at `right`. It's Macaulay's formula, which integrates the bending twice.
+pub spec fn scaled_height(
+  beam: Beam,
+  loads: [Load],
+  forces: Forces,
+  left: Int,
+  right: Int,
+  at: Int,
+) -> Int {
+  bent_up(beam, loads, forces, at) * (right - left)
+    - bent_up(beam, loads, forces, left) * (right - at)
+    - bent_up(beam, loads, forces, right) * (at - left)
+}
+
+spec fn bent_up(beam: Beam, loads: [Load], forces: Forces, at: Int) -> Int {
+  4 * beam.length
+      * forces.reactions.sum(each => each.force.value() * cubed_from(each.support.at, at))
+    - bent_down(beam, loads, at) * forces.denominator.value()
+}
+
+spec fn bent_down(beam: Beam, loads: [Load], at: Int) -> Int {
+  4 * beam.length * loads.sum(each => each.weight * cubed_from(each.at, at))
+    + beam.weight * cubed_from(0, at) * at
+}
+
+spec fn cubed_from(start: Int, at: Int) -> Int {
+  if at > start { (at - start) * (at - start) * (at - start) } else { 0 }
+}
+
 // Returns the beam's height above its supports at each of `places`, in µN·mm³.
 pub fn heights(
   beam: Beam,
@@ -91,6 +127,15 @@ pub fn heights(
   holding: Holding,
   places: [Millimetres],
 ) -> List<Fraction> {
+  require 0 <= holding[0] < holding[holding.size - 1] < beam.supports.size
+  require beam.supports[holding[0]].at < beam.supports[holding[holding.size - 1]].at
+  claim result.size == places.size
+  claim every i, at in places {
+    left = beam.supports[holding[0]].at
+    right = beam.supports[holding[holding.size - 1]].at
+    result[i].numerator.value() == scaled_height(beam, loads, forces, left, right, at)
+  }
+
   // Integrating the moment twice gives the shape apart from its level and tilt. Two supports fix
   // those.
   left = beam.supports[holding[0]].at
@@ -110,9 +155,14 @@ pub fn heights(
 // Returns the height above the tangent at the left end, scaled as `droop` is and by the
 // denominator.
 fn rise(beam: Beam, loads: [Load], forces: Forces, at: Millimetres) -> Integer {
+  claim result.value() == bent_up(beam, loads, forces, at)
+
   var cubics = Integer.from_int(0)
-  for reaction in forces.reactions {
-    if reaction.support.at >= at { break }
+  for i, reaction in forces.reactions {
+    invariant cubics.value()
+      == forces.reactions[..i].sum(each => each.force.value() * cubed_from(each.support.at, at))
+
+    if reaction.support.at >= at { continue }
     cubics = cubics.add(cubic_from(reaction.support.at, at, reaction.force))
   }
 
