@@ -10,15 +10,17 @@ pub data Extremes { sagging: F64 = 0.0, hogging: F64 = 0.0 }
 pub data Envelope { places: List<Millimetres>, extremes: List<Extremes> }
 
 pub fn Extremes.widen(edit self, moment: F64) {
-  @sagging = max(@sagging, moment)
-  @hogging = min(@hogging, moment)
+  if moment > @sagging { @sagging = moment }
+  if moment < @hogging { @hogging = moment }
 }
 
-// Returns the bending at each of `places`, in newton metres.
+// Returns the bending in newton metres.
+fn moment_in(beam: Beam, frame: Frame, at: Millimetres) -> F64 {
+  bending.newton_metres(bending.moment_at(beam, frame.loads, frame.rest.forces, at))
+}
+
 pub fn moments(beam: Beam, frame: Frame, places: [Millimetres]) -> List<F64> {
-  places.map(
-    at => bending.newton_metres(bending.moment_at(beam, frame.loads, frame.rest.forces, at))
-  )
+  places.map(at => moment_in(beam, frame, at))
 }
 
 // How closely the envelope has to follow the bending. These are in newton metres and millimetres.
@@ -71,11 +73,56 @@ fn bulge_at(beam: Beam, loads: [Load], from: Int, at: Int, to: Int) -> F64 {
 
 // Returns the envelope as it stands after each frame.
 pub fn accumulate(beam: Beam, frames: [Frame], places: [Millimetres]) -> List<Envelope> {
+  claim result.size == frames.size
+  claim every k, so_far in result {
+    so_far.places == places
+      and so_far.extremes.size == places.size
+      and every i, at in places { is_worst_of(beam, frames, k + 1, at, so_far.extremes[i]) }
+  }
+
   var extremes = List.filled(places.size, Extremes {}), history = List<Envelope>()
-  for frame in frames {
-    for i, moment in moments(beam, frame, places) { extremes[i].widen(moment) }
+  for count, frame in frames {
+    invariant history.size == count and extremes.size == places.size
+    invariant every i, at in places { is_worst_of(beam, frames, count, at, extremes[i]) }
+    invariant every k, so_far in history {
+      so_far.places == places
+        and so_far.extremes.size == places.size
+        and every i, at in places { is_worst_of(beam, frames, k + 1, at, so_far.extremes[i]) }
+    }
+
+    for i, at in places {
+      invariant extremes.size == places.size
+      invariant every j in 0..i { is_worst_of(beam, frames, count + 1, places[j], extremes[j]) }
+      invariant every j in i..places.size {
+        is_worst_of(beam, frames, count, places[j], extremes[j])
+      }
+
+      extremes[i].widen(moment_in(beam, frame, at))
+    }
+
     history.push(Envelope { places: copy places, extremes: copy extremes })
   }
 
   history
+}
+
+// None of the first `count` frames bends the place beyond `worst`, and each of its two sides is
+// either zero or the bending in one of those frames.
+spec fn is_worst_of(
+  beam: Beam,
+  frames: [Frame],
+  count: Int,
+  at: Millimetres,
+  worst: Extremes,
+) -> Bool {
+  0 <= count <= frames.size
+    and worst.hogging <= 0.0 <= worst.sagging
+    and (every j in 0..count {
+      moment = moment_in(beam, frames[j], at)
+      not (moment > worst.sagging) and not (moment < worst.hogging)
+    })
+    and (worst.sagging == 0.0
+      or any j in 0..count { moment_in(beam, frames[j], at) == worst.sagging })
+    and (worst.hogging == 0.0
+      or any j in 0..count { moment_in(beam, frames[j], at) == worst.hogging })
 }
