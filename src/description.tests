@@ -69,6 +69,16 @@ test "a mistake is reported with its line" {
   }
 }
 
+test "a title or a step can only be given once" {
+  line = each("title Two", "step 1 m")
+  expect mistake_in("{smallest}{line}\n{line}") == Mistake { line: 6, problem: :repeated }
+}
+
+test "a procession that's too long to measure is refused" {
+  expect mistake_in(smallest + "spacing 9223372036854775807 mm\nwalker 1 N\nwalker 1 N")
+    == Mistake { line: 7, problem: :too_large }
+}
+
 expect parse("plank 4 m") fails Mistake { line: some(1), problem: :bad_beam }
 expect parse("plank 0 m 1 kg") fails Mistake { line: some(1), problem: :zero }
 expect parse("") fails Mistake { line: none, problem: :no_beam }

@@ -141,3 +141,15 @@ test "a long span's shading needs no more points" {
   seen = Run("plank 4 m 0 N; support 0 m; support 4 m; walker 600 N; step 30 cm").seen
   expect seen.ending.only("polygon class='sagging'").points().size == 91
 }
+
+test "the legend and the places are labelled truly" {
+  backdrop =
+    Run("plank 4 m 0 N; support 0 m fastened; support 3 m; walker 1 N; step 2 m").seen.backdrop
+  expect backdrop.all("text class='note middle'")
+      .map(label => "{label.text} at {label.number("x")}")
+    == ["0 m at 120", "3 m at 660", "4 m at 840"]
+  class = each("sagging", "hogging")
+  swatch = backdrop.elements.find_where(each => each.tag.starts_with("rect class='{class}'"))
+    else panic("the legend has a swatch")
+  expect backdrop.elements[swatch + 1].text == "worst {class} so far"
+}

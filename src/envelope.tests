@@ -1,4 +1,5 @@
 import ./description
+import ./samples { load, plank, resting }
 
 fn history_of(lines: Str, places: [Millimetres]) -> List<List<(F64, F64)>> {
   scene = description.parse(lines.replace("; ", "\n"))
@@ -39,4 +40,10 @@ test "a piece is split at its worst corner, until the cut is small or the piece 
     (0.0, 2000.0, "[0, 2000, 4000]"),
   )
   expect "{places_for(scene.beam, frames, [0, 4000], Resolution { cut, shortest_piece })}" == places
+}
+
+test "a corner stands out by a simple span's bending, from the loads on the piece and its own weight" {
+  beam = plank(4000, 400, [resting(0), resting(4000)])
+  loads = [load(500, 900), load(1500, 100), load(2000, 200), load(2500, 300)]
+  expect bulge_at(beam, loads, 1000, 2000, 3000) == 50.0 + 25.0 + 100.0 + 75.0
 }

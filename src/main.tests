@@ -19,6 +19,16 @@ test "the SVG is printed or saved, and the summary goes to standard error" with 
   })
 }
 
+test "a beam that tips isn't an error, and its animation ends there" with scenarios {
+  with_tool(() => {
+    verdict = "The plank tips to the right about the support at 3 m, after 3.6 m."
+    printed =
+      run_command("", input: "plank 4 m 600 N\nsupport 0 m\nsupport 3 m\nwalker 1200 N\nstep 60 cm")
+    expect printed.exit_code == 0 and printed.stderr.starts_with(verdict)
+    expect printed.stdout.cut_text("<g id='ending'>").1?.contains(verdict) == true
+  })
+}
+
 test "--time sets the pace" with scenarios {
   with_tool(() => {
     expect run_command("in --time 16s").stdout.contains("begin='1000ms' end='1200ms'")

@@ -184,3 +184,12 @@ test "every picture strokes its own beam, as a ladder or as a plank" {
     ids.add(id)
   }
 }
+
+test "a pull has its own colour, and the heavier walker is drawn larger" {
+  frozen = Run(
+    "plank 4 m 0 N; support 0 m fastened; support 1 m; step 1 m; walker 300 N; spacing 1 m; walker 600 N"
+  ).seen.ending
+  expect frozen.only("text class='force pull'").text == "pulls 2100 N"
+  expect frozen.only("text class='force push'").text == "3000 N"
+  expect frozen.all("g transform='scale").map(body => body.number("transform")) == [0.8, 1.0]
+}

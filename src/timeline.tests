@@ -28,6 +28,7 @@ fn expect_strip(run: Run) {
   frames = run.crossed.frames
   end = run.crossed.tip?.lead else frames[frames.size - 1].lead
   scale = if end < 0 { 0.0 } else { (run.seen.right - run.seen.left) / F64(end + 1) }
+  expect run.seen.backdrop.all("text class='note end'").last()?.text == wording.when(end)
   bars = run.seen.backdrop.all("rect class='vacant'")
   for i, picture in run.seen.walk {
     x = run.seen.left + scale * F64(frames[i].lead + 1)

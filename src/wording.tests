@@ -34,3 +34,8 @@ expect summary_of("plank 4 m 0 N; support 0 m fastened; support 1 m; walker 600 
 
 expect summary_of("plank 4 m 0 N; support 0 m; support 4 m; walker 0 N")
   == ["Worst bending: 0 N·m, before anyone steps on."]
+
+test "leaving a middle support isn't called an end lifting" {
+  lines = "plank 5 m 0 N; support 0 m fastened; support 2 m; support 4 m fastened; walker 9 N"
+  expect summary_of(lines)[0] == "The plank lifts off the support at 2 m, first after 4.05 m."
+}
