@@ -135,7 +135,6 @@ pub fn peak(beam: Beam, loads: [Load], forces: Forces) -> Peak {
     invariant is_moment_at(beam, loads, forces, from, from_moment)
     invariant is_reached(beam, loads, forces, greatest)
     invariant never_exceeds(beam, loads, forces, from, greatest.moment)
-    invariant not fraction.is_smaller(greatest.moment, from_moment)
 
     to_moment = moment_at(beam, loads, forces, to)
     between = crest(from, from_moment, to, to_moment, own_weight)

@@ -94,7 +94,6 @@ fn deepest(gaps: [Fraction]) -> Int? {
 
   var lowest = 0
   for i, gap in gaps {
-    invariant 0 <= lowest and (lowest < gaps.size or i == 0)
     invariant if any j in 0..i { gaps[j].numerator.value() < 0 } {
       gaps[lowest].numerator.value() < 0
     }

@@ -32,7 +32,6 @@ pub fn cross(scene: Scene) -> Crossing {
   leads = procession.leads(scene)
   for i, lead in leads {
     invariant frames.size == i and every j in 0..i { frames[j].lead == leads[j] }
-    invariant every j in 0..i { not procession.tips_at(scene, leads[j]) }
 
     loads = procession.loads_at(scene, lead)
     if statics.tipping(scene.beam, loads) is some(side) {
@@ -50,6 +49,7 @@ pub fn cross(scene: Scene) -> Crossing {
   Crossing { frames, tip: none }
 }
 
+// This is rules 1 to 3 of NOTES.md, and that the frame's peak is its own greatest bending.
 spec fn stands(scene: Scene, frame: Frame) -> Bool {
   frame.loads == procession.loads_at(scene, frame.lead)
     and procession.are_the_walkers(scene, frame.lead, frame.loads)

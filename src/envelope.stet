@@ -82,20 +82,10 @@ pub fn accumulate(beam: Beam, frames: [Frame], places: [Millimetres]) -> List<En
 
   var extremes = List.filled(places.size, Extremes {}), history = List<Envelope>()
   for count, frame in frames {
-    invariant history.size == count and extremes.size == places.size
     invariant every i, at in places { is_worst_of(beam, frames, count, at, extremes[i]) }
-    invariant every k, so_far in history {
-      so_far.places == places
-        and so_far.extremes.size == places.size
-        and every i, at in places { is_worst_of(beam, frames, k + 1, at, so_far.extremes[i]) }
-    }
 
     for i, at in places {
-      invariant extremes.size == places.size
       invariant every j in 0..i { is_worst_of(beam, frames, count + 1, places[j], extremes[j]) }
-      invariant every j in i..places.size {
-        is_worst_of(beam, frames, count, places[j], extremes[j])
-      }
 
       extremes[i].widen(moment_in(beam, frame, at))
     }

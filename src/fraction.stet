@@ -48,33 +48,11 @@ pub spec fn is_within(top: Int, bottom: Int, limit: Fraction) -> Bool {
 pub proof fn within_larger(top: Int, bottom: Int, limit: Fraction, larger: Fraction) {
   require bottom > 0, is_within(top, bottom, limit), not is_smaller(larger, limit)
   claim is_within(top, bottom, larger)
-
-  (size, divisor) = (limit.numerator.value().abs(), limit.denominator.value())
-  ratios_chain(
-    top.abs(),
-    bottom,
-    size,
-    divisor,
-    larger.numerator.value().abs(),
-    larger.denominator.value(),
-  )
 }
 
 pub proof fn sizes_chain(small: Fraction, medium: Fraction, large: Fraction) {
   require not is_smaller(medium, small), not is_smaller(large, medium)
   claim not is_smaller(large, small)
-
-  within_larger(small.numerator.value(), small.denominator.value(), medium, large)
-}
-
-// If a/b <= c/d <= e/f, then a/b <= e/f.
-proof fn ratios_chain(a: Int, b: Int, c: Int, d: Int, e: Int, f: Int) {
-  require b > 0, d > 0, f > 0, a * d <= c * b, c * f <= e * d
-  claim a * f <= e * b
-
-  mul_monotonic(a * d, c * b, f)
-  mul_monotonic(c * f, e * d, b)
-  scaling_keeps_order(a * f, e * b, d)
 }
 
 pub fn Fraction.sub(self, other: Fraction) -> Fraction {

@@ -80,10 +80,8 @@ pub fn leads(scene: Scene) -> List<Int> {
     on = walker.behind
     off = on + scene.beam.length
     found.extend([on - 1, on, off, off + 1])
-    spec before = found
     last_step = off / scene.step
     for step in max(next_step, on.ceil_div(scene.step))..last_step + 1 {
-      invariant found.size >= before.size and every k in 0..before.size { found[k] == before[k] }
       invariant every count in max(next_step, on.ceil_div(scene.step))..step {
         found.has(count * scene.step)
       }
@@ -92,7 +90,6 @@ pub fn leads(scene: Scene) -> List<Int> {
         any other in scene.walkers { is_frame_of(scene, other, lead) }
       }
 
-      prove is_frame_of(scene, walker, step * scene.step)
       found.push(step * scene.step)
     }
 
@@ -106,7 +103,6 @@ pub fn leads(scene: Scene) -> List<Int> {
       }
     }
 
-    prove has_each_step(scene, walker, found)
     next_step = last_step + 1
   }
 

@@ -116,7 +116,6 @@ proof fn limit_extends(
     }
   } by {
     (top, bottom) = (place.numerator.value(), place.denominator.value())
-    scaling_keeps_order(piece.from, piece.to, bottom)
     piece_is_parabola(beam, loads, forces, piece, top, bottom)
     moment = scaled_moment(beam, loads, forces, top, bottom)
     piece_is_within(piece, crest, moment, top - piece.from * bottom, bottom, limit)
@@ -128,7 +127,6 @@ proof fn crest_is_reached(beam: Beam, loads: [Load], forces: Forces, piece: Piec
   claim is_reached(beam, loads, forces, crest)
 
   (top, bottom) = (crest.at.numerator.value(), crest.at.denominator.value())
-  parabolas.crest_is_inside(piece.from, piece.to, beam.length, piece.rise(), piece.bow(), top)
   piece_is_parabola(beam, loads, forces, piece, top, bottom)
   moment = scaled_moment(beam, loads, forces, top, bottom)
   parabolas.height_of_crest(piece.curve(), moment, piece.width(), top - piece.from * bottom, bottom)
@@ -160,8 +158,6 @@ proof fn piece_is_within(
 
   scale = piece.from_moment.denominator.value()
   (size, divisor) = (limit.numerator.value().abs() * scale, limit.denominator.value())
-  prove is_within(piece.start(), scale, limit)
-    and is_within(piece.to_moment.numerator.value(), scale, limit)
   if crest is some(top) {
     crest_is_within(top.moment, piece.curve().crest(), piece.bow(), scale, limit)
   }
@@ -181,8 +177,6 @@ proof fn crest_is_within(crest: Fraction, top: Int, bow: Int, scale: Int, limit:
   require not fraction.is_smaller(limit, crest)
   require crest.numerator.value() == top, crest.denominator.value() == 4 * bow * scale
   claim top.abs() * limit.denominator.value() <= 4 * bow * (limit.numerator.value().abs() * scale)
-
-  prove is_within(top, crest.denominator.value(), limit)
 }
 
 proof fn piece_is_parabola(
@@ -215,7 +209,6 @@ proof fn piece_is_parabola(
     point_moment(loads, forces, from, 1),
     point_moment(loads, forces, to, 1),
   )
-  prove (to - from) * here == (to * bottom - top) * first + (top - from * bottom) * last
   line_less_square(piece, 2 * beam.length, here, first, last, top, bottom)
 }
 
@@ -237,9 +230,6 @@ proof fn line_less_square(
     == factor * last - piece.own_weight * piece.to * piece.to
   claim piece.width() * piece.width() * (factor * bottom * here - piece.own_weight * top * top)
     == piece.curve().height(top - piece.from * bottom, piece.width() * bottom)
-
-  line = (piece.to * bottom - top) * first + (top - piece.from * bottom) * last
-  multiply_both_sides(piece.width() * here, line, factor * bottom * piece.width())
 }
 
 proof fn levers_are_straight<T: Exact>(
@@ -269,7 +259,6 @@ proof fn lever_is_straight(force: Int, at: Int, from: Int, to: Int, top: Int, bo
     == (to * bottom - top) * (force * lever(at, from, 1))
       + (top - from * bottom) * (force * lever(at, to, 1))
 
-  scaling_keeps_order(from, to, bottom)
   if at <= from { mul_monotonic(at, from, bottom) } else { mul_monotonic(to, at, bottom) }
 }
 

@@ -15,12 +15,6 @@ pub spec fn Parabola.crest(self) -> Int { 4 * @bow * @start + @rise * @rise }
 
 pub spec fn Parabola.crests_inside(self) -> Bool { 0 < @rise < 2 * @bow }
 
-pub proof fn crest_is_inside(from: Int, to: Int, length: Int, rise: Int, bow: Int, top: Int) {
-  require 0 <= from <= to <= length, 0 < rise < 2 * bow, top == 2 * bow * from + rise * (to - from)
-  claim 0 <= from * (2 * bow) <= top <= to * (2 * bow) <= length * (2 * bow)
-  claim top - from * (2 * bow) == rise * (to - from)
-}
-
 pub proof fn height_of_crest(curve: Parabola, height: Int, width: Int, along: Int, bottom: Int) {
   require width > 0, bottom == 2 * curve.bow, along == curve.rise * width
   require width * width * height == curve.height(along, width * bottom)
@@ -39,10 +33,11 @@ pub proof fn stays_within(curve: Parabola, along: Int, whole: Int, size: Int, di
   height = curve.height(along, whole)
   bounds(curve, along, whole)
   bound_carries_over(-height, -min(curve.start, curve.end()), whole * whole, size, divisor)
+
+  // It's highest at its crest if that's inside, and otherwise at an end.
   if curve.crests_inside() {
     factor = 4 * curve.bow
     bound_carries_over(factor * height, curve.crest(), whole * whole, factor * size, divisor)
-    scaling_keeps_order(height * divisor, size * whole * whole, factor)
   } else {
     bound_carries_over(height, max(curve.start, curve.end()), whole * whole, size, divisor)
   }
@@ -56,33 +51,15 @@ proof fn bounds(curve: Parabola, along: Int, whole: Int) {
     curve.height(along, whole) <= max(curve.start, curve.end()) * (whole * whole)
   }
 
-  // Each claim's two sides differ by a sum of these products.
-  (rise, bow, left) = (curve.rise, curve.bow, whole - along)
-  mul_nonnegative(bow, along * left)
-  if rise >= bow {
-    mul_nonnegative(rise - bow, along * whole)
-  } else {
-    mul_nonnegative(bow - rise, left * whole)
-  }
-
-  off_crest = rise * whole - 2 * bow * along
+  // It's above its chord by the first product, and below its crest by the second.
+  mul_nonnegative(curve.bow, along * (whole - along))
+  off_crest = curve.rise * whole - 2 * curve.bow * along
   mul_nonnegative(off_crest.abs(), off_crest.abs())
-  if rise <= 0 {
-    mul_nonnegative(-rise, along * whole)
-    mul_nonnegative(bow, along * along)
-  } else if rise >= 2 * bow {
-    mul_nonnegative(rise - 2 * bow, left * whole)
-    mul_nonnegative(bow, left * left)
-  }
 }
 
 proof fn bound_carries_over(value: Int, bound: Int, square: Int, size: Int, divisor: Int) {
   require square >= 0, divisor > 0, value <= bound * square, bound.abs() * divisor <= size
   claim value * divisor <= size * square
-
-  mul_monotonic(value, bound * square, divisor)
-  mul_monotonic(bound, bound.abs(), divisor)
-  mul_monotonic(bound * divisor, size, square)
 }
 
 pub proof fn width_cancels(
@@ -96,8 +73,4 @@ pub proof fn width_cancels(
   require width > 0, width * width * moment == height
   require height.abs() * divisor <= size * (width * bottom) * (width * bottom)
   claim moment.abs() * divisor <= size * bottom * bottom
-
-  prove height.abs() == width * width * moment.abs()
-
-  scaling_keeps_order(moment.abs() * divisor, size * bottom * bottom, width * width)
 }

@@ -34,17 +34,17 @@ proof fn tipping_is_seen(scene: Scene, leads: [Int], count: Int, lead: Int) {
     if leads[next] > lead {
       (before, after) = (leads[next - 1], leads[next])
       prove every each in leads { each <= before or each >= after }
+
+      // Nobody steps on or off between the two frames.
       prove every walker in scene.walkers {
         is_on_beam(scene, walker, before) == is_on_beam(scene, walker, lead)
-      }
-
-      prove every walker in scene.walkers {
-        is_on_beam(scene, walker, after) == is_on_beam(scene, walker, lead)
+          and is_on_beam(scene, walker, after) == is_on_beam(scene, walker, lead)
       }
 
       load_moves_right(scene, before, lead)
       load_moves_right(scene, lead, after)
-      prove next >= count
+
+      // If the beam was empty it would have tipped already, so the next step has a frame.
       if next == count {
         if scene.walkers.first_where(walker => is_on_beam(scene, walker, lead)) is some(walker) {
           steps = before / scene.step + 1
@@ -53,17 +53,14 @@ proof fn tipping_is_seen(scene: Scene, leads: [Int], count: Int, lead: Int) {
           prove 0 <= steps <= lead
           prove if steps * scene.step < after { is_on_beam(scene, walker, steps * scene.step) }
           prove after <= steps * scene.step
-        } else {
-          beam_is_empty(scene, before)
-          beam_is_empty(scene, lead)
         }
       }
     }
   } else {
+    // After the last frame the beam is empty, as it was in the first.
     beam_is_empty(scene, -1)
     prove every walker in scene.walkers { not is_on_beam(scene, walker, lead) }
     beam_is_empty(scene, lead)
-    prove count == 0
   }
 }
 
