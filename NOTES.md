@@ -8,6 +8,9 @@
   sagging or hogging, anywhere along the beam.
 - **Does a fastened support stop the beam from turning?** Here it doesn't. It's a pin, which can pull
   as well as push. There's no built-in end, so a beam needs at least two supports.
+- **How closely does the shading have to follow rule 6?** It's exact at its corners, and straight
+  between them, as "Other rules" says. In a crowd on some 30 supports, that can leave the tip of a
+  spike that's 2 pixels wide outside it. Following those too made such a file several times larger.
 
 ## Rules that must always hold
 1. In every frame the support forces balance the loads, both as forces and as moments.
@@ -23,6 +26,8 @@
   each stepping on or off, a millimetre apart. A walker at the very end is on the beam.
 - The worst bending, a lift-off and a tipping are given at the frame where they're seen, so they can
   be up to a step from the true moment. A long step can miss a brief lift-off.
+- Walkers move in whole millimetres. So a beam stands if it would only tip for part of a millimetre,
+  such as just before the next walker steps on.
 - A beam whose load is centred exactly over its last support stands. A support that touches the beam
   with no force shows 0 N, and hasn't been lifted off.
 - If several places in one frame tie for the greatest bending, the leftmost is named.

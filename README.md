@@ -51,19 +51,38 @@ fractions, and are only rounded to be shown.
 
 ## What's proved, and what's tested
 
-These are proved, for any run that finishes:
-- In every frame, the support forces balance the beam and the walkers on it, as forces and as moments.
+These are proved in exact arithmetic, for any run that finishes. The proofs start from the scene as
+it was read, and stop at the numbers that are handed to the drawing.
+- There's a frame at every step while someone is on the beam, and on both sides of each stepping on
+  or off, in order, until the beam tips. There are no others.
+- A frame's loads are just the walkers who are on the beam, each at their own place.
+- In every frame, the support forces balance the beam and those walkers, as forces and as moments.
 - An unfastened support never pulls.
-- The crossing stops at the first frame in which no such forces exist, and at no other. Which frames
-  there are, and where the walkers stand in each, is only tested.
-- The frame that's chosen as the worst has the greatest bending, and is the earliest if tied. Working
-  out each frame's bending is only tested.
+- The beam never sinks through a support, and a support is marked as lifted off just when there's a
+  gap above it. That takes the beam's shape from Macaulay's formula, which is only tested.
+- The crossing only stops where no forces that the supports can give would hold the beam, and it
+  names the side that goes down.
+- A long step can't jump over a tipping. If at any whole millimetre of the walk the load is centred
+  beyond an outermost support, with no other one fastened, then every frame comes before that, and
+  the tipping is shown less than a step after it.
+- A frame's greatest bending comes from its own loads and forces, and is the bending at the place
+  that's named. No other place bends more, even between millimetres.
+- The frame that's chosen as the worst has the greatest bending of all, and is the earliest if tied.
+- At each point where it's worked out, the worst sagging and hogging so far are those of the frames
+  up to then, and of no later one. Rounding each moment to a float, choosing the points, and
+  showing each result with the right frame are only tested.
+
+This is checked in every frame as the program runs, and it would stop sooner than draw a frame that
+broke it:
+- The beam hasn't left a fastened support, and a support that it has left carries nothing.
 
 These are only tested:
-- Three or more supports share the load as an elastic beam would, and the beam never sinks through a
-  support or leaves a fastened one. The tests use textbook formulas and a numerical integration.
+- Three or more supports share the load so that the check above passes, and the shape is that of an
+  elastic beam. The tests use textbook formulas and a numerical integration.
 - The search for the supports that hold the beam comes to an end.
-- A long step can't jump over a tipping.
-- The worst bending so far at each point.
-- Reading the description, and all of the drawing, including that the file shows the solved forces
-  and ends on the chosen frame.
+- The leftmost place is named if several tie.
+- Reading the description, the command line and the summary.
+- All of the drawing. The tests read the SVG back, for sample scenes and generated ones, and compare
+  each picture with a separate model: the sag, the walkers, the forces and their arrows, the bending
+  and its shading, the captions, the timeline, the toppling and the frozen frame. They don't run a
+  browser, so nothing checks the style sheet, or how a viewer plays the file.

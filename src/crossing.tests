@@ -44,6 +44,12 @@ test "a long step doesn't jump over the end of an overhang" {
   expect crossing.tip == Tip { lead: 4000, side: :right }
 }
 
+test "a walker who steps on within a millimetre of the point of balance holds the beam down" {
+  (spacing, tips_after) = each(("3.501 m", 7100), ("3.502 m", 3501))
+  lines = "plank 4 m 600 N; support 0 m; support 3 m; step 10 cm; walker 1200 N"
+  expect crossing_of("{lines}; spacing {spacing}; walker 1200 N").tip?.lead == tips_after
+}
+
 test "a beam that tips under its own weight has no frames" {
   expect crossing_of("plank 4 m 10 N; support 0 m; support 1 m; walker 600 N")
     == Crossing { frames: [], tip: Tip { lead: -1, side: :right } }
