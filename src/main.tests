@@ -45,6 +45,13 @@ test "the description is never overwritten, and a failed save exits with 3" with
   })
 }
 
+test "a description that comes on standard input isn't overwritten either" with scenarios {
+  with_tool(() => {
+    expect run_command("-o in", input: plank).exit_code == 2
+    expect read_file("in") == plank
+  })
+}
+
 test "a mistake in the description exits with 1, and a missing file with 2" with scenarios {
   with_tool(() => {
     expect run_command("", input: plank + "support 5 m") == CommandResult {
