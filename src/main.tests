@@ -1,4 +1,5 @@
 // These tests run the real main on a simulated machine.
+import file_details
 import server/scenarios { CommandResult, read_file, run_command, write_file }
 
 const plank = "plank 4 m 100 N\nsupport 0 m\nsupport 4 m\nwalker 600 N\n"
@@ -49,6 +50,23 @@ test "a description that comes on standard input isn't overwritten either" with 
   with_tool(() => {
     expect run_command("-o in", input: plank).exit_code == 2
     expect read_file("in") == plank
+  })
+}
+
+test "however the description is read and --out is spelled, only other files are replaced" (
+  weight: u8,
+) with scenarios {
+  text = "{plank}step 2 m\nspacing 1 m\nwalker {weight} N\n"
+  source = each("in", "link", "")
+  (out, is_description) = each(("in", true), ("./in", true), ("link", true), ("other", false))
+  with_tool(() => {
+    write_file("in", text)
+    write_file("other", text.replace("600", "700"))
+    file_details.make_symlink("in", "link")
+    outcome = run_command("{source} -o {out}", input: if source.is_empty() { text } else { "" })
+    expect outcome.exit_code == if is_description { 2 } else { 0 }
+    expect read_file("in") == text
+    expect read_file("other")?.starts_with("<svg ") == not is_description
   })
 }
 
