@@ -42,4 +42,4 @@
 - In a crowd of walkers or supports, a label that has no room is left out.
 - Every frame is in the file, at about 5 kB each, or up to 20 kB if the spans are short. So a very
   short step makes a very large file.
-- `--out` is refused if it names the description.
+- `--out` is refused if it names the description, or an exact copy of it, however that was read.

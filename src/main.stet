@@ -24,8 +24,7 @@ Options is cli.Cli { file as "FILE", out as "-o --out SVG" }
 // The ways that a run can fail. Each one holds the message for the user.
 type Failure = bad_description(Text) | read_failed(Text) | out_is_input | write_failed(Text)
 
-fn read_scene(file: cli.File?) -> Scene {
-  bytes = io.reader_or_stdin(file?.path()).read_all() catch e { fail Failure.read_failed("{e}") }
+fn parse_scene(bytes: [u8]) -> Scene {
   text = bytes.utf8() else fail Failure.bad_description("the description isn't UTF-8 text")
   description.parse(text) catch mistake {
     place = if mistake.line is some(line) { "line {line}: " } else { "" }
@@ -33,11 +32,21 @@ fn read_scene(file: cli.File?) -> Scene {
   }
 }
 
+// This goes by what's in the file, since a pipe doesn't say which file it came from.
+fn holds_description(path: Path, source: [u8]) -> Bool {
+  stat = io.stat(path) else return false
+  stat.kind == :file and stat.size == source.size and io.read(path) == source
+}
+
 fn run(options: Options) {
-  scene = read_scene(options.file)
-  if options.file is some(file) and options.out is some(out) {
-    is_same = io.is_same_file(file.path(), out.path()) catch e { fail Failure.write_failed("{e}") }
-    if is_same { fail Failure.out_is_input }
+  source = io.reader_or_stdin(options.file?.path()).read_all() catch e {
+    fail Failure.read_failed("{e}")
+  }
+
+  scene = parse_scene(source)
+  if options.out is some(out) {
+    is_input = holds_description(out.path(), source) catch e { fail Failure.write_failed("{e}") }
+    if is_input { fail Failure.out_is_input }
   }
 
   crossed = crossing.cross(scene)
