@@ -33,6 +33,12 @@ test "if nothing bends the beam, the first frame is the worst" {
   expect worst_of("plank 4 m 0 N; support 0 m; support 4 m; walker 0 N") == (-1, 0.0)
 }
 
+// A weightless plank rests on just the two supports beside its walker, so the worst is PL/4.
+test "with no step given, a walker on short spans is seen between the supports" {
+  supports = List.filled_by(81, i => "support {200 * i} mm").join("; ")
+  expect worst_of("plank 16 m 0 N; {supports}; walker 700 N") == (100, 35.0)
+}
+
 test "the crossing stops at the first step past the point of balance" {
   crossing = crossing_of("plank 4 m 600 N; support 0 m; support 3 m; walker 1200 N; step 10 cm")
   expect crossing.tip == Tip { lead: 3600, side: :right }
