@@ -39,6 +39,24 @@ test "with no step given, a walker on short spans is seen between the supports" 
   expect worst_of("plank 16 m 0 N; {supports}; walker 700 N") == (100, 35.0)
 }
 
+type Span = Int where 20 <= it <= 3000
+type Repeats = Int where 1 <= it <= 20
+
+test "with no step given, the worst that's found is within a hundredth of the true worst" (
+  pattern: [Span; 2],
+  repeats: Repeats,
+) {
+  var length = 0, supports = "support 0 m"
+  for i in 0..2 * repeats {
+    length += pattern[i % 2]
+    supports.add("; support {length} mm")
+  }
+
+  (_, found) = worst_of("plank {length} mm 0 N; {supports}; walker 4000 N")
+  true_worst = F64(max(pattern[0], pattern[1]))
+  expect 0.99 * true_worst - 1e-9 <= found <= true_worst + 1e-9
+}
+
 test "the crossing stops at the first step past the point of balance" {
   crossing = crossing_of("plank 4 m 600 N; support 0 m; support 3 m; walker 1200 N; step 10 cm")
   expect crossing.tip == Tip { lead: 3600, side: :right }
