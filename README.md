@@ -39,7 +39,7 @@ be written. A beam that tips isn't an error.
 | `support` | A place, from the left end. There have to be two or more. Only a `fastened` one can pull down. |
 | `walker` | A weight, and a name if you like. The first walker leads, and they go from left to right. |
 | `spacing` | How far each walker after this line is behind the one before. |
-| `step` | Optional. How far the walkers move between frames. Without it, a crossing usually takes 80 to 200 steps. |
+| `step` | Optional. How far the walkers move between frames. Without it, a crossing usually takes 80 to 200 steps, or more if it needs them to take 10 across the longest span. |
 | `title` | Optional. The picture's heading. |
 
 Lengths are in `m`, `cm` or `mm`, to the millimetre. Weights are in `kg` (to the gram, with gravity

@@ -144,10 +144,22 @@ fn Draft.placed_supports(self, length: Millimetres) -> List<Support> {
   supports
 }
 
-// Returns the longest round step (1, 2 or 5 mm times a power of ten) that takes 80 or more to
-// cross.
-fn default_step(length: Millimetres) -> Millimetres {
-  longest = max(length / 80, 1)
+// Returns the length of the longest span or overhang.
+fn longest_stretch(beam: Beam) -> Int {
+  var longest = 0, from = 0
+  for support in beam.supports {
+    longest = max(longest, support.at - from)
+    from = support.at
+  }
+
+  max(longest, beam.length - from)
+}
+
+// Returns the longest round step (1, 2 or 5 mm times a power of ten) that takes 80 or more to cross
+// the beam, and 10 or more to cross its longest stretch. A walker who's a twentieth of a span from
+// its middle bends it a hundredth less than there.
+fn default_step(beam: Beam) -> Millimetres {
+  longest = max(min(beam.length / 80, longest_stretch(beam) / 10), 1)
   var power = 1
   while power * 10 <= longest { power *= 10 }
   if 5 * power <= longest { 5 * power } else if 2 * power <= longest { 2 * power } else { power }
@@ -163,11 +175,12 @@ fn Draft.finish(self) -> Scene {
     fail Mistake { line: none, problem: :too_large }
   }
 
+  beam = Beam { kind: given.kind, length: given.length, weight: given.weight, supports }
   Scene {
     title: @title else "A load crosses the span",
-    beam: Beam { kind: given.kind, length: given.length, weight: given.weight, supports },
+    beam,
     walkers: @walkers,
-    step: @step else default_step(given.length),
+    step: @step else default_step(beam),
   }
 }
 

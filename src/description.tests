@@ -1,3 +1,5 @@
+import ./samples { plank, resting }
+
 const smallest = "plank 4 m 18 kg\nsupport 0 m\nsupport 4 m\nwalker 70 kg\n"
 
 test "reads every kind of line" {
@@ -39,7 +41,19 @@ test "reads a file that was saved on Windows" {
 }
 
 expect parse(smallest).step == 50
-expect [1, 159, 160, 3999, 4000, 8000].map(length => default_step(length)) == [1, 1, 2, 20, 50, 100]
+
+fn step_for(length: Int, supports: [Int]) -> Int {
+  default_step(plank(length, 0, supports.map(at => resting(at))))
+}
+
+expect [1, 159, 160, 3999, 4000, 8000].map(length => step_for(length, [0, length]))
+  == [1, 1, 2, 20, 50, 100]
+
+test "short spans shorten the step, unless there's a long span or overhang too" {
+  expect step_for(8000, List.filled_by(17, i => 500 * i)) == 50
+  expect step_for(8000, each([0, 1], [7999, 8000])) == 100
+  expect step_for(8000, [0, 1, 7999, 8000]) == 100
+}
 
 fn mistake_in(text: Str) -> Mistake? {
   _ = parse(text) catch mistake { return mistake }
