@@ -129,6 +129,11 @@ test "the shading reaches the bending under a walker, even on short spans" {
   expect_no_corner_cut(Run("plank 10 m 5 kg; {supports}; walker 70 kg; step 50 cm"))
 }
 
+test "the shading reaches the bending under a walker, even on spans a few pixels wide" {
+  supports = List.filled_by(81, i => "support {i} m").join("; ")
+  expect_no_corner_cut(Run("plank 80 m 0 kg; {supports}; walker 70 kg; step 39.05 m"))
+}
+
 test "no curve that has been drawn sticks out of the shading" {
   expect_no_corner_cut(Run(each(model.scenes)))
 }
