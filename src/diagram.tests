@@ -1,7 +1,7 @@
 // These tests read the bending back from the SVG, by the numbers on its scale.
 import ./crossing
 import ./model { Run, Sketch }
-import ./readback { Picture, y_at }
+import ./readback { Picture, Point, y_at }
 
 // Rounding the scale's lines, and a point's x and y, adds up to less than this many pixels.
 const tolerance = 0.5
@@ -140,6 +140,33 @@ test "no curve that has been drawn sticks out of the shading" {
 
 test "in any scene, no curve sticks out of the shading" (sketch: Sketch) {
   expect_no_corner_cut(Run(sketch.lines()))
+}
+
+type Spans = Int where 1 <= it <= 80
+type Offset = Int where 1 <= it <= 1000
+
+// On spans this short, a tenth of a pixel across is several down. So this takes the shading from
+// before it's rounded.
+test "however short the spans, the shading is within 2 pixels of the bending under each walker" (
+  spans: Spans,
+  step: Offset,
+  spacing: Offset,
+) {
+  supports = List.filled_by(spans + 1, i => "support {i} m").join("; ")
+  walkers = "walker 70 kg; spacing {spacing} mm; walker 90 kg"
+  run = Run("plank {spans} m 5 kg; {supports}; {walkers}; step {200 * spans + step} mm")
+  drawn = Diagram(run.scene.beam, run.crossed.frames)
+  for i, so_far in drawn.envelopes {
+    outline = List.filled_by(so_far.places.size, j => Point {
+      x: F64(so_far.places[j]),
+      y: drawn.y_of(so_far.extremes[j].sagging),
+    })
+
+    body = run.free_body(i)
+    for push in body.pushes {
+      expect drawn.y_of(body.moment(push.at)) <= y_at(outline, push.at) + 2.0 + 1e-6
+    }
+  }
 }
 
 test "a long span's shading needs no more points" {
