@@ -8,9 +8,6 @@
   sagging or hogging, anywhere along the beam.
 - **Does a fastened support stop the beam from turning?** Here it doesn't. It's a pin, which can pull
   as well as push. There's no built-in end, so a beam needs at least two supports.
-- **How closely does the shading have to follow rule 6?** It's exact at its corners, and straight
-  between them, as "Other rules" says. In a crowd on some 30 supports, that can leave the tip of a
-  spike that's 2 pixels wide outside it. Following those too made such a file several times larger.
 
 ## Rules that must always hold
 1. In every frame the support forces balance the loads, both as forces and as moments.
@@ -34,12 +31,12 @@
 - The frozen picture shows the worst bending of the whole crossing, including the later frames.
 - The sag and the bending are drawn as 90 straight pieces, with corners at supports and walkers too.
   The shading has a corner wherever a walker has stood, unless leaving it out cuts no more than 2
-  pixels off it, or the piece that it's in is no more than 2 pixels wide.
+  pixels off it.
 - The sag has one scale throughout, which draws the largest movement at a fixed size. Sagging moments
   are positive, and are drawn downward.
 - Numbers are shown to three figures or the nearest whole unit, so a frame's forces may not add up
   in the last figure. One below a millionth is shown as ≈0.
 - In a crowd of walkers or supports, a label that has no room is left out.
-- Every frame is in the file, at about 5 kB each, or up to 20 kB if the spans are short. So a very
+- Every frame is in the file, at about 5 kB each, or 20 to 70 kB on dozens of spans. So a very
   short step makes a very large file.
 - `--out` is refused if it names the description, or an exact copy of it, however that was read.

@@ -4,7 +4,7 @@ import markup
 import ./bending { Peak }
 import ./canvas { Label, px }
 import ./crossing { Frame }
-import ./envelope { Envelope, Extremes, Resolution }
+import ./envelope { Envelope, Extremes }
 import ./scene { Beam }
 import ./wording
 
@@ -12,9 +12,8 @@ const legend = 454.0
 const top = 478.0
 const bottom = 618.0
 
-// The shading may cut a corner by this many pixels, which is less than the curve's width. To keep
-// the file small in a crowd, a piece that's no wider than this isn't split.
-const resolution_pixels = 2.0
+// The shading may cut a corner by this many pixels, which is less than the curve's width.
+const allowed_cut_pixels = 2.0
 
 // `range` covers every frame, so the scale never changes.
 pub type Diagram { beam: Beam, envelopes: List<Envelope>, range: Extremes }
@@ -22,12 +21,8 @@ pub type Diagram { beam: Beam, envelopes: List<Envelope>, range: Extremes }
 pub fn Diagram.new(beam: Beam, frames: [Frame]) -> Diagram {
   var range = Extremes {}
   for frame in frames { range.widen(bending.newton_metres(frame.peak.moment)) }
-  resolution = Resolution {
-    cut: (range.sagging - range.hogging) * resolution_pixels / (bottom - top),
-    shortest_piece: F64(beam.length) * resolution_pixels / (canvas.beam_right - canvas.beam_left),
-  }
-
-  places = envelope.places_for(beam, frames, canvas.stations(beam, []), resolution)
+  allowed_cut = (range.sagging - range.hogging) * allowed_cut_pixels / (bottom - top)
+  places = envelope.places_for(beam, frames, canvas.stations(beam, []), allowed_cut)
   envelopes = envelope.accumulate(beam, frames, places)
   if envelopes.last() is some(whole) {
     for each in whole.extremes {

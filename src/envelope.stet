@@ -23,30 +23,26 @@ pub fn moments(beam: Beam, frame: Frame, places: [Millimetres]) -> List<F64> {
   places.map(at => moment_in(beam, frame, at))
 }
 
-// How closely the envelope has to follow the bending. These are in newton metres and millimetres.
-pub data Resolution { cut: F64, shortest_piece: F64 }
-
 // A corner that the bending has under a walker, and how far it stands out.
 data Corner { at: Millimetres?, bulge: F64 }
 
 // The envelope is drawn straight between its places, which cuts the corner under a walker. This
 // starts from `stations`, which run in order from end to end and include the supports. It splits
-// each piece at its worst corner, until the cut is small enough or the piece is short enough.
+// each piece at its worst corner, until none is cut by more than `allowed_cut` newton metres.
 pub fn places_for(
   beam: Beam,
   frames: [Frame],
   stations: [Millimetres],
-  resolution: Resolution,
+  allowed_cut: F64,
 ) -> List<Millimetres> {
   var places = copy stations
   loop {
-    var worst = List.filled(places.size, Corner { at: none, bulge: resolution.cut })
+    var worst = List.filled(places.size, Corner { at: none, bulge: allowed_cut })
     for frame in frames {
       for load in frame.loads {
         next = places.partition_point(place => place < load.at)
         if places[next] == load.at { continue }
         (from, to) = (places[next - 1], places[next])
-        if F64(to - from) <= resolution.shortest_piece { continue }
         bulge = bulge_at(beam, frame.loads, from, load.at, to)
         if bulge > worst[next].bulge { worst[next] = Corner { at: load.at, bulge } }
       }

@@ -28,18 +28,14 @@ test "a point that bends both ways keeps the worst of each" {
   expect history[history.size - 1] == [(200.0, -400.0), (0.0, -800.0)]
 }
 
-test "a piece is split at its worst corner, until the cut is small or the piece is short" {
+test "a piece is split at its worst corner, until the cut is small" {
   scene = description.parse("plank 4 m 0 N\nsupport 0 m\nsupport 4 m\nwalker 400 N\nstep 1 m")
   frames = crossing.cross(scene).frames
 
   // The corners stand out by 300, 400 and 300 N·m, and then by 200 from each half.
-  (cut, shortest_piece, places) = each(
-    (401.0, 0.0, "[0, 4000]"),
-    (201.0, 0.0, "[0, 2000, 4000]"),
-    (199.0, 0.0, "[0, 1000, 2000, 3000, 4000]"),
-    (0.0, 2000.0, "[0, 2000, 4000]"),
-  )
-  expect "{places_for(scene.beam, frames, [0, 4000], Resolution { cut, shortest_piece })}" == places
+  (cut, places) =
+    each((401.0, "[0, 4000]"), (201.0, "[0, 2000, 4000]"), (199.0, "[0, 1000, 2000, 3000, 4000]"))
+  expect "{places_for(scene.beam, frames, [0, 4000], cut)}" == places
 }
 
 test "a corner stands out by a simple span's bending, from the loads on the piece and its own weight" {
