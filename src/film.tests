@@ -229,3 +229,21 @@ test "the toppling is played after the last frame, and before the ending" {
 
   expect now == 5600.0 and seen.ending.only("set ").number("end") == now
 }
+
+// Returns how many milliseconds of the film show the walker numbered `index` on the beam.
+fn time_on_beam(run: Run, index: Int) -> F64 {
+  var total = 0.0
+  for i, picture in run.seen.walk {
+    at = run.crossed.frames[i].lead - run.scene.walkers[index].behind
+    set = picture.only("set ")
+    if 0 <= at <= run.scene.beam.length { total += set.number("end") - set.number("begin") }
+  }
+
+  total
+}
+
+test "a walker takes the crossing time, even with a long step or others stepping on behind" {
+  rest = each("step 2 m", "step 50 cm; spacing 30 cm; walker 1 N; walker 1 N; walker 1 N")
+  run = Run("plank 4 m 0 N; support 0 m; support 4 m; walker 600 N; {rest}")
+  expect time_on_beam(run, 0) == 4000.0
+}
