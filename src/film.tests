@@ -247,3 +247,14 @@ test "a walker takes the crossing time, even with a long step or others stepping
   run = Run("plank 4 m 0 N; support 0 m; support 4 m; walker 600 N; {rest}")
   expect time_on_beam(run, 0) == 4000.0
 }
+
+// Times in the file are rounded to a millisecond.
+test "in any scene, each walker who gets across takes the crossing time" (sketch: Sketch) {
+  run = Run(sketch.lines())
+  last = run.crossed.frames.last() else return
+  for i, walker in run.scene.walkers {
+    if last.lead - walker.behind > run.scene.beam.length {
+      expect time_on_beam(run, i).is_near(4000.0, 1.0)
+    }
+  }
+}
