@@ -21,6 +21,8 @@
 ## Other rules
 - There's a frame at each multiple of the step while someone is on the beam, and on both sides of
   each stepping on or off, a millimetre apart. A walker at the very end is on the beam.
+- The walkers keep a steady pace, and each frame is on show while they're nearest to it. The empty
+  beam is shown for a second before and after them, and for two seconds across a gap.
 - The worst bending, a lift-off and a tipping are given at the frame where they're seen, so they can
   be up to a step from the true moment. A long step can miss a brief lift-off.
 - Walkers move in whole millimetres. So a beam stands if it would only tip for part of a millimetre,

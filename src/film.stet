@@ -35,11 +35,6 @@ fn Reel.ending_with(self, ending: Html) -> Html {
   "{@pictures}<g id='ending'>{set_display(false, 0.0, @seconds)}{ending}</g>"
 }
 
-// A frame lasts as long as a step takes to walk, but no more than a fifth of the crossing.
-fn frame_seconds(scene: Scene, crossing_time: Duration) -> F64 {
-  crossing_time.float_seconds() * min(F64(scene.step) / F64(scene.beam.length), 0.2)
-}
-
 fn caption(class: Str, row: Int, words: Str) -> Html {
   "<text class='{class}' x='24' y='{64 + 22 * row}'>{words}</text>"
 }
@@ -78,11 +73,23 @@ fn Film.picture(self, index: Int, seen: Int, id: Int) -> Html {
   ])
 }
 
-fn Film.walk(self, edit reel: Reel, seconds: F64) {
+// Each frame is on show while the walkers are nearer to it than to any other, so they keep a steady
+// pace however the frames are spaced.
+fn Film.seconds_of(self, index: Int, crossing_time: Duration) -> F64 {
+  if @frames[index].loads.is_empty() { return pause_seconds }
+  before = @frames[index - 1].lead
+  after = @frames.get(index + 1)?.lead else @timeline.end
+
+  // A walker is shown on the beam for half a millimetre beyond each end.
+  crossing_time.float_seconds() * ((F64(after) - F64(before)) / 2.0)
+    / (F64(@scene.beam.length) + 1.0)
+}
+
+fn Film.walk(self, edit reel: Reel, crossing_time: Duration) {
   for i, frame in @frames {
     words = caption("caption", 0, wording.progress(@scene.beam, frame))
     picture: Html = "{words}{@picture(i, i, reel.pictures.size)}{@timeline.cursor(frame.lead)}"
-    reel.show(picture, if frame.loads.is_empty() { pause_seconds } else { seconds })
+    reel.show(picture, @seconds_of(i, crossing_time))
   }
 }
 
@@ -117,7 +124,7 @@ fn Film.topple(self, edit reel: Reel, tip: Tip) -> Html {
 pub fn svg(scene: Scene, crossed: Crossing, crossing_time: Duration) -> Text {
   film = Film(scene, crossed.frames, crossed.tip)
   var reel = Reel {}
-  film.walk(edit reel, frame_seconds(scene, crossing_time))
+  film.walk(edit reel, crossing_time)
   pictures = if crossed.tip is some(tip) {
     film.topple(edit reel, tip)
   } else {

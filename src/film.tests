@@ -25,14 +25,14 @@ test "the frames follow each other with no gap or overlap, and then the ending s
     picture.split_text("<set attributeName='display' ").list()[1..].map(set => Text(set.cut('/').0))
   expect times == [
     "to='inline' begin='0ms' end='1000ms'",
-    "to='inline' begin='1000ms' end='1800ms'",
-    "to='inline' begin='1800ms' end='2600ms'",
-    "to='inline' begin='2600ms' end='3400ms'",
-    "to='inline' begin='3400ms' end='4200ms'",
-    "to='inline' begin='4200ms' end='5000ms'",
-    "to='inline' begin='5000ms' end='5800ms'",
-    "to='inline' begin='5800ms' end='6800ms'",
-    "to='none' begin='0ms' end='6800ms'",
+    "to='inline' begin='1000ms' end='1400ms'",
+    "to='inline' begin='1400ms' end='2200ms'",
+    "to='inline' begin='2200ms' end='3000ms'",
+    "to='inline' begin='3000ms' end='3800ms'",
+    "to='inline' begin='3800ms' end='4600ms'",
+    "to='inline' begin='4600ms' end='5000ms'",
+    "to='inline' begin='5000ms' end='6000ms'",
+    "to='none' begin='0ms' end='6000ms'",
   ]
 }
 
@@ -227,7 +227,7 @@ test "the toppling is played after the last frame, and before the ending" {
     now = set.number("end")
   }
 
-  expect now == 5600.0 and seen.ending.only("set ").number("end") == now
+  expect now == 5200.0 and seen.ending.only("set ").number("end") == now
 }
 
 // Returns how many milliseconds of the film show the walker numbered `index` on the beam.

@@ -32,7 +32,8 @@ test "a beam that tips isn't an error, and its animation ends there" with scenar
 
 test "--time sets the pace" with scenarios {
   with_tool(() => {
-    expect run_command("in --time 16s").stdout.contains("begin='1000ms' end='1200ms'")
+    // The walker crosses between the two pauses, which take a second each.
+    expect run_command("in --time 16s").stdout.contains("begin='17000ms' end='18000ms'")
     expect run_command("in --time 0s").exit_code == 2
   })
 }
