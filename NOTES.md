@@ -8,6 +8,12 @@
   sagging or hogging, anywhere along the beam.
 - **Does a fastened support stop the beam from turning?** Here it doesn't. It's a pin, which can pull
   as well as push. There's no built-in end, so a beam needs at least two supports.
+- **Should the moment of tipping be found between steps?** Here it isn't, so
+  examples/overhang.txt is said to tip after 6.15 m, though it first would after 6.106 m. The last
+  picture could be put at that millimetre. A tipping that lasts less than one would still be missed.
+- **Should a scene with very many frames be refused?** Here there's no limit, and the whole film is
+  made in memory. A 10 m plank with a 1 mm step takes 150 MB and makes a file of 46 MB, and both
+  grow with the frames.
 
 ## Rules that must always hold
 1. In every frame the support forces balance the loads, both as forces and as moments.

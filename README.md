@@ -69,8 +69,8 @@ it was read, and stop at the numbers that are handed to the drawing.
   that's named. No other place bends more, even between millimetres.
 - The frame that's chosen as the worst has the greatest bending of all, and is the earliest if tied.
 - At each point where it's worked out, the worst sagging and hogging so far are those of the frames
-  up to then, and of no later one. Rounding each moment to a float, choosing the points, and
-  showing each result with the right frame are only tested.
+  up to then, and of no later one. Looking up a frame's moment at a point and rounding it to a
+  float, choosing the points, and showing each result with the right frame are only tested.
 
 This is checked in every frame as the program runs, and it would stop sooner than draw a frame that
 broke it:
@@ -82,6 +82,9 @@ These are only tested:
 - The search for the supports that hold the beam comes to an end.
 - The leftmost place is named if several tie.
 - Reading the description, the command line and the summary.
+- The step that's chosen if none is given is short enough to find the worst bending. The proofs only
+  speak of the bending in the frames, and not between them.
+- `--out` doesn't overwrite the description, and each walker takes `--time` to cross.
 - All of the drawing. The tests read the SVG back, for sample scenes and generated ones, and compare
   each picture with a separate model: the sag, the walkers, the forces and their arrows, the bending
   and its shading, the captions, the timeline, the toppling and the frozen frame. They don't run a
