@@ -30,6 +30,18 @@ test "a beam that tips isn't an error, and its animation ends there" with scenar
   })
 }
 
+test "a plank that balances after 5.5 m tips a millimetre later, whatever the step" with scenarios {
+  step = each("1 m", "6 m", "50 cm", "37 cm")
+  with_tool(() => {
+    input = "plank 6 m 1200 N\nsupport 0 m\nsupport 4 m\nwalker 800 N\nstep {step}"
+    expect run_command("-o a.svg", input: input).stderr == """
+      The plank tips to the right about the support at 4 m, after 5.501 m.
+      Worst bending until then: 1600 N·m hogging at 4 m, after 5.5 m.
+
+      """
+  })
+}
+
 test "--time sets the pace" with scenarios {
   with_tool(() => {
     // The walker crosses between the two pauses, which take a second each.
