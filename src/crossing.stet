@@ -19,13 +19,16 @@ pub fn cross(scene: Scene) -> Crossing {
     statics.cannot_stand(scene.beam, procession.loads_at(scene, tip.lead))
   }
 
+  claim is_first_tipping(scene, result.tip)
+
   // No frame is skipped, and only tipping ends the crossing early.
   claim follows(result, procession.leads(scene))
-  claim if result.tip is some(tip) { procession.tips_to(scene, tip.lead, tip.side) }
 
   // However long the step is, nobody walks on past a millimetre at which the beam would tip.
   claim every lead: Int {
-    if lead >= -1 and procession.tips_at(scene, lead) { stops_by(scene, result, lead) }
+    if lead >= -1 and procession.tips_at(scene, lead) {
+      every frame in result.frames { frame.lead < lead }
+    }
   }
 
   var frames = List<Frame>(), holding: Holding = contact.all_supports(scene.beam)
@@ -58,18 +61,38 @@ spec fn stands(scene: Scene, frame: Frame) -> Bool {
     and bending.is_peak(scene.beam, frame.loads, frame.rest.forces, frame.peak)
 }
 
-// Every frame comes before `lead`, and the tipping is shown less than a step after it.
-spec fn stops_by(scene: Scene, crossing: Crossing, lead: Int) -> Bool {
-  (every frame in crossing.frames { frame.lead < lead })
-    and crossing.tip is some(tip)
-    and tip.lead < lead + scene.step
+// The beam goes down on the side and at the millimetre that are named, and stands at every
+// millimetre of the walk before that. If none is named, it always stands.
+spec fn is_first_tipping(scene: Scene, tip: Tip?) -> Bool {
+  (if tip is some(named) {
+    named.lead >= -1 and procession.tips_to(scene, named.lead, named.side)
+  })
+    and every lead: Int {
+      if lead >= -1 and procession.tips_at(scene, lead) {
+        tip is some(named) and named.lead <= lead
+      }
+    }
 }
 
+// The frames are at `leads`. If the beam tips, the last is at the millimetre before that instead,
+// and none of the leads before that millimetre is left out.
 spec fn follows(crossing: Crossing, leads: [Int]) -> Bool {
-  count = crossing.frames.size
-  count <= leads.size
-    and (every i in 0..count { crossing.frames[i].lead == leads[i] })
-    and if crossing.tip is some(tip) { leads.get(count) == tip.lead } else { count == leads.size }
+  frames = crossing.frames
+  tip = crossing.tip
+    else return frames.size == leads.size and every i, frame in frames { frame.lead == leads[i] }
+
+  if frames.is_empty() { return tip.lead == -1 }
+  last = frames.size - 1
+  last < leads.size
+    and frames[last].lead == tip.lead - 1
+    and -1 <= frames[last].lead <= leads[last]
+    and every i in 0..last { frames[i].lead == leads[i] and leads[i] < frames[last].lead }
+}
+
+// Whether the beam tips, when, and to which side are the same for any two steps.
+pub proof fn tipping_ignores_the_step(scene: Scene, other: Scene) {
+  require scene.beam == other.beam, scene.walkers == other.walkers
+  claim cross(scene).tip == cross(other).tip
 }
 
 // Returns the number of the frame with the greatest bending, and the earliest if several tie.

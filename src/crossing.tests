@@ -82,7 +82,28 @@ test "a beam that tips under its own weight has no frames" {
 type Place = Int where 0 <= it <= 20
 type Step = Int where 1 <= it <= 50
 
-test "whatever the step, a beam that would tip at any millimetre tips" (
+// Tries every millimetre of the walk, by taking moments about the outermost supports.
+fn tip_by_hand(scene: Scene) -> Tip? {
+  beam = scene.beam
+  for lead in -1..=41 {
+    for (side, pivot, sign) in [
+      (Side.left, beam.supports[0].at, -1),
+      (Side.right, beam.supports[beam.supports.size - 1].at, 1),
+    ] {
+      var clockwise = beam.weight * (beam.length / 2 - pivot)
+      for walker in scene.walkers {
+        at = lead - walker.behind
+        if 0 <= at <= beam.length { clockwise += walker.weight * (at - pivot) }
+      }
+
+      if sign * clockwise > 0 { return Tip { lead, side } }
+    }
+  }
+
+  none
+}
+
+test "whatever the step, a beam tips at the first millimetre that it can't stand" (
   places: List<Place>,
   followers: List<(Place, u8)>,
   weight: u8,
@@ -94,10 +115,14 @@ test "whatever the step, a beam that would tip at any millimetre tips" (
   })
 
   scene = Scene { title: "", beam: plank(20, weight, supports), walkers, step }
-  var tips = false
-  for lead in -1..=41 {
-    if statics.tipping(scene.beam, procession.loads_at(scene, lead)) is not none { tips = true }
+  crossing = cross(scene)
+  expect crossing.tip == tip_by_hand(scene)
+
+  var leads = procession.leads(scene)
+  if crossing.tip is some(tip) {
+    leads.retain(lead => lead < tip.lead)
+    if tip.lead >= 0 { leads.push_unique(tip.lead - 1) }
   }
 
-  expect (cross(scene).tip is not none) == tips
+  expect crossing.frames.map(frame => frame.lead) == leads
 }
