@@ -3,7 +3,7 @@
 `span` makes an animated SVG of a plank or ladder that bends as a procession walks across it. It
 shows the exaggerated sag, the force at each support, the bending moment, the worst bending that
 each point has had so far, and when an end lifts off. It ends frozen on the worst moment, unless the
-beam tips first.
+beam tips first. Then it ends on the first whole millimetre at which the beam can't stand.
 
     stet release -o out/span
     out/span examples/painters.txt --out painters.svg
@@ -54,7 +54,8 @@ fractions, and are only rounded to be shown.
 These are proved in exact arithmetic, for any run that finishes. The proofs start from the scene as
 it was read, and stop at the numbers that are handed to the drawing.
 - There's a frame at every step while someone is on the beam, and on both sides of each stepping on
-  or off, in order, until the beam tips. There are no others.
+  or off, in order, until the beam tips. The millimetre before a tipping is the last frame. There
+  are no others.
 - A frame's loads are just the walkers who are on the beam, each at their own place.
 - In every frame, the support forces balance the beam and those walkers, as forces and as moments.
 - An unfastened support never pulls.
@@ -62,9 +63,9 @@ it was read, and stop at the numbers that are handed to the drawing.
   gap above it. That takes the beam's shape from Macaulay's formula, which is only tested.
 - The crossing only stops where no forces that the supports can give would hold the beam, and it
   names the side that goes down.
-- A long step can't jump over a tipping. If at any whole millimetre of the walk the load is centred
-  beyond an outermost support, with no other one fastened, then every frame comes before that, and
-  the tipping is shown less than a step after it.
+- The beam tips at the first whole millimetre of the walk at which the load is centred beyond an
+  outermost support, with no other one fastened. So whether it tips, when, and to which side don't
+  depend on the step.
 - A frame's greatest bending comes from its own loads and forces, and is the bending at the place
   that's named. No other place bends more, even between millimetres.
 - The frame that's chosen as the worst has the greatest bending of all, and is the earliest if tied.

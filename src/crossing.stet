@@ -10,7 +10,7 @@ import ./statics { Load, Side }
 pub data Frame { lead: Int, loads: List<Load>, rest: Rest, peak: Peak }
 pub data Tip { lead: Int, side: Side }
 
-// `tip` comes after the last of `frames`. There are no frames if the empty beam tips.
+// `tip` is a millimetre after the last of `frames`. There are no frames if the empty beam tips.
 pub data Crossing { frames: List<Frame>, tip: Tip? }
 
 pub fn cross(scene: Scene) -> Crossing {
@@ -31,25 +31,60 @@ pub fn cross(scene: Scene) -> Crossing {
     }
   }
 
+  var leads = procession.leads(scene)
+  tip = first_tipping(scene, leads)
+  if tip is some(Tip { lead, .. }) {
+    leads.truncate(leads.partition_point(each => each < lead - 1))
+    if lead >= 0 { leads.push(lead - 1) }
+  }
+
   var frames = List<Frame>(), holding: Holding = contact.all_supports(scene.beam)
-  leads = procession.leads(scene)
   for i, lead in leads {
     invariant frames.size == i and every j in 0..i { frames[j].lead == leads[j] }
 
     loads = procession.loads_at(scene, lead)
-    if statics.tipping(scene.beam, loads) is some(side) {
-      proof procession.no_tipping_is_missed(scene, leads, i)
-      return Crossing { frames, tip: Tip { lead, side } }
-    }
-
     rest = contact.settle(scene.beam, loads, holding)
     holding = copy rest.holding
     peak = bending.peak(scene.beam, loads, rest.forces)
     frames.push(Frame { lead, loads, rest, peak })
   }
 
+  Crossing { frames, tip }
+}
+
+fn tip_at(scene: Scene, lead: Int) -> Tip? {
+  side = try statics.tipping(scene.beam, procession.loads_at(scene, lead))
+  Tip { lead, side }
+}
+
+// Finds the first of `leads` at which the beam tips, and then closes in on the millimetre by
+// halving the way back to the one before.
+fn first_tipping(scene: Scene, leads: [Int]) -> Tip? {
+  proved require procession.covers_the_walk(scene, leads)
+  claim is_first_tipping(scene, result)
+
+  for i, lead in leads {
+    invariant every j in 0..i { not procession.tips_at(scene, leads[j]) }
+
+    var tip = tip_at(scene, lead) else continue
+    if i == 0 { return tip }
+    var standing = leads[i - 1]
+    proof procession.no_tipping_is_missed(scene, leads, i)
+    while standing + 1 < tip.lead {
+      invariant leads[i - 1] <= standing < tip.lead <= lead
+      invariant procession.tips_to(scene, tip.lead, tip.side)
+      invariant procession.stands_until(scene, standing)
+
+      middle = standing + (tip.lead - standing) / 2
+      proof procession.stands_between(scene, leads, i, standing, middle)
+      if tip_at(scene, middle) is some(earlier) { tip = earlier } else { standing = middle }
+    }
+
+    return tip
+  }
+
   proof procession.no_tipping_is_missed(scene, leads, leads.size)
-  Crossing { frames, tip: none }
+  none
 }
 
 // This is rules 1 to 3 of NOTES.md, and that the frame's peak is its own greatest bending.
@@ -90,9 +125,20 @@ spec fn follows(crossing: Crossing, leads: [Int]) -> Bool {
 }
 
 // Whether the beam tips, when, and to which side are the same for any two steps.
-pub proof fn tipping_ignores_the_step(scene: Scene, other: Scene) {
+pub proof fn tipping_ignores_the_step(scene: Scene, other: Scene, tip: Tip?, other_tip: Tip?) {
   require scene.beam == other.beam, scene.walkers == other.walkers
-  claim cross(scene).tip == cross(other).tip
+  require is_first_tipping(scene, tip), is_first_tipping(other, other_tip)
+  claim tip == other_tip
+
+  if tip is some(named) {
+    procession.tips_alike(scene, other, named.lead)
+    prove procession.tips_at(other, named.lead)
+  }
+
+  if other_tip is some(named) {
+    procession.tips_alike(scene, other, named.lead)
+    prove procession.tips_at(scene, named.lead)
+  }
 }
 
 // Returns the number of the frame with the greatest bending, and the earliest if several tie.

@@ -57,21 +57,27 @@ test "with no step given, the worst that's found is within a hundredth of the tr
   expect 0.99 * true_worst - 1e-9 <= found <= true_worst + 1e-9
 }
 
-test "the crossing stops at the first step past the point of balance" {
+test "the crossing stops at the first millimetre past the point of balance" {
   crossing = crossing_of("plank 4 m 600 N; support 0 m; support 3 m; walker 1200 N; step 10 cm")
-  expect crossing.tip == Tip { lead: 3600, side: :right }
+  expect crossing.tip == Tip { lead: 3501, side: :right }
   expect crossing.frames.last()?.lead == 3500
 }
 
 test "a long step doesn't jump over the end of an overhang" {
   crossing = crossing_of("plank 4 m 600 N; support 0 m; support 3 m; walker 601 N; step 3 m")
-  expect crossing.tip == Tip { lead: 4000, side: :right }
+  expect crossing.tip == Tip { lead: 3999, side: :right }
 }
 
 test "a walker who steps on within a millimetre of the point of balance holds the beam down" {
-  (spacing, tips_after) = each(("3.501 m", 7100), ("3.502 m", 3501))
+  (spacing, tips_after) = each(("3.501 m", 7002), ("3.502 m", 3501))
   lines = "plank 4 m 600 N; support 0 m; support 3 m; step 10 cm; walker 1200 N"
   expect crossing_of("{lines}; spacing {spacing}; walker 1200 N").tip?.lead == tips_after
+}
+
+test "the millimetre before a tipping is the last frame, and isn't repeated" {
+  (step, leads) = each(("2 m", [-1, 0, 2000, 3500]), ("1.75 m", [-1, 0, 1750, 3500]))
+  crossing = crossing_of("plank 4 m 600 N; support 0 m; support 3 m; walker 1200 N; step {step}")
+  expect crossing.frames.map(frame => frame.lead) == leads
 }
 
 test "a beam that tips under its own weight has no frames" {

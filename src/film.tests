@@ -57,7 +57,7 @@ test "a tipping ends the film there, with no support forces" {
   lines = "plank 4 m 600 N; support 0 m; support 3 m; walker 1200 N; step 10 cm"
   expect svg_of(lines).contains("Walked 3.500 m") and not svg_of(lines).contains("Walked 3.600 m")
   ending = ending_of(lines)
-  expect ending.contains("The plank tips to the right about the support at 3 m, after 3.6 m.")
+  expect ending.contains("The plank tips to the right about the support at 3 m, after 3.501 m.")
   expect ending.contains("Worst bending until then") and not ending.contains("push")
 }
 
@@ -227,7 +227,7 @@ test "the toppling is played after the last frame, and before the ending" {
     now = set.number("end")
   }
 
-  expect now == 5200.0 and seen.ending.only("set ").number("end") == now
+  expect now == 5100.0 and seen.ending.only("set ").number("end") == now
 }
 
 // Returns how many milliseconds of the film show the walker numbered `index` on the beam.

@@ -22,7 +22,7 @@ test "the SVG is printed or saved, and the summary goes to standard error" with 
 
 test "a beam that tips isn't an error, and its animation ends there" with scenarios {
   with_tool(() => {
-    verdict = "The plank tips to the right about the support at 3 m, after 3.6 m."
+    verdict = "The plank tips to the right about the support at 3 m, after 3.501 m."
     printed =
       run_command("", input: "plank 4 m 600 N\nsupport 0 m\nsupport 3 m\nwalker 1200 N\nstep 60 cm")
     expect printed.exit_code == 0 and printed.stderr.starts_with(verdict)

@@ -21,10 +21,32 @@ test "each end's first lift-off is reported, in order" {
 
 test "a tipping is reported with the worst bending before it" {
   expect summary_of("ladder 4 m 600 N; support 0 m; support 3 m; walker 1200 N; step 50 cm") == [
-    "The ladder tips to the right about the support at 3 m, after 4 m.",
+    "The ladder tips to the right about the support at 3 m, after 3.501 m.",
     "Worst bending until then: 1031 N·m sagging at 1.5 m, after 1.5 m.",
   ]
 }
+
+test "the millimetre before a tipping counts for the lift-offs and the worst bending" {
+  supports = "support 0 m; support 2 m; support 4 m"
+  expect summary_of("plank 6 m 1200 N; {supports}; walker 800 N; step 6 m") == [
+    "The plank lifts off the support at 2 m, first after 5.5 m.",
+    "The plank tips to the right about the support at 4 m, after 5.501 m.",
+    "Worst bending until then: 1600 N·m hogging at 4 m, after 5.5 m.",
+  ]
+}
+
+test "a tipping is given by how far the leader has walked, even when a follower causes it" {
+  walkers = "walker 55 kg Ada; spacing 2 m; walker 85 kg Ben"
+  expect summary_of("ladder 5 m 20 kg; support 0.2 m; support 3.8 m; {walkers}") == [
+    "The ladder tips to the right about the support at 3.8 m, after 6.106 m.",
+    "Worst bending until then: 804 N·m sagging at 1.6 m, after 3.6 m.",
+  ]
+}
+
+expect summary_of("plank 3.9 m 18 kg; support 0.5 m; support 3.4 m; walker 90 kg") == [
+  "The plank tips to the left about the support at 0.5 m, after 0 m.",
+  "Worst bending until then: 41.9 N·m sagging at 1.95 m, before anyone steps on.",
+]
 
 expect summary_of("plank 4 m 10 N; support 3 m; support 4 m; walker 600 N")
   == ["The plank tips to the left about the support at 3 m, before anyone steps on."]

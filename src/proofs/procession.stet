@@ -3,64 +3,79 @@
 // the right in the later.
 part of procession
 
+pub spec fn stands_until(scene: Scene, last: Int) -> Bool {
+  every lead: Int {
+    if -1 <= lead <= last { not tips_at(scene, lead) }
+  }
+}
+
 // If the beam stands in the first `count` frames, it stands at every millimetre up to the last of
-// them. If it tips after that, there's another frame less than a step later.
+// them. If those are all the frames, it never tips.
 pub proof fn no_tipping_is_missed(scene: Scene, leads: [Int], count: Int) {
-  require covers_the_walk(scene, leads), 0 <= count <= leads.size
+  require covers_the_walk(scene, leads), 0 < count <= leads.size
   require every i in 0..count { not tips_at(scene, leads[i]) }
   claim every lead: Int {
-    if lead >= -1 and tips_at(scene, lead) {
-      (every i in 0..count { leads[i] < lead })
-        and count < leads.size
-        and leads[count] < lead + scene.step
-    }
+    if lead >= -1 and tips_at(scene, lead) { leads[count - 1] < lead and count < leads.size }
   } by {
     tipping_is_seen(scene, leads, count, lead)
   }
 }
 
 proof fn tipping_is_seen(scene: Scene, leads: [Int], count: Int, lead: Int) {
-  require covers_the_walk(scene, leads), 0 <= count <= leads.size
+  require covers_the_walk(scene, leads), 0 < count <= leads.size
   require every i in 0..count { not tips_at(scene, leads[i]) }
   require -1 <= lead <= Int.max_value(), tips_at(scene, lead)
-  claim every i in 0..count { leads[i] < lead }
-  claim count < leads.size and leads[count] < lead + scene.step
+  claim leads[count - 1] < lead and count < leads.size
 
-  prove every i in 0..leads.size {
-    every j in i + 1..leads.size { leads[i] < leads[j] }
-  }
-
+  leads_increase(leads)
   if leads.find_where(each => each >= lead) is some(next) {
     if leads[next] > lead {
-      (before, after) = (leads[next - 1], leads[next])
-      prove every each in leads { each <= before or each >= after }
-
-      // Nobody steps on or off between the two frames.
-      prove every walker in scene.walkers {
-        is_on_beam(scene, walker, before) == is_on_beam(scene, walker, lead)
-          and is_on_beam(scene, walker, after) == is_on_beam(scene, walker, lead)
-      }
-
-      load_moves_right(scene, before, lead)
-      load_moves_right(scene, lead, after)
-
-      // If the beam was empty it would have tipped already, so the next step has a frame.
-      if next == count {
-        if scene.walkers.first_where(walker => is_on_beam(scene, walker, lead)) is some(walker) {
-          steps = before / scene.step + 1
-          prove before < steps * scene.step <= before + scene.step
-          prove has_each_step(scene, walker, leads)
-          prove 0 <= steps <= lead
-          prove if steps * scene.step < after { is_on_beam(scene, walker, steps * scene.step) }
-          prove after <= steps * scene.step
-        }
-      }
+      tipping_shows(scene, leads, next, leads[next - 1], lead, leads[next])
     }
   } else {
     // After the last frame the beam is empty, as it was in the first.
     beam_is_empty(scene, -1)
     prove every walker in scene.walkers { not is_on_beam(scene, walker, lead) }
     beam_is_empty(scene, lead)
+  }
+}
+
+// On the way to the frame numbered `next`, a beam that stands at `after` has stood since `before`.
+pub proof fn stands_between(scene: Scene, leads: [Int], next: Int, before: Int, after: Int) {
+  require covers_the_walk(scene, leads), 0 < next < leads.size
+  require -1 <= before,
+    leads[next - 1] <= before < after <= leads[next],
+    stands_until(scene, before)
+  claim every lead: Int {
+    if before < lead < after and tips_at(scene, lead) { tips_at(scene, after) }
+  } by {
+    tipping_shows(scene, leads, next, before, lead, after)
+  }
+}
+
+// Between two frames in a row, a tipping at `lead` shows at `before` or at `after` as well.
+proof fn tipping_shows(scene: Scene, leads: [Int], next: Int, before: Int, lead: Int, after: Int) {
+  require covers_the_walk(scene, leads), 0 < next < leads.size
+  require leads[next - 1] <= before < lead < after <= leads[next], tips_at(scene, lead)
+  claim tips_at(scene, before) or tips_at(scene, after)
+
+  leads_increase(leads)
+  prove every each in leads { each <= before or each >= after }
+
+  // Nobody steps on or off between the two frames.
+  prove every walker in scene.walkers {
+    is_on_beam(scene, walker, before) == is_on_beam(scene, walker, lead)
+      and is_on_beam(scene, walker, after) == is_on_beam(scene, walker, lead)
+  }
+
+  load_moves_right(scene, before, lead)
+  load_moves_right(scene, lead, after)
+}
+
+proof fn leads_increase(leads: [Int]) {
+  require every i in 1..leads.size { leads[i - 1] < leads[i] }
+  claim every i in 0..leads.size {
+    every j in i + 1..leads.size { leads[i] < leads[j] }
   }
 }
 
@@ -77,4 +92,13 @@ proof fn load_moves_right(scene: Scene, earlier: Int, later: Int) {
 proof fn beam_is_empty(scene: Scene, lead: Int) {
   require every walker in scene.walkers { not is_on_beam(scene, walker, lead) }
   claim weight_on_beam(scene, lead) == 0 and moment_on_beam(scene, lead) == 0
+}
+
+pub proof fn tips_alike(scene: Scene, other: Scene, lead: Int) {
+  require scene.beam == other.beam, scene.walkers == other.walkers
+  claim every side: Side { tips_to(scene, lead, side) == tips_to(other, lead, side) }
+  claim not (tips_to(scene, lead, :left) and tips_to(scene, lead, :right))
+
+  prove weight_on_beam(scene, lead) == weight_on_beam(other, lead)
+  prove moment_on_beam(scene, lead) == moment_on_beam(other, lead)
 }
