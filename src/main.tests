@@ -99,3 +99,22 @@ test "a mistake in the description exits with 1, and a missing file with 2" with
       == CommandResult { exit_code: 2, stderr: "span: \"x\": no such file or folder\n" }
   })
 }
+
+test "a film of more than 20000 frames is refused, even if the beam tips at once" with scenarios {
+  rest = "20 kg\nsupport 5 m\nsupport 15 m\nwalker 90 kg\nstep 1 mm\n"
+  with_tool(() => {
+    expect run_command("-o a.svg", input: "plank 19.997 m {rest}").stderr == """
+      The plank tips to the left about the support at 5 m, after 0 m.
+      Worst bending until then: 123 N·m hogging at 5 m, before anyone steps on.
+
+      """
+    saved = read_file("a.svg")
+    expect run_command(each("", "-o a.svg", "-o new.svg"), input: "plank 19.998 m {rest}")
+      == CommandResult {
+        exit_code: 1,
+        stderr: "span: the walk has more than 20000 frames: check the units, or give a longer step\n",
+      }
+
+    expect read_file("a.svg") == saved and read_file("new.svg") is none
+  })
+}
