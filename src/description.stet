@@ -1,5 +1,6 @@
 // Reads the lecturer's description of a scene. README.md gives the format.
 import decimal
+import ./procession
 import ./scene { Beam, Kind, Micronewtons, Millimetres, Scene, Support, Walker }
 
 pub table Problem  | message: Str {
@@ -185,6 +186,8 @@ fn Draft.finish(self) -> Scene {
 }
 
 pub fn parse(text: Str) -> Scene {
+  claim if succeeds { procession.leads(result).size <= 20_000 }
+
   var draft = Draft {}
   for index, line in text.trim_prefix("\u{feff}").lines() {
     words = line.words().list()

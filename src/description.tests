@@ -104,6 +104,26 @@ expect parse(smallest + "spacing 9223372036854775807 mm\nwalker 1 N") fails Mist
   problem: :too_large,
 }
 
+type Step = Int where 1 <= it <= 7
+type Spacing = Int where 0 <= it <= 200_000
+
+// This halves its way to the length at which the frames pass the limit, and checks each on the way.
+test "a scene is refused just when its whole walk has more than 20000 frames" (
+  step: Step,
+  spacings: [Spacing; 3],
+) {
+  var rest = "0 N\nsupport 0 mm\nsupport 1 mm\nwalker 1 N\n"
+  for spacing in spacings { rest.add("spacing {spacing} mm\nwalker 1 N\n") }
+  var accepted = 1, refused = 20_000 * step
+  while accepted + 1 < refused {
+    length = (accepted + refused) / 2
+    text = "plank {length} mm {rest}"
+    is_too_long = procession.leads(Scene { ..parse("{text}step 1000 m"), step }).size > 20_000
+    expect (mistake_in("{text}step {step} mm") is not none) == is_too_long
+    if is_too_long { refused = length } else { accepted = length }
+  }
+}
+
 test "a damaged description is read or refused, and never panics" (position: u8, byte: u8) {
   var bytes = copy (smallest + "spacing 1 m\nwalker 9 N Bo\nstep 5 cm").bytes
   bytes[Int(position) % bytes.size] = byte
