@@ -1,9 +1,7 @@
 # Notes
 
 ## Open questions about the spec
-- **Should a scene with very many frames be refused?** Here there's no limit, and the whole film is
-  made in memory. A 10 m plank with a 1 mm step takes 150 MB and makes a file of 46 MB, and both
-  grow with the frames.
+None.
 
 ## Rules that must always hold
 1. In every frame the support forces balance the loads, both as forces and as moments.
@@ -16,6 +14,7 @@
    at every whole millimetre before the one that's named, and can't stand at that one.
 6. The worst bending shown at a point is the worst that the point has had in any frame so far.
 7. Whether the beam tips, when, and to which side never depend on the step.
+8. A refused scene leaves every file as it was.
 
 ## Other rules
 - A run that tips ends on the tipping, and the last picture is the beam going over. It has no support
@@ -46,5 +45,7 @@
   in the last figure. One below a millionth is shown as ≈0.
 - In a crowd of walkers or supports, a label that has no room is left out.
 - Every frame is in the file, at about 5 kB each, or 20 to 70 kB on dozens of spans. So a very
-  short step makes a very large file.
+  short step makes a very large file, even within the limit on frames.
+- A scene with too many frames is refused within a second, however many it has, and no SVG is
+  printed. Any other mistake in the description is reported first.
 - `--out` is refused if it names the description, or an exact copy of it, however that was read.

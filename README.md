@@ -45,6 +45,11 @@ be written. A beam that tips isn't an error.
 Lengths are in `m`, `cm` or `mm`, to the millimetre. Weights are in `kg` (to the gram, with gravity
 at 9.81 m/s²), `N` or `kN`. Put a space before the unit.
 
+A scene may have up to 20000 frames. One with more is refused as a mistake in the description, and
+needs a longer step. They're counted over the whole walk, as if the beam never tipped: one for each
+step with someone on the beam, and one on each side of every stepping on or off that isn't counted
+already.
+
 The beam is level, uniform and elastic, the supports are rigid, and the walkers don't bounce. Forces
 and bending don't then depend on the stiffness, so none is asked for. They're solved in exact
 fractions, and are only rounded to be shown.
@@ -56,6 +61,8 @@ it was read, and stop at the numbers that are handed to the drawing.
 - There's a frame at every step while someone is on the beam, and on both sides of each stepping on
   or off, in order, until the beam tips. The millimetre before a tipping is the last frame. There
   are no others.
+- A description is only accepted if its whole walk has 20000 frames or fewer, and the quick count
+  that refuses one never overstates them.
 - A frame's loads are just the walkers who are on the beam, each at their own place.
 - In every frame, the support forces balance the beam and those walkers, as forces and as moments.
 - An unfastened support never pulls.
@@ -85,6 +92,7 @@ These are only tested:
 - Reading the description, the command line and the summary.
 - The step that's chosen if none is given is short enough to find the worst bending. The proofs only
   speak of the bending in the frames, and not between them.
+- A scene with exactly 20000 frames is accepted. A refusal is quick, and leaves `--out` as it was.
 - `--out` doesn't overwrite the description, and each walker takes `--time` to cross.
 - All of the drawing. The tests read the SVG back, for sample scenes and generated ones, and compare
   each picture with a separate model: the sag, the walkers, the forces and their arrows, the bending

@@ -3,6 +3,8 @@ import decimal
 import ./procession
 import ./scene { Beam, Kind, Micronewtons, Millimetres, Scene, Support, Walker }
 
+const max_frames = 20_000
+
 pub table Problem  | message: Str {
   unknown_line     | "a line begins with title, plank, ladder, support, walker, spacing or step"
   bad_beam         | "expected a length and a weight, as in: plank 4 m 18 kg"
@@ -20,6 +22,7 @@ pub table Problem  | message: Str {
   no_beam          | "there's no plank or ladder"
   too_few_supports | "the beam needs at least two supports"
   no_walkers       | "there are no walkers"
+  too_many_frames  | "the walk has more than {max_frames} frames: check the units, or give a longer step"
 }
 
 // `line` is none if the mistake is something that's missing from the whole description.
@@ -177,12 +180,18 @@ fn Draft.finish(self) -> Scene {
   }
 
   beam = Beam { kind: given.kind, length: given.length, weight: given.weight, supports }
-  Scene {
+  whole = Scene {
     title: @title else "A load crosses the span",
     beam,
     walkers: @walkers,
     step: @step else default_step(beam),
   }
+
+  if procession.has_more_frames_than(whole, max_frames) {
+    fail Mistake { line: none, problem: :too_many_frames }
+  }
+
+  whole
 }
 
 pub fn parse(text: Str) -> Scene {

@@ -104,6 +104,17 @@ expect parse(smallest + "spacing 9223372036854775807 mm\nwalker 1 N") fails Mist
   problem: :too_large,
 }
 
+test "too many frames are refused with the default step too, and after any other mistake" {
+  queue = smallest + "spacing 5 m\n" + "walker 70 kg\n".repeat(300)
+  expect mistake_in(queue) == Mistake { line: none, problem: :too_many_frames }
+  expect mistake_in(queue + "step 1 m") is none
+  expect mistake_in(queue + "support 5 m")?.problem == :support_off_beam
+}
+
+test "the gap between two walkers has no frames, so it doesn't count toward the limit" {
+  expect mistake_in(smallest + "step 1 mm\nspacing 4000 m\nwalker 70 kg") is none
+}
+
 type Step = Int where 1 <= it <= 7
 type Spacing = Int where 0 <= it <= 200_000
 

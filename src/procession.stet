@@ -62,7 +62,7 @@ pub fn leads(scene: Scene) -> List<Int> {
     any walker in scene.walkers { is_frame_of(scene, walker, lead) }
   }
 
-  var found = List<Int>(), next_step = 0
+  var found = List<Int>()
   for i, walker in scene.walkers {
     invariant every j in 0..i { has_stepping_on_and_off(scene, scene.walkers[j], found) }
     invariant every j in 0..i { has_each_step(scene, scene.walkers[j], found) }
@@ -70,22 +70,12 @@ pub fn leads(scene: Scene) -> List<Int> {
       any other in scene.walkers { is_frame_of(scene, other, lead) }
     }
 
-    invariant next_step
-      == if i == 0 {
-        0
-      } else {
-        (scene.walkers[i - 1].behind + scene.beam.length) / scene.step + 1
-      }
-
     on = walker.behind
     off = on + scene.beam.length
     found.extend([on - 1, on, off, off + 1])
-    last_step = off / scene.step
-    for step in max(next_step, on.ceil_div(scene.step))..last_step + 1 {
-      invariant every count in max(next_step, on.ceil_div(scene.step))..step {
-        found.has(count * scene.step)
-      }
-
+    (from, to) = steps_in_front(scene, i)
+    for step in from..to {
+      invariant every count in from..step { found.has(count * scene.step) }
       invariant every lead in found {
         any other in scene.walkers { is_frame_of(scene, other, lead) }
       }
@@ -96,14 +86,12 @@ pub fn leads(scene: Scene) -> List<Int> {
     // A step that was skipped here is one that the walker ahead was on the beam for.
     prove every count: Int {
       if is_on_beam(scene, walker, count * scene.step) {
-        on.ceil_div(scene.step) <= count <= last_step
-          and if count < next_step {
+        count < to
+          and if count < from {
             i > 0 and is_on_beam(scene, scene.walkers[i - 1], count * scene.step)
           }
       }
     }
-
-    next_step = last_step + 1
   }
 
   found.sort()
@@ -112,6 +100,53 @@ pub fn leads(scene: Scene) -> List<Int> {
   prove every lead in found { lead >= -1 }
   prove every i in 0..found.size { found[0] <= found[i] }
   found
+}
+
+// Returns the range of steps at which the walker numbered `index` is the foremost on the beam.
+fn steps_in_front(scene: Scene, index: Int) -> (Int, Int) {
+  on = scene.walkers[index].behind
+  ahead_is_off = if index == 0 {
+    0
+  } else {
+    scene.walkers[index - 1].behind + scene.beam.length + 1
+  }
+
+  (max(on, ahead_is_off).ceil_div(scene.step), (on + scene.beam.length) / scene.step + 1)
+}
+
+// This counts the steps before it lists any, so it's quick however many there are.
+pub fn has_more_frames_than(scene: Scene, limit: Int) -> Bool {
+  claim if leads(scene) returns all { result == (all.size > limit) }
+  claim if not result { leads(scene).size <= limit }
+
+  step_count(scene) > limit or leads(scene).size > limit
+}
+
+// Returns how many of the frames are at a multiple of the step, with someone on the beam.
+fn step_count(scene: Scene) -> Int {
+  claim every found: [Int] {
+    if covers_the_walk(scene, found) { result <= found.size }
+  }
+
+  var steps = 0
+  for i in 0..scene.walkers.size {
+    invariant every found: [Int] {
+      if covers_the_walk(scene, found) { steps <= frames_ahead(scene, found, i) }
+    }
+
+    (from, to) = steps_in_front(scene, i)
+    prove every found: [Int] {
+      if covers_the_walk(scene, found) {
+        frames_ahead(scene, found, i) + (to - from) <= frames_ahead(scene, found, i + 1)
+      }
+    } by {
+      walker_adds_frames(scene, found, i, from, to)
+    }
+
+    steps += to - from
+  }
+
+  steps
 }
 
 pub spec fn covers_the_walk(scene: Scene, leads: [Int]) -> Bool {

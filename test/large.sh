@@ -26,6 +26,41 @@ draw() {
 { beam 4 20 ''; walkers 3; echo 'step 2 mm'; } | draw
 { beam 200 0 fastened; walkers 1; echo 'step 50.5 m'; } | draw
 
+# Checks that the scene on standard input is refused at once, and that the last SVG is left alone.
+refuse() {
+  cat > scene.txt
+  before=$(cksum large.svg)
+  code=0
+  timeout 1 "$PROGRAM" scene.txt --out large.svg > printed 2> summary || code=$?
+  test "$code" = 1
+  grep -qF 'more than 20000 frames' summary
+  test ! -s printed
+  test "$(cksum large.svg)" = "$before"
+}
+
+refuse << 'END'
+plank 4000 m 60 kg
+support 0 m
+support 4000 m
+walker 80 kg
+step 5 mm
+END
+
+refuse << 'END'
+plank 9223372036854775806 mm 1 N
+support 0 m
+support 1 m
+walker 1 N
+step 1 mm
+END
+
+# No one of these walkers takes 20000 steps, but they take 95 million between them.
+{ beam 19 20 ''; printf 'step 1 mm\nspacing 20 m\n'; yes 'walker 1 N' | head -n 5000; } | refuse
+
+# This has exactly 20000 frames.
+printf 'plank 19.997 m 20 kg\nsupport 0 m\nsupport 19.997 m\nwalker 90 kg\nstep 1 mm\n' | draw
+test "$(grep -c '>Walked ' large.svg)" = 20000
+
 # These are the largest length and weights that can be read.
 draw << 'END'
 plank 9223372036854775806 mm 9223372036854.775807 N

@@ -102,3 +102,54 @@ pub proof fn tips_alike(scene: Scene, other: Scene, lead: Int) {
   prove weight_on_beam(scene, lead) == weight_on_beam(other, lead)
   prove moment_on_beam(scene, lead) == moment_on_beam(other, lead)
 }
+
+spec fn count_below(leads: [Int], end: Int) -> Int { leads.count(lead => lead < end) }
+
+spec fn steps_until_off(scene: Scene, index: Int) -> Int {
+  (scene.walkers[index].behind + scene.beam.length) / scene.step + 1
+}
+
+// Counts the leads that come before the first step at which `count` walkers have left the beam.
+spec fn frames_ahead(scene: Scene, leads: [Int], count: Int) -> Int {
+  claim 0 <= result <= leads.size
+
+  if not (0 < count <= scene.walkers.size) { return 0 }
+  count_below(leads, steps_until_off(scene, count - 1) * scene.step)
+}
+
+proof fn walker_adds_frames(scene: Scene, leads: [Int], index: Int, from: Int, to: Int) {
+  require covers_the_walk(scene, leads), 0 <= index < scene.walkers.size
+  require scene.walkers[index].behind <= from * scene.step,
+    from <= to,
+    to == steps_until_off(scene, index)
+  require if index > 0 { steps_until_off(scene, index - 1) <= from }
+  claim frames_ahead(scene, leads, index) + (to - from) <= frames_ahead(scene, leads, index + 1)
+
+  steps_are_counted(scene, leads, index, from, to)
+  if index > 0 {
+    count_grows(leads, steps_until_off(scene, index - 1) * scene.step, from * scene.step)
+  }
+}
+
+// Each step that a walker takes on the beam is a frame of its own.
+proof fn steps_are_counted(scene: Scene, leads: [Int], index: Int, from: Int, to: Int) {
+  require covers_the_walk(scene, leads), 0 <= index < scene.walkers.size
+  require scene.walkers[index].behind <= from * scene.step,
+    from <= to <= steps_until_off(scene, index)
+  claim count_below(leads, from * scene.step) + (to - from) <= count_below(leads, to * scene.step)
+  decreases to - from
+
+  if from < to {
+    steps_are_counted(scene, leads, index, from, to - 1)
+    prove has_each_step(scene, scene.walkers[index], leads)
+    prove is_on_beam(scene, scene.walkers[index], (to - 1) * scene.step)
+    count_grows(leads, (to - 1) * scene.step, to * scene.step)
+  }
+}
+
+proof fn count_grows(leads: [Int], low: Int, high: Int) {
+  require low <= high
+  claim count_below(leads, low) + Int(low < high and leads.has(low)) <= count_below(leads, high)
+
+  if leads.size > 0 { count_grows(leads[..leads.size - 1], low, high) }
+}
