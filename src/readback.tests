@@ -52,6 +52,57 @@ pub fn Picture.only(self, start: Str) -> Element {
 // Returns the beam's centre line.
 pub fn Picture.beam(self) -> List<Point> { @only("polyline id=").points() }
 
+pub data Area { left: F64, top: F64, right: F64, bottom: F64 }
+
+pub fn Area.meets(self, other: Area) -> Bool {
+  @left < other.right and other.left < @right and @top < other.bottom and other.top < @bottom
+}
+
+// This is Arial's, in thousandths of the font's size, and rounded up to the widest of each group.
+table advance(letter: Char) -> F64 {
+  ' ' or '.' or 'I' or 'f' or 'i' or 'j' or 'l' or 't' => 278.0
+  'm' or 'w' or 'M'      => 833.0
+  'W'                    => 944.0
+  'a'..='z' or '0'..='9' => 556.0
+  'A'..='Z'              => 778.0
+  else                   => 1015.0
+}
+
+pub data Tag { text: Text, area: Area }
+
+// A walker as they're drawn.
+pub data Figure { class: Text, feet: Point, head: Area, label: Tag? }
+
+pub fn Picture.figures(self) -> List<Figure> {
+  var figures = List<Figure>()
+  for i, group in @elements {
+    if not group.tag.starts_with("g class='walker ") { continue }
+    [x, y] = group.numbers("transform") else panic("a walker is moved into place")
+    size = @elements[i + 1].number("transform")
+    (circle, words) = (@elements[i + 4], @elements[i + 6])
+    (cx, cy, r) = (circle.number("cx"), circle.number("cy"), circle.number("r"))
+    head = Area {
+      left: x + size * (cx - r),
+      top: y + size * (cy - r),
+      right: x + size * (cx + r),
+      bottom: y + size * (cy + r),
+    }
+
+    // The font is 13 pixels, and its line reaches 12 above the baseline and 3 below.
+    var label: Tag? = none
+    if words.tag.starts_with("text ") {
+      half = words.text.char_list().sum(advance) * 13.0 / 2000.0
+      baseline = y + words.number("y")
+      area = Area { left: x - half, top: baseline - 12.0, right: x + half, bottom: baseline + 3.0 }
+      label = Tag { text: words.text, area }
+    }
+
+    figures.push(Figure { class: group.attribute("class"), feet: Point { x, y }, head, label })
+  }
+
+  figures
+}
+
 // Returns true if `drawn` is `exact`, rounded to a tenth of a pixel.
 pub fn are_near(drawn: [F64], exact: [F64]) -> Bool {
   drawn.size == exact.size

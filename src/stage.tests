@@ -193,3 +193,26 @@ test "a pull has its own colour, and the heavier walker is drawn larger" {
   expect frozen.only("text class='force push'").text == "3000 N"
   expect frozen.all("g transform='scale").map(body => body.number("transform")) == [0.8, 1.0]
 }
+
+// Expects each walker's label to be inside the picture, below its captions, and clear of the other
+// labels and of every head.
+fn expect_clear_labels(run: Run) {
+  for picture in run.seen.walk + run.seen.toppling + [run.seen.ending] {
+    captions = picture.all("text class='caption'") + picture.all("text class='verdict'")
+    figures = picture.figures()
+    areas = figures.filter_map(figure => figure.label?.area)
+    for i, area in areas {
+      expect not areas[..i].any(other => other.meets(area))
+      expect not figures.any(figure => figure.head.meets(area))
+      expect 0.0 <= area.left and area.right <= 960.0 and area.bottom <= 730.0
+      expect captions.all(caption => caption.number("y") + 4.0 <= area.top)
+    }
+  }
+}
+
+test "in a crowd on a sagging plank, every label can be read" {
+  names = ["Ada", "Ben", "Kit", "Dora", "Edmund", "Fay", "Gus", "Hattie", "Ivan", "Jo"]
+  walkers = List.filled_by(30, i => "walker 70 kg {names[i % 10]}").join("; ")
+  supports = "support 0 m; support 7 m; support 13 m; support 20 m"
+  expect_clear_labels(Run("plank 20 m 200 kg; {supports}; spacing 0.8 m; {walkers}"))
+}
