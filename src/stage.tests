@@ -211,8 +211,40 @@ fn expect_clear_labels(run: Run) {
 }
 
 test "in a crowd on a sagging plank, every label can be read" {
-  names = ["Ada", "Ben", "Kit", "Dora", "Edmund", "Fay", "Gus", "Hattie", "Ivan", "Jo"]
-  walkers = List.filled_by(30, i => "walker 70 kg {names[i % 10]}").join("; ")
+  queue = ["Ada", "Ben", "Kit", "Dora", "Edmund", "Fay", "Gus", "Hattie", "Ivan", "Jo"]
+  walkers = List.filled_by(30, i => "walker 70 kg {queue[i % 10]}").join("; ")
   supports = "support 0 m; support 7 m; support 13 m; support 20 m"
   expect_clear_labels(Run("plank 20 m 200 kg; {supports}; spacing 0.8 m; {walkers}"))
+}
+
+type Name = Int where 0 <= it <= 5
+type Kilograms = Int where 0 <= it <= 120
+type Decimetres = Int where 0 <= it <= 12
+
+const names: List<Text> = [
+  "",
+  "Jo",
+  "Edmund",
+  "WWWWWW",
+  "Wilhelmina Wemmick",
+  "Maximiliana Featherstonehaugh-Cholmondeley",
+]
+
+// The beams sag, lift an end, spring up, and topple to each side.
+test "in any crowd, the labels are clear of each other, of the heads and of the edges" (
+  crowd: [(Name, Kilograms, Decimetres); 9],
+) {
+  var lines = "plank 8 m 30 kg; step 1.3 m; " + each(
+    "support 0 m; support 8 m",
+    "support 0 m; support 1.5 m; support 3 m; support 8 m",
+    "support 0 m fastened; support 2 m fastened",
+    "support 0 m; support 4.2 m",
+    "support 1 m; support 8 m",
+  )
+
+  for (name, weight, spacing) in crowd {
+    lines.add("; spacing {100 * spacing} mm; walker {weight} kg {names[name]}")
+  }
+
+  expect_clear_labels(Run(lines))
 }
