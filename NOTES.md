@@ -15,6 +15,8 @@ None.
 6. The worst bending shown at a point is the worst that the point has had in any frame so far.
 7. Whether the beam tips, when, and to which side never depend on the step.
 8. A refused scene leaves every file as it was.
+9. In every picture, a walker's label is clear of the other labels and of every head, and wholly
+   inside the picture.
 
 ## Other rules
 - A run that tips ends on the tipping, and the last picture is the beam going over. It has no support
@@ -43,7 +45,8 @@ None.
   are positive, and are drawn downward.
 - Numbers are shown to three figures or the nearest whole unit, so a frame's forces may not add up
   in the last figure. One below a millionth is shown as ≈0.
-- In a crowd of walkers or supports, a label that has no room is left out.
+- In a crowd of walkers or supports, a label that has no room is left out. Walkers' labels are
+  stacked in up to four rows, and stay below the captions. Their width is a generous guess.
 - Every frame is in the file, at about 5 kB each, or 20 to 70 kB on dozens of spans. So a very
   short step makes a very large file, even within the limit on frames.
 - A scene with too many frames is refused within a second, however many it has, and no SVG is

@@ -98,3 +98,5 @@ These are only tested:
   each picture with a separate model: the sag, the walkers, the forces and their arrows, the bending
   and its shading, the captions, the timeline, the toppling and the frozen frame. They don't run a
   browser, so nothing checks the style sheet, or how a viewer plays the file.
+- Walkers' labels keep clear of each other, of the heads and of the picture's edges. The tests
+  measure them by Arial's widths.

@@ -39,6 +39,12 @@ pub fn points(beam: Beam, places: [Millimetres], ys: [F64]) -> Text {
 // A label that's centred on `x`.
 pub data Label { x: F64, width: F64 }
 
+pub fn Label.overlaps(self, other: Label) -> Bool {
+  (@x - other.x).abs() < (@width + other.width) / 2.0
+}
+
+pub fn Label.is_on_page(self) -> Bool { @width / 2.0 <= @x <= width - @width / 2.0 }
+
 // Gives each label, from left to right, the first of `rows` rows that has room for it, if any has.
 pub fn label_rows(labels: [Label], rows: Size) -> List<Int?> {
   var free_from = List.filled(rows, -F64.infinity()), chosen = List<Int?>()

@@ -18,6 +18,13 @@ const greatest_tilt = 60.0
 const longest_arrow = 38.0
 const onto_bank = 30.0   // This keeps a walker who's just off the beam from seeming to stand on it.
 const walker_colors = 6  // style.html has a class for each.
+const head_width = 20.0
+
+// These place the baseline of a walker's label.
+const label_above_feet = 80.0
+const label_spacing = 16.0
+const highest_label = 102.0  // Any higher, and it would touch the captions.
+const walker_label_rows = 4
 
 // The height of the beam at each of `places`, which is in pixels once it's scaled to be drawn.
 pub data Shape { places: List<Millimetres>, heights: List<F64> }
@@ -36,6 +43,7 @@ pub type Stage {
   heaviest: F64,
   support_rows: List<Int?>,
   walker_labels: List<Text>,
+  label_widths: List<F64>,
   walker_rows: List<Int?>,
 }
 
@@ -54,9 +62,10 @@ pub fn Stage.new(scene: Scene, frames: [Frame], shapes: [Shape]) -> Stage {
   support_spots =
     beam.supports.map(each => Label { x: canvas.x_of(beam, F64(each.at)), width: 84.0 })
   walker_labels = scene.walkers.map(walker => Text("{walker.name} {walker.weight_label}".trim()))
+  label_widths = walker_labels.map(label => width_of(label))
   walker_spots = List.filled_by(scene.walkers.size, i => Label {
     x: canvas.x_of(beam, F64(scene.walkers[i].behind)),
-    width: 7.5 * F64(unicode.display_width(walker_labels[i])) + 6.0,
+    width: label_widths[i],
   })
 
   Stage {
@@ -66,8 +75,15 @@ pub fn Stage.new(scene: Scene, frames: [Frame], shapes: [Shape]) -> Stage {
     heaviest,
     support_rows: canvas.label_rows(support_spots, 3),
     walker_labels,
-    walker_rows: canvas.label_rows(walker_spots, 3),
+    label_widths,
+    walker_rows: canvas.label_rows(walker_spots, walker_label_rows),
   }
+}
+
+// This is a generous guess, which takes a capital, an m, a w or anything unusual to be very wide.
+fn width_of(label: Str) -> F64 {
+  wide = label.char_list().count(c => c is 'm' | 'w' or c is not 'a'..='z' | '0'..='9' | ' ' | '.')
+  7.5 * F64(unicode.display_width(label)) + 6.0 * F64(wide)
 }
 
 // Returns what never moves: the ground, a bank at each end, the supports and the unbent beam's
@@ -166,9 +182,12 @@ fn Stage.beam(self, shape: Shape, id: Int) -> Html {
   "<defs><polyline id='b{id}' points='{line}'/></defs>{strokes}{bolts}"
 }
 
+// Where the feet of the walker numbered `index` are, in one picture.
+data Stance { index: Int, x: F64, y: F64 }
+
 // Draws the walkers who are on the beam or in sight on a bank.
 fn Stage.walkers(self, lead: Int, shape: Shape) -> List<Html> {
-  var figures = List<Html>()
+  var stances = List<Stance>()
   for i, walker in @scene.walkers {
     place = F64(lead) - F64(walker.behind)
     shift = if place < 0.0 {
@@ -183,14 +202,43 @@ fn Stage.walkers(self, lead: Int, shape: Shape) -> List<Html> {
     if not (-40.0 < x < canvas.width + 40.0) { continue }
     station = shape.places.find_where(each => each == lead - walker.behind)
     y = if station is some(on_beam) { deck - shape.heights[on_beam] } else { deck }
-    figures.push(@walker(i, x, y))
+    stances.push(Stance { index: i, x, y })
   }
 
-  figures
+  baselines = @label_baselines(stances)
+  List.filled_by(stances.size, i => @walker(stances[i], baselines[i]))
 }
 
-// Draws a figure whose feet are at `x` and `y`. Its stride follows from where it is.
-fn Stage.walker(self, index: Int, x: F64, y: F64) -> Html {
+// A head or a label, and the lowest baseline at which another label clears it.
+data Obstacle { across: Label, clear_at: F64 }
+
+// Sets each label down on the heads and labels that are under it, unless it would then be too high
+// or stick out of the picture. Going row by row keeps them in the same order in every picture.
+fn Stage.label_baselines(self, stances: [Stance]) -> List<F64?> {
+  var baselines: List<F64?> = stances.map(_ => none)
+  var obstacles = stances.map(stance => Obstacle {
+    across: Label { x: stance.x, width: head_width },
+    clear_at: stance.y - label_above_feet,
+  })
+
+  for row in 0..walker_label_rows {
+    for i, stance in stances {
+      if @walker_rows[stance.index] != row { continue }
+      label = Label { x: stance.x, width: @label_widths[stance.index] }
+      under = obstacles.filter(each => each.across.overlaps(label))
+      baseline = under.map(each => each.clear_at).min() else panic("its own head is under it")
+      if baseline < highest_label or not label.is_on_page() { continue }
+      baselines[i] = baseline
+      obstacles.push(Obstacle { across: label, clear_at: baseline - label_spacing })
+    }
+  }
+
+  baselines
+}
+
+// Draws a figure, whose stride follows from where it is. `baseline` is its label's, if it has room.
+fn Stage.walker(self, stance: Stance, baseline: F64?) -> Html {
+  Stance { index, x, y } = stance
   size = 0.6 + F64(@scene.walkers[index].weight) * canvas.scale_for(@heaviest, 0.4)
   swing = (x / 17.0 + F64(index)).sin()
   foot = 12.0 * swing
@@ -198,8 +246,8 @@ fn Stage.walker(self, index: Int, x: F64, y: F64) -> Html {
   legs = "M{px(foot)} -2L{px(foot / 2.0 + 2.0)} -15L0 -29L{px(2.0 - foot / 2.0)} -15L{px(-foot)} -2"
   arms = "M{px(hand + 2.0)} -31L1 -50L{px(2.0 - hand)} -31"
   var label: Html = ""
-  if @walker_rows[index] is some(row) {
-    label = "<text y='{-80 - 15 * row}'>{@walker_labels[index]}</text>"
+  if baseline is some(label_y) {
+    label = "<text y='{px(label_y - y)}'>{@walker_labels[index]}</text>"
   }
 
   """

@@ -5,6 +5,10 @@ import ./readback { Element, Picture, Point, are_near, y_at }
 
 const slices = 400
 
+const painters: Str = embed "../examples/painters.txt"
+const overhang: Str = embed "../examples/overhang.txt"
+const diving_board: Str = embed "../examples/diving-board.txt"
+
 // Returns the heights at even places, up to their scale, by adding up the curvature. The beam is
 // then tilted so that the outermost supports that it rests on are level.
 fn bent(run: Run, index: Int) -> List<Point> {
@@ -44,18 +48,20 @@ fn expect_sag(run: Run) {
 // Expects each walker who's on the beam to be standing at their place, and the rest to be on a
 // bank.
 fn expect_walkers(run: Run, picture: Picture, lead: Int) {
-  figures = picture.all("g class='walker ")
-  labels = picture.all("text y=")
+  figures = picture.figures()
   line = picture.beam()
   for i, walker in run.scene.walkers {
     at = lead - walker.behind
     is_on_beam = 0 <= at <= run.scene.beam.length
-    drawn = figures.find_where(figure => figure.attribute("class") == "walker w{i}")
+    drawn = figures.first_where(figure => figure.class == "walker w{i}")
     x_if_level = run.x_of(F64(at))
     expect drawn is not none or not (0.0 <= x_if_level <= 960.0)
-    index = drawn else continue
-    expect labels[index].text == "{walker.name} {walker.weight_label}"
-    [x, y] = figures[index].numbers("transform") else panic("a walker is moved into place")
+    figure = drawn else continue
+    Point { x, y } = figure.feet
+
+    // These labels are short and few, so one only lacks room at the edge of the picture.
+    expect figure.label?.text == "{walker.name} {walker.weight_label}"
+      or (figure.label is none and not (40.0 <= x <= 920.0))
     if is_on_beam {
       expect x.is_near(x_if_level, 0.06) and y.is_near(y_at(line, x) - 5.0, 0.11)
     } else {
@@ -214,7 +220,20 @@ test "in a crowd on a sagging plank, every label can be read" {
   queue = ["Ada", "Ben", "Kit", "Dora", "Edmund", "Fay", "Gus", "Hattie", "Ivan", "Jo"]
   walkers = List.filled_by(30, i => "walker 70 kg {queue[i % 10]}").join("; ")
   supports = "support 0 m; support 7 m; support 13 m; support 20 m"
-  expect_clear_labels(Run("plank 20 m 200 kg; {supports}; spacing 0.8 m; {walkers}"))
+  run = Run("plank 20 m 200 kg; {supports}; spacing 0.8 m; {walkers}")
+  expect_clear_labels(run)
+  labels = run.seen.ending.figures().filter_map(figure => figure.label?.text)
+  expect labels.has("Fay 70 kg") and labels.has("Edmund 70 kg") and labels.size >= 15
+}
+
+test "everyone on the beam in the three examples keeps their label" {
+  run = Run(each(painters, overhang, diving_board))
+  expect_clear_labels(run)
+  for picture in run.seen.walk + run.seen.toppling + [run.seen.ending] {
+    for figure in picture.figures() {
+      expect figure.label is not none or not (run.seen.left <= figure.feet.x <= run.seen.right)
+    }
+  }
 }
 
 type Name = Int where 0 <= it <= 5
