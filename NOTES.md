@@ -47,6 +47,7 @@ None.
   in the last figure. One below a millionth is shown as ≈0.
 - In a crowd of walkers or supports, a label that has no room is left out. Walkers' labels are
   stacked in up to four rows, and stay below the captions. Their width is a generous guess.
+- The timeline has no "middle lifted" lane when there are only two supports.
 - Every frame is in the file, at about 5 kB each, or 20 to 70 kB on dozens of spans. So a very
   short step makes a very large file, even within the limit on frames.
 - A scene with too many frames is refused within a second, however many it has, and no SVG is

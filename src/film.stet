@@ -58,7 +58,7 @@ fn Film.new(scene: Scene, frames: [Frame], tip: Tip?) -> Film {
     stage: Stage(scene, frames, shapes),
     shapes,
     diagram: Diagram(scene.beam, frames),
-    timeline: Timeline { end },
+    timeline: Timeline(scene.beam, end),
   }
 }
 

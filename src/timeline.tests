@@ -2,8 +2,9 @@ import ./description
 import ./model { Run, Sketch }
 
 fn stretches_of(lines: Str) -> List<List<(Int, Int)>> {
-  frames = crossing.cross(description.parse(lines.replace("; ", "\n"))).frames
-  strip = Timeline { end: frames[frames.size - 1].lead }
+  scene = description.parse(lines.replace("; ", "\n"))
+  frames = crossing.cross(scene).frames
+  strip = Timeline(scene.beam, frames[frames.size - 1].lead)
   Lane.all.map(lane => strip.stretches(frames, lane))
 }
 
@@ -21,6 +22,14 @@ test "a middle support has its own lane" {
   expect stretches_of(
     "plank 5 m 0 N; support 0 m fastened; support 2 m; support 4 m fastened; walker 9 N"
   ) == [[], [(4050, 5001)], []]
+}
+
+test "with only two supports there's no middle lane, and no gap where it would be" {
+  backdrop = Run("plank 4 m 0 N; support 0 m; support 4 m; walker 9 N; step 2 m").seen.backdrop
+  lanes = backdrop.elements.filter(each => each.text.ends_with(" lifted"))
+  expect lanes.map(lane => "{lane.text} at {lane.number("y")}")
+    == ["left end lifted at 678", "right end lifted at 691"]
+  expect backdrop.only("rect class='track'").number("height") == 26.0
 }
 
 // This reads the strip back from the SVG. It runs from a millimetre before the leader steps on.
@@ -44,8 +53,9 @@ fn expect_strip(run: Run) {
       ("middle lifted", lifted[1..lifted.size - 1].has(true)),
       ("right end lifted", lifted[lifted.size - 1]),
     ] {
-      name =
-        run.seen.backdrop.elements.first_where(each => each.text == label) else panic("{label}")
+      found = run.seen.backdrop.elements.first_where(each => each.text == label)
+      expect (found is none) == (label == "middle lifted" and lifted.size == 2)
+      name = found else continue
       expect is_lifted == bars.any(bar => {
         bar.number("y") + 8.0 == name.number("y")
           and 0.0 < (x + next) / 2.0 - bar.number("x") < bar.number("width")
