@@ -130,15 +130,7 @@ pub proof fn tipping_ignores_the_step(scene: Scene, other: Scene, tip: Tip?, oth
   require is_first_tipping(scene, tip), is_first_tipping(other, other_tip)
   claim tip == other_tip
 
-  if tip is some(named) {
-    procession.tips_alike(scene, other, named.lead)
-    prove procession.tips_at(other, named.lead)
-  }
-
-  if other_tip is some(named) {
-    procession.tips_alike(scene, other, named.lead)
-    prove procession.tips_at(scene, named.lead)
-  }
+  if tip is some(named) { procession.tips_alike(scene, other, named.lead) }
 }
 
 // Returns the number of the frame with the greatest bending, and the earliest if several tie.

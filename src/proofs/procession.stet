@@ -1,6 +1,6 @@
 // Why no tipping lies between two frames. Between them nobody steps on or off, so the load's centre
 // only moves to the right. A tipping to the left would then show in the earlier frame, and one to
-// the right in the later.
+// the right in the later. And why the walk has at least as many frames as `step_count` finds.
 part of procession
 
 pub spec fn stands_until(scene: Scene, last: Int) -> Bool {
@@ -27,7 +27,6 @@ proof fn tipping_is_seen(scene: Scene, leads: [Int], count: Int, lead: Int) {
   require -1 <= lead <= Int.max_value(), tips_at(scene, lead)
   claim leads[count - 1] < lead and count < leads.size
 
-  leads_increase(leads)
   if leads.find_where(each => each >= lead) is some(next) {
     if leads[next] > lead {
       tipping_shows(scene, leads, next, leads[next - 1], lead, leads[next])
@@ -35,7 +34,6 @@ proof fn tipping_is_seen(scene: Scene, leads: [Int], count: Int, lead: Int) {
   } else {
     // After the last frame the beam is empty, as it was in the first.
     beam_is_empty(scene, -1)
-    prove every walker in scene.walkers { not is_on_beam(scene, walker, lead) }
     beam_is_empty(scene, lead)
   }
 }
@@ -60,7 +58,6 @@ proof fn tipping_shows(scene: Scene, leads: [Int], next: Int, before: Int, lead:
   claim tips_at(scene, before) or tips_at(scene, after)
 
   leads_increase(leads)
-  prove every each in leads { each <= before or each >= after }
 
   // Nobody steps on or off between the two frames.
   prove every walker in scene.walkers {
@@ -105,6 +102,7 @@ pub proof fn tips_alike(scene: Scene, other: Scene, lead: Int) {
 
 spec fn count_below(leads: [Int], end: Int) -> Int { leads.count(lead => lead < end) }
 
+// This is the first step at which the walker numbered `index` has left the beam.
 spec fn steps_until_off(scene: Scene, index: Int) -> Int {
   (scene.walkers[index].behind + scene.beam.length) / scene.step + 1
 }
@@ -126,9 +124,6 @@ proof fn walker_adds_frames(scene: Scene, leads: [Int], index: Int, from: Int, t
   claim frames_ahead(scene, leads, index) + (to - from) <= frames_ahead(scene, leads, index + 1)
 
   steps_are_counted(scene, leads, index, from, to)
-  if index > 0 {
-    count_grows(leads, steps_until_off(scene, index - 1) * scene.step, from * scene.step)
-  }
 }
 
 // Each step that a walker takes on the beam is a frame of its own.
@@ -141,8 +136,6 @@ proof fn steps_are_counted(scene: Scene, leads: [Int], index: Int, from: Int, to
 
   if from < to {
     steps_are_counted(scene, leads, index, from, to - 1)
-    prove has_each_step(scene, scene.walkers[index], leads)
-    prove is_on_beam(scene, scene.walkers[index], (to - 1) * scene.step)
     count_grows(leads, (to - 1) * scene.step, to * scene.step)
   }
 }
