@@ -12,11 +12,16 @@ None.
    several tie.
 5. The animation stops where the beam tips, and never stops a beam that could stand. The beam stands
    at every whole millimetre before the one that's named, and can't stand at that one.
-6. The worst bending shown at a point is the worst that the point has had in any frame so far.
+6. The worst bending or shear shown at a point is the worst that the point has had in any frame so
+   far.
 7. Whether the beam tips, when, and to which side never depend on the step.
 8. A refused scene leaves every file as it was.
 9. In every picture, a walker's label is clear of the other labels and of every head, and wholly
-   inside the picture.
+   inside the picture. With `--shear`, no label overlaps another.
+10. Each figure in the table is one that the frame it names really has, and no frame has a worse one.
+11. In every frame, the bending changes between any two places by the area under the shear between
+    them, and no place has more shear than the worst that's named.
+12. Neither `--shear` nor `--table` changes the frames, the tipping or the frozen moment.
 
 ## Other rules
 - A run that tips ends on the tipping, and the last picture is the beam going over. It has no support
@@ -53,3 +58,10 @@ None.
 - A scene with too many frames is refused within a second, however many it has, and no SVG is
   printed. Any other mistake in the description is reported first.
 - `--out` is refused if it names the description, or an exact copy of it, however that was read.
+- A worst shear of 0 N still names its place, which is the left end of the empty beam.
+- The shear diagram is below the bending, and the timeline is below both. The worst shear is marked
+  on the positive side if its place has the same size both ways.
+- The shear's line runs through every value that a place has, so a walker over a support makes a
+  spike. Its shading is the worst in each column of pixels, drawn to within a pixel. That comes from
+  the frames alone, so a long step gives it teeth.
+- With `--table`, the summary only has the worst shear if `--shear` is given too.
