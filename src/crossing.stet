@@ -4,7 +4,8 @@ import ./contact { Rest }
 import ./elastic { Holding }
 import ./fraction
 import ./procession
-import ./scene { Scene }
+import ./scene { Beam, Scene }
+import ./shear
 import ./statics { Load, Side }
 
 pub data Frame { lead: Int, loads: List<Load>, rest: Rest, peak: Peak }
@@ -173,4 +174,19 @@ pub proof fn nothing_bends_more(scene: Scene, frames: [Frame], worst: Int) {
     (beam, limit) = (scene.beam, frames[worst].peak.moment)
     bending.limit_grows(beam, frame.loads, frame.rest.forces, beam.length, frame.peak.moment, limit)
   }
+}
+
+// The greatest shear of a crossing is in the frame numbered `index`.
+pub data WorstShear { index: Int, peak: shear.Peak }
+
+// Returns the earliest if several frames tie.
+pub fn worst_shear(beam: Beam, frames: [Frame]) -> WorstShear? {
+  var worst: WorstShear? = none
+  for index, frame in frames {
+    peak = shear.peak(beam, frame.loads, frame.rest.forces)
+    if worst is some(so_far) and not peak.force.exceeds_in_size(so_far.peak.force) { continue }
+    worst = WorstShear { index, peak }
+  }
+
+  worst
 }

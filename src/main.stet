@@ -1,4 +1,4 @@
-// span [FILE] [--out SVG] [--time DURATION]
+// span [FILE] [--out SVG] [--time DURATION] [--shear]
 //
 // Reads the description of a beam and its walkers, and writes an animated SVG of the crossing.
 import cli
@@ -17,6 +17,7 @@ data Options {
   file: cli.File?,
   out: cli.File?,           // save the SVG here, and don't print it
   time: CrossingTime = 6s,  // how long one walker takes to cross
+  shear: Bool,              // show the shear as well as the bending
 }
 
 Options is cli.Cli { file as "FILE", out as "-o --out SVG" }
@@ -55,7 +56,7 @@ fn run(options: Options) {
     fail Failure.write_failed("couldn't write the SVG: {e}")
   }
 
-  for line in wording.summary(scene, crossed) { io.print_error(line) }
+  for line in wording.summary(scene, crossed, options.shear) { io.print_error(line) }
 }
 
 fn report_error(exit_code: u8, message: Str) -> u8 {

@@ -118,3 +118,30 @@ test "a film of more than 20000 frames is refused, even if the beam tips at once
     expect read_file("a.svg") == saved and read_file("new.svg") is none
   })
 }
+
+test "--shear ends the summary with the worst shear" with scenarios {
+  with_tool(() => {
+    input = "plank 10 m 2 kN\nsupport 0 m\nsupport 10 m\nwalker 4 kN\nspacing 2 m\nwalker 6 kN\n"
+    expect run_command("--shear --out a.svg", input: input) == CommandResult {
+      stderr: """
+        Worst bending: 23644 N·m sagging at 4.6 m, after 6.6 m.
+        Worst shear: 10200 N at 0 m, after 2 m.
+
+        """,
+    }
+  })
+}
+
+test "after a tipping, --shear gives the worst until then" with scenarios {
+  with_tool(() => {
+    input = "plank 6 m 1200 N\nsupport 0 m\nsupport 4 m\nwalker 800 N\nstep 1 m\n"
+    expect run_command("--shear --out a.svg", input: input) == CommandResult {
+      stderr: """
+        The plank tips to the right about the support at 4 m, after 5.501 m.
+        Worst bending until then: 1600 N·m hogging at 4 m, after 5.5 m.
+        Worst shear until then: 1300 N at 4 m, after 4 m.
+
+        """,
+    }
+  })
+}

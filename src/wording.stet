@@ -3,6 +3,7 @@ import decimal
 import ./bending { Peak }
 import ./crossing { Crossing, Frame, Tip }
 import ./scene { Beam, Scene }
+import ./shear
 import ./statics
 
 // Rounds to three significant figures, but keeps every figure before the point.
@@ -58,8 +59,13 @@ pub fn worst(frame: Frame, has_tipped: Bool) -> Text {
   "{heading}: {moment(frame.peak)}, {when(frame.lead)}."
 }
 
+pub fn worst_shear(peak: shear.Peak, lead: Int, has_tipped: Bool) -> Text {
+  heading = if has_tipped { "Worst shear until then" } else { "Worst shear" }
+  "{heading}: {figure(shear.newtons(peak.force).abs())} N at {metres(peak.at)}, {when(lead)}."
+}
+
 // Returns a line for each support's first lift-off in the order they happen, and then how it ends.
-pub fn summary(scene: Scene, crossed: Crossing) -> List<Text> {
+pub fn summary(scene: Scene, crossed: Crossing, has_shear: Bool = false) -> List<Text> {
   var lines = List<Text>(), reported = Set<Int>()
   for frame in crossed.frames {
     for index, is_lifted in frame.rest.is_lifted {
@@ -72,6 +78,10 @@ pub fn summary(scene: Scene, crossed: Crossing) -> List<Text> {
   if crossed.tip is some(tip) { lines.push(tipping(scene.beam, tip)) }
   if crossing.worst_frame(crossed.frames) is some(index) {
     lines.push(worst(crossed.frames[index], crossed.tip is not none))
+  }
+
+  if has_shear and crossing.worst_shear(scene.beam, crossed.frames) is some(found) {
+    lines.push(worst_shear(found.peak, crossed.frames[found.index].lead, crossed.tip is not none))
   }
 
   lines

@@ -61,3 +61,30 @@ test "leaving a middle support isn't called an end lifting" {
   lines = "plank 5 m 0 N; support 0 m fastened; support 2 m; support 4 m fastened; walker 9 N"
   expect summary_of(lines)[0] == "The plank lifts off the support at 2 m, first after 4.05 m."
 }
+
+fn shear_line_of(lines: Str) -> Text? {
+  scene = description.parse(lines.replace("; ", "\n"))
+  crossed = crossing.cross(scene)
+  whole = summary(scene, crossed, has_shear: true)
+  rest = summary(scene, crossed)
+  expect whole[..rest.size] == rest and whole.size <= rest.size + 1
+  whole.get(rest.size)
+}
+
+test "of equal shears, the earliest frame is named, and then the leftmost place" {
+  expect shear_line_of("plank 4 m 0 N; support 0 m; support 4 m; walker 800 N")
+    == "Worst shear: 800 N at 0 m, after 0 m."
+  expect shear_line_of("plank 4 m 50 N; support 1 m; support 3 m; walker 0 N")
+    == "Worst shear: 12.5 N at 1 m, before anyone steps on."
+  expect shear_line_of("plank 4 m 0 N; support 0 m; support 4 m; walker 0 N")
+    == "Worst shear: 0 N at 0 m, before anyone steps on."
+}
+
+test "a negative shear is given by its size" {
+  expect shear_line_of("plank 4 m 400 N; support 0 m fastened; support 1.5 m; walker 750 N")
+    == "Worst shear: 1533 N at 1.5 m, after 4 m."
+}
+
+test "a beam with no frames has no worst shear" {
+  expect shear_line_of("plank 4 m 10 N; support 3 m; support 4 m; walker 600 N") is none
+}
