@@ -63,6 +63,28 @@ pub fn FreeBody.moment(self, at: F64) -> F64 {
   moment / 1000.0
 }
 
+// Returns the shear in newtons, away from any force. This too goes by what's to the right.
+pub fn FreeBody.shear(self, at: F64) -> F64 {
+  @own_newtons * (@length - at) / @length
+    - @pushes.filter(push => push.at > at).sum(push => push.newtons)
+}
+
+// Returns the shears that count at a place: on each side that's on the beam, with the walkers who
+// stand there just before the cut and just past it.
+pub fn Run.shears(self, index: Int, at: Int) -> List<F64> {
+  body = @free_body(index)
+  here = F64(at)
+  standing = @walkers_on_beam(@crossed.frames[index].lead)
+    .filter(push => push.at == here)
+    .sum(push => push.newtons)
+  right = body.shear(here)
+  left = right - body.pushes.filter(push => push.at == here).sum(push => push.newtons)
+  var shears = List<F64>()
+  if at > 0 { shears.extend([left, left + standing]) }
+  if at < @scene.beam.length { shears.extend([right, right - standing]) }
+  shears
+}
+
 // Returns the size of the greatest moment, which is at a force or where the shear is zero.
 pub fn FreeBody.greatest_bending(self) -> F64 {
   var places = @pushes.map(push => push.at)
