@@ -1,6 +1,7 @@
-// span [FILE] [--out SVG] [--time DURATION] [--shear]
+// span [FILE] [--out PATH] [--time DURATION] [--shear] [--table]
 //
-// Reads the description of a beam and its walkers, and writes an animated SVG of the crossing.
+// Reads the description of a beam and its walkers, and writes an animated SVG of the crossing, or a
+// table of its figures.
 import cli
 import io
 import system
@@ -8,6 +9,7 @@ import ./crossing
 import ./description
 import ./film
 import ./scene { Scene }
+import ./sheet
 import ./wording
 
 type CrossingTime = Duration where it > 0s, "has to be more than zero"
@@ -15,12 +17,13 @@ type CrossingTime = Duration where it > 0s, "has to be more than zero"
 // Animates a beam bending as walkers cross it, from the description in FILE or on standard input.
 data Options {
   file: cli.File?,
-  out: cli.File?,           // save the SVG here, and don't print it
+  out: cli.File?,           // save the SVG or the table here, and don't print it
   time: CrossingTime = 6s,  // how long one walker takes to cross
   shear: Bool,              // show the shear as well as the bending
+  table: Bool,              // make a CSV table of the worst figures, instead of the SVG
 }
 
-Options is cli.Cli { file as "FILE", out as "-o --out SVG" }
+Options is cli.Cli { file as "FILE", out as "-o --out PATH" }
 
 // The ways that a run can fail. Each one holds the message for the user.
 type Failure = bad_description(Text) | read_failed(Text) | out_is_input | write_failed(Text)
@@ -51,9 +54,14 @@ fn run(options: Options) {
   }
 
   crossed = crossing.cross(scene)
-  svg = film.svg(scene, crossed, options.time)
-  io.save_or_print(options.out?.path(), add => add(svg)) catch e {
-    fail Failure.write_failed("couldn't write the SVG: {e}")
+  (name, output) = if options.table {
+    ("table", sheet.csv(scene.beam, crossed.frames))
+  } else {
+    ("SVG", film.svg(scene, crossed, options.time))
+  }
+
+  io.save_or_print(options.out?.path(), add => add(output)) catch e {
+    fail Failure.write_failed("couldn't write the {name}: {e}")
   }
 
   for line in wording.summary(scene, crossed, options.shear) { io.print_error(line) }

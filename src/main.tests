@@ -145,3 +145,45 @@ test "after a tipping, --shear gives the worst until then" with scenarios {
     }
   })
 }
+
+test "--table prints or saves the table, whatever --shear and --time are" with scenarios {
+  with_tool(() => {
+    printed = run_command("in --table")
+    expect printed.exit_code == 0
+    expect printed.stdout.lines()[..2] == [
+      "at_m,sagging_Nm,sagging_after_m,hogging_Nm,hogging_after_m,pos_shear_N,pos_shear_after_m,neg_shear_N,neg_shear_after_m,push_N,push_after_m,pull_N,pull_after_m",
+      "0.000,0.000,,0.000,,650.000,0.000,0.000,,650.000,0.000,0.000,",
+    ]
+
+    others = each("", "--shear", "--time 1s")
+    summary = run_command("in {others}").stderr
+    expect run_command("in --table {others}")
+      == CommandResult { stdout: printed.stdout, stderr: summary }
+    expect run_command("in --table {others} --out a.csv") == CommandResult { stderr: summary }
+    expect read_file("a.csv") == printed.stdout
+  })
+}
+
+test "--table has the same summary, refusals and exit codes as the SVG" with scenarios {
+  (arguments, input) = each(
+    ("-o a", "plank 6 m 1200 N\nsupport 0 m\nsupport 4 m\nwalker 800 N\nstep 1 m"),
+    ("-o a", "plank 6 m 20 kg\nsupport 0 m\nsupport 2 m\nwalker 70 kg"),
+    ("", "plank 40 m 0 N\nsupport 0 m\nsupport 40 m\nwalker 1 N\nstep 1 mm"),
+    ("", "plank 4 m"),
+    ("in -o in", ""),
+    ("in --time 0s", ""),
+    ("missing", ""),
+  )
+
+  with_tool(() => {
+    expect run_command("--table {arguments}", input: input) == run_command(arguments, input: input)
+    expect read_file("in") == plank
+  })
+}
+
+test "a table that can't be saved exits with 3" with scenarios {
+  with_tool(() => {
+    outcome = run_command("in --table -o nowhere/a.csv")
+    expect outcome.exit_code == 3 and outcome.stderr.starts_with("span: couldn't write the table: ")
+  })
+}
