@@ -119,7 +119,7 @@ fn expect_no_corner_cut(run: Run) {
       }
     }
 
-    expect (sagging + hogging).all(point => top <= point.y <= bottom)
+    expect (sagging + hogging).all(point => top <= point.y <= top + chart.height)
   }
 }
 
@@ -159,12 +159,12 @@ test "however short the spans, the shading is within 2 pixels of the bending und
   for i, so_far in drawn.envelopes {
     outline = List.filled_by(so_far.places.size, j => Point {
       x: F64(so_far.places[j]),
-      y: drawn.y_of(so_far.extremes[j].sagging),
+      y: drawn.chart.y_of(so_far.extremes[j].sagging),
     })
 
     body = run.free_body(i)
     for push in body.pushes {
-      expect drawn.y_of(body.moment(push.at)) <= y_at(outline, push.at) + 2.0 + 1e-6
+      expect drawn.chart.y_of(body.moment(push.at)) <= y_at(outline, push.at) + 2.0 + 1e-6
     }
   }
 }

@@ -1,0 +1,57 @@
+// The scales that a diagram is drawn on. It runs across the page as the beam does.
+import markup
+import ./canvas { Label, px }
+import ./scene { Beam }
+import ./wording
+
+pub const height = 140.0
+
+// The values from `low` to `high` fill the height below `top`. They include zero.
+pub data Chart { top: F64, low: F64, high: F64 }
+
+pub fn Chart.y_of(self, value: F64) -> F64 {
+  @top + (value - @low) * canvas.scale_for(@high - @low, height)
+}
+
+// Rules a line at zero, and at each round number that's in range.
+pub fn Chart.value_scale(self) -> List<Html> {
+  spread = @high - @low
+  if spread == 0.0 { return [@rule(0.0)] }
+  power = F64(10).pow((spread / 3.0).log10().floor())
+  gap = power * if spread > 15.0 * power { 5.0 } else if spread > 6.0 * power { 2.0 } else { 1.0 }
+  var rules = List<Html>()
+  for count in -8..=8 {
+    value = F64(count) * gap
+    if @low <= value <= @high { rules.push(@rule(value)) }
+  }
+
+  rules
+}
+
+fn Chart.rule(self, value: F64) -> Html {
+  y = @y_of(value)
+  class = if value == 0.0 { "axis" } else { "grid" }
+  """
+    <path class="{class}" d="M{canvas.beam_left} {px(y)}H{canvas.beam_right}"/>
+    <text class="note end" x="{canvas.beam_left - 10.0}" y="{px(y + 4.0)}">{wording.figure(value).without_trailing_zeros()}</text>
+    """
+}
+
+// Marks the ends and the supports.
+pub fn Chart.place_scale(self, beam: Beam) -> List<Html> {
+  var places: List<Int> = [0, beam.length]
+  for support in beam.supports { places.push_unique(support.at) }
+  places.sort()
+  spots = places.map(at => Label { x: canvas.x_of(beam, F64(at)), width: 52.0 })
+  bottom = @top + height
+  var marks = List<Html>()
+  for i, row in canvas.label_rows(spots, 2) {
+    y = bottom + 22.0 + 13.0 * F64(row else continue)
+    marks.push("""
+      <path class="grid" d="M{px(spots[i].x)} {@top - 8.0}V{bottom + 8.0}"/>
+      <text class="note middle" x="{px(spots[i].x)}" y="{y}">{wording.metres(places[i])}</text>
+      """)
+  }
+
+  marks
+}
