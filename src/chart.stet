@@ -6,11 +6,13 @@ import ./wording
 
 pub const height = 140.0
 
-// The values from `low` to `high` fill the height below `top`. They include zero.
-pub data Chart { top: F64, low: F64, high: F64 }
+// The values from `low` to `high` fill the height below `top`. They include zero, and grow up the
+// page if `is_upward`.
+pub data Chart { top: F64, low: F64, high: F64, is_upward: Bool }
 
 pub fn Chart.y_of(self, value: F64) -> F64 {
-  @top + (value - @low) * canvas.scale_for(@high - @low, height)
+  below_top = if @is_upward { @high - value } else { value - @low }
+  @top + below_top * canvas.scale_for(@high - @low, height)
 }
 
 // Rules a line at zero, and at each round number that's in range.

@@ -30,7 +30,11 @@ pub fn Diagram.new(beam: Beam, frames: [Frame]) -> Diagram {
     }
   }
 
-  Diagram { beam, envelopes, chart: Chart { top, low: range.hogging, high: range.sagging } }
+  Diagram {
+    beam,
+    envelopes,
+    chart: Chart { top, low: range.hogging, high: range.sagging, is_upward: false },
+  }
 }
 
 // Returns the legend and the scales.

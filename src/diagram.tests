@@ -1,38 +1,10 @@
 // These tests read the bending back from the SVG, by the numbers on its scale.
 import ./crossing
 import ./model { Run, Sketch }
-import ./readback { Picture, Point, y_at }
+import ./readback { Picture, Point, Scale, y_at }
 
 // Rounding the scale's lines, and a point's x and y, adds up to less than this many pixels.
 const tolerance = 0.5
-
-data Scale { zero: F64, pixels_per_newton_metre: F64 }
-
-fn Scale.y_of(self, moment: F64) -> F64 { @zero + moment * @pixels_per_newton_metre }
-
-// Each number on the scale comes just after its line. This goes by the two that are furthest apart.
-fn scale_of(backdrop: Picture) -> Scale {
-  var marks = List<(F64, F64)>()
-  for i, line in backdrop.elements {
-    if not line.tag.starts_with("path class='grid'") and not line.tag.contains("'axis'") {
-      continue
-    }
-
-    if not line.attribute("d").contains("H") { continue }
-    moment = backdrop.elements[i + 1].text.replace("−", "-").to_float() else panic("it's a number")
-    marks.push((moment, line.numbers("d")[1]))
-  }
-
-  ((low, low_y), (high, high_y)) = (marks[0], marks[marks.size - 1])
-  scale = Scale {
-    zero: backdrop.only("path class='axis'").numbers("d")[1],
-    pixels_per_newton_metre: if low == high { 0.0 } else { (high_y - low_y) / (high - low) },
-  }
-
-  expect scale.pixels_per_newton_metre >= 0.0
-  for (moment, y) in marks { expect y.is_near(scale.y_of(moment), tolerance) }
-  scale
-}
 
 // Expects the curve and the dot to be those of the frame numbered `index`.
 fn expect_curve(run: Run, scale: Scale, picture: Picture, index: Int) {
@@ -56,7 +28,7 @@ fn expect_dot(run: Run, scale: Scale, picture: Picture, index: Int) {
   expect dot.number("cy")
     .is_near(scale.y_of(body.moment(run.place_of(dot.number("cx")))), tolerance)
   expect (dot.number("cy") - scale.zero).abs()
-    .is_near(body.greatest_bending() * scale.pixels_per_newton_metre, tolerance)
+    .is_near(body.greatest_bending() * scale.pixels_per_unit, tolerance)
 }
 
 // Expects the shading to be the worst of the first `count` frames.
@@ -77,7 +49,8 @@ fn expect_shading(run: Run, scale: Scale, picture: Picture, count: Int) {
 }
 
 fn expect_diagram(run: Run) {
-  scale = scale_of(run.seen.backdrop)
+  scale = run.seen.backdrop.scale()
+  expect scale.pixels_per_unit >= 0.0
   count = run.seen.walk.size
   for i, picture in run.seen.walk {
     expect_curve(run, scale, picture, i)

@@ -5,6 +5,7 @@ import ./canvas
 import ./crossing { Crossing, Frame, Tip }
 import ./diagram { Diagram }
 import ./scene { Scene }
+import ./shear_diagram { ShearDiagram }
 import ./stage { Shape, Stage }
 import ./timeline { Timeline }
 import ./wording
@@ -46,19 +47,24 @@ type Film {
   shapes: List<Shape>,
   stage: Stage,
   diagram: Diagram,
+  shear: ShearDiagram?,
   timeline: Timeline,
+  height: F64,
 }
 
-fn Film.new(scene: Scene, frames: [Frame], tip: Tip?) -> Film {
+fn Film.new(scene: Scene, frames: [Frame], tip: Tip?, has_shear: Bool) -> Film {
   end = tip?.lead else frames[frames.size - 1].lead
   shapes = frames.map(frame => stage.shape_of(scene.beam, frame))
+  shear_height = if has_shear { shear_diagram.height } else { 0.0 }
   Film {
     scene,
     frames,
     stage: Stage(scene, frames, shapes),
     shapes,
     diagram: Diagram(scene.beam, frames),
-    timeline: Timeline(scene.beam, end),
+    shear: if has_shear { ShearDiagram(scene.beam, frames) } else { none },
+    timeline: Timeline(scene.beam, end, shear_height),
+    height: canvas.height + shear_height,
   }
 }
 
@@ -70,6 +76,7 @@ fn Film.picture(self, index: Int, seen: Int, id: Int) -> Html {
     @diagram.worst_until(seen),
     @diagram.curve(frame),
     @diagram.dot(frame.peak),
+    @shear?.line(index) else "",
   ])
 }
 
@@ -121,8 +128,13 @@ fn Film.topple(self, edit reel: Reel, tip: Tip) -> Html {
 }
 
 // `crossing_time` is how long one walker takes from end to end.
-pub fn svg(scene: Scene, crossed: Crossing, crossing_time: Duration) -> Text {
-  film = Film(scene, crossed.frames, crossed.tip)
+pub fn svg(
+  scene: Scene,
+  crossed: Crossing,
+  crossing_time: Duration,
+  has_shear: Bool = false,
+) -> Text {
+  film = Film(scene, crossed.frames, crossed.tip, has_shear)
   var reel = Reel {}
   film.walk(edit reel, crossing_time)
   pictures = if crossed.tip is some(tip) {
@@ -131,19 +143,21 @@ pub fn svg(scene: Scene, crossed: Crossing, crossing_time: Duration) -> Text {
     film.freeze_on_worst(reel)
   }
 
+  shear_backdrop: Html = film.shear?.backdrop() else ""
+
   // The clip path cuts off walkers at the edge of the picture, even in a wider window.
   whole: Html = """
-    <svg xmlns="http://www.w3.org/2000/svg" viewBox="0 0 {canvas.width} {canvas.height}" role="img">
+    <svg xmlns="http://www.w3.org/2000/svg" viewBox="0 0 {canvas.width} {film.height}" role="img">
     <title>{scene.title}</title>
-    <desc>{wording.summary(scene, crossed).join(" ")}</desc>
+    <desc>{wording.summary(scene, crossed, has_shear).join(" ")}</desc>
     {style}
-    <rect class="paper" width="{canvas.width}" height="{canvas.height}"/>
+    <rect class="paper" width="{canvas.width}" height="{film.height}"/>
     <text class="title" x="24" y="36">{scene.title}</text>
     <text class="note end" x="{canvas.width - 24.0}" y="64">The sag is exaggerated.</text>
     {film.stage.backdrop()}
-    {film.diagram.backdrop()}
+    {film.diagram.backdrop()}{shear_backdrop}
     {film.timeline.backdrop(crossed.frames)}
-    <clipPath id="page"><rect width="{canvas.width}" height="{canvas.height}"/></clipPath>
+    <clipPath id="page"><rect width="{canvas.width}" height="{film.height}"/></clipPath>
     <g clip-path="url(#page)">{pictures}</g>
     </svg>
 

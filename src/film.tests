@@ -1,7 +1,7 @@
 import decimal
 import ./description
 import ./model { Run, Sketch }
-import ./readback { Picture }
+import ./readback { Element, Picture }
 
 fn svg_of(lines: Str) -> Text {
   scene = description.parse(lines.replace("; ", "\n"))
@@ -257,4 +257,24 @@ test "in any scene, each walker who gets across takes the crossing time" (sketch
       expect time_on_beam(run, i).is_near(4000.0, 1.0)
     }
   }
+}
+
+// Returns what a picture has, but for the shear, and for the timeline that makes room for it.
+fn apart_from_shear(picture: Picture) -> List<Element> {
+  picture.elements.filter(element => {
+    not [
+      "class='shear ", "rect class='track'", "path class='now'", "rect class='alarm'",
+      "'note alarm'",
+    ].any(mark => element.tag.contains(mark))
+  })
+}
+
+test "in any scene, the shear changes no frame, nor its time, nor the ending" (sketch: Sketch) {
+  plain = Run(sketch.lines()).seen
+  sheared = Run(sketch.lines(), has_shear: true).seen
+  expect sheared.walk.map(apart_from_shear) == plain.walk.map(apart_from_shear)
+  expect sheared.toppling.map(apart_from_shear) == plain.toppling.map(apart_from_shear)
+  expect apart_from_shear(sheared.ending) == apart_from_shear(plain.ending)
+  expect sheared.ending.only("rect class='alarm'").number("x")
+    == plain.ending.only("rect class='alarm'").number("x")
 }

@@ -57,7 +57,7 @@ fn run(options: Options) {
   (name, output) = if options.table {
     ("table", sheet.csv(scene.beam, crossed.frames))
   } else {
-    ("SVG", film.svg(scene, crossed, options.time))
+    ("SVG", film.svg(scene, crossed, options.time, options.shear))
   }
 
   io.save_or_print(options.out?.path(), add => add(output)) catch e {

@@ -129,6 +129,9 @@ test "--shear ends the summary with the worst shear" with scenarios {
 
         """,
     }
+
+    expect read_file("a.svg")?.contains(">Shear, N<") == true
+    expect not run_command("", input: input).stdout.lower_ascii().contains("shear")
   })
 }
 

@@ -9,10 +9,10 @@ import ./scene { Scene }
 pub data Run { scene: Scene, crossed: Crossing, seen: Animation }
 
 // `lines` is a description with semicolons between its lines.
-pub fn Run.new(lines: Str) -> Run {
+pub fn Run.new(lines: Str, has_shear: Bool = false) -> Run {
   scene = description.parse(lines.replace("; ", "\n"))
   crossed = crossing.cross(scene)
-  Run { scene, crossed, seen: Animation(film.svg(scene, crossed, 4s)) }
+  Run { scene, crossed, seen: Animation(film.svg(scene, crossed, 4s, has_shear)) }
 }
 
 // Places are in millimetres.

@@ -49,6 +49,40 @@ pub fn Picture.only(self, start: Str) -> Element {
   element
 }
 
+// Returns what's in the group with this id, which has no groups of its own.
+pub fn Picture.group(self, id: Str) -> Picture {
+  start = @elements.find_where(each => each.tag == "g id='{id}'") else panic("there's no {id}")
+  size = @elements[start..].find_where(each => each.tag == "/g") else panic("a group ends")
+  Picture { elements: copy @elements[start + 1..start + size] }
+}
+
+pub data Scale { zero: F64, pixels_per_unit: F64 }
+
+pub fn Scale.y_of(self, value: F64) -> F64 { @zero + value * @pixels_per_unit }
+
+// Each number on the scale comes just after its line. This goes by the two that are furthest apart.
+pub fn Picture.scale(self) -> Scale {
+  var marks = List<(F64, F64)>()
+  for i, line in @elements {
+    if not line.tag.starts_with("path class='grid'") and not line.tag.contains("'axis'") {
+      continue
+    }
+
+    if not line.attribute("d").contains("H") { continue }
+    value = @elements[i + 1].text.replace("−", "-").to_float() else panic("it's a number")
+    marks.push((value, line.numbers("d")[1]))
+  }
+
+  ((low, low_y), (high, high_y)) = (marks[0], marks[marks.size - 1])
+  scale = Scale {
+    zero: @only("path class='axis'").numbers("d")[1],
+    pixels_per_unit: if low == high { 0.0 } else { (high_y - low_y) / (high - low) },
+  }
+
+  for (value, y) in marks { expect y.is_near(scale.y_of(value), 0.5) }
+  scale
+}
+
 // Returns the beam's centre line.
 pub fn Picture.beam(self) -> List<Point> { @only("polyline id=").points() }
 

@@ -6,7 +6,7 @@ import ./crossing { Frame }
 import ./scene { Beam }
 import ./wording
 
-const top = 668.0
+const usual_top = 668.0
 const lane_height = 13.0
 
 table Lane | label: Str {
@@ -25,10 +25,15 @@ fn Lane.is_lifted(self, frame: Frame) -> Bool {
 }
 
 // `end` is the leader's place when the animation stops.
-pub type Timeline { pub readonly end: Int, lanes: List<Lane> }
+pub type Timeline { pub readonly end: Int, top: F64, lanes: List<Lane> }
 
-pub fn Timeline.new(beam: Beam, end: Int) -> Timeline {
-  Timeline { end, lanes: Lane.all.filter(lane => lane != :middle or beam.supports.size > 2) }
+// `lowered` is the room that's left above it for another diagram.
+pub fn Timeline.new(beam: Beam, end: Int, lowered: F64 = 0.0) -> Timeline {
+  Timeline {
+    end,
+    top: usual_top + lowered,
+    lanes: Lane.all.filter(lane => lane != :middle or beam.supports.size > 2),
+  }
 }
 
 fn Timeline.height(self) -> F64 { lane_height * F64(@lanes.size) }
@@ -57,7 +62,7 @@ fn Timeline.stretches(self, frames: [Frame], lane: Lane) -> List<(Int, Int)> {
 pub fn Timeline.backdrop(self, frames: [Frame]) -> Html {
   var parts: List<Html> = [@track_from(canvas.beam_left)]
   for row, lane in @lanes {
-    y = top + lane_height * F64(row)
+    y = @top + lane_height * F64(row)
     parts.push(
       "<text class='note end' x='{canvas.beam_left - 10.0}' y='{y + 10.0}'>{lane.label}</text>"
     )
@@ -69,7 +74,7 @@ pub fn Timeline.backdrop(self, frames: [Frame]) -> Html {
     }
   }
 
-  below = top + @height() + 15.0
+  below = @top + @height() + 15.0
   """
     {parts}<text class="note" x="{canvas.beam_left}" y="{below}">start of the walk</text>
     <text class="note end" x="{canvas.beam_right}" y="{below}">{wording.when(@end)}</text>
@@ -77,18 +82,18 @@ pub fn Timeline.backdrop(self, frames: [Frame]) -> Html {
 }
 
 fn Timeline.track_from(self, x: F64) -> Html {
-  "<rect class='track' x='{px(x)}' y='{top}' width='{px(canvas.beam_right + 1.0 - x)}' height='{@height()}'/>"
+  "<rect class='track' x='{px(x)}' y='{@top}' width='{px(canvas.beam_right + 1.0 - x)}' height='{@height()}'/>"
 }
 
 pub fn Timeline.cursor(self, lead: Int) -> Html {
-  "{@track_from(@x_of(lead))}<path class='now' d='M{px(@x_of(lead))} {top}v{@height()}'/>"
+  "{@track_from(@x_of(lead))}<path class='now' d='M{px(@x_of(lead))} {@top}v{@height()}'/>"
 }
 
 // Marks the moment that the animation ends on.
 pub fn Timeline.marker(self, lead: Int, label: Str) -> Html {
   x = @x_of(lead)
   """
-    <rect class="alarm" x="{px(x - 1.5)}" y="{top - 3.0}" width="3" height="{@height() + 6.0}"/>
-    <text class="note alarm" x="{px(x + 6.0)}" y="{top + @height() / 2.0 + 4.0}">{label}</text>
+    <rect class="alarm" x="{px(x - 1.5)}" y="{@top - 3.0}" width="3" height="{@height() + 6.0}"/>
+    <text class="note alarm" x="{px(x + 6.0)}" y="{@top + @height() / 2.0 + 4.0}">{label}</text>
     """
 }
