@@ -31,6 +31,8 @@ pub fn scale_for(largest: F64, pixels: F64) -> F64 {
 
 pub fn px(value: F64) -> Text { value.to_fixed(1).trim_suffix(".0") }
 
+pub data Point { x: F64, y: F64 }
+
 // Returns the value of a `points` attribute.
 pub fn points(beam: Beam, places: [Millimetres], ys: [F64]) -> Text {
   List.filled_by(places.size, i => "{px(x_of(beam, F64(places[i])))},{px(ys[i])}").join(" ")

@@ -68,7 +68,7 @@ fn Film.new(scene: Scene, frames: [Frame], tip: Tip?, has_shear: Bool) -> Film {
   }
 }
 
-// Draws the frame numbered `index`, over the worst bending up to the one numbered `seen`.
+// Draws the frame numbered `index`, over the worst bending and shear up to the one numbered `seen`.
 fn Film.picture(self, index: Int, seen: Int, id: Int) -> Html {
   frame = @frames[index]
   Html.join([
@@ -76,6 +76,7 @@ fn Film.picture(self, index: Int, seen: Int, id: Int) -> Html {
     @diagram.worst_until(seen),
     @diagram.curve(frame),
     @diagram.dot(frame.peak),
+    @shear?.worst_until(seen) else "",
     @shear?.line(index) else "",
   ])
 }
@@ -116,6 +117,7 @@ fn Film.topple(self, edit reel: Reel, tip: Tip) -> Html {
     findings.push(caption("caption", 1, wording.worst(@frames[worst], has_tipped: true)))
     findings.push(@diagram.worst_until(@frames.size - 1))
     findings.push(@diagram.dot(@frames[worst].peak))
+    findings.push(@shear?.worst_until(@frames.size - 1) else "")
   }
 
   for i in 0..toppling_pictures {

@@ -1,70 +1,94 @@
 // Draws the shear under the bending diagram. Positive shear is drawn upward.
 import arrays
 import markup
-import ./canvas { px }
+import ./canvas { Point, px }
 import ./chart { Chart }
 import ./crossing { Frame }
 import ./scene { Beam }
+import ./shading { Outlines, Shading }
 import ./shear
 
 // The diagram goes above the timeline, and makes the picture this much taller.
 pub const height = 246.0
 
+const style: Html = embed "shear.html"
+
 const legend = 684.0
 const top = 726.0
 
-// A shear in newtons, at `x` pixels across the picture.
-data Point { x: F64, newtons: F64 }
-
-// There's a line for each frame. `chart` covers them all, so the scale never changes.
-pub type ShearDiagram { beam: Beam, lines: List<List<Point>>, chart: Chart }
+// `lines` and `shaded` have an item for each frame. `chart` covers them all, so the scale never
+// changes.
+pub type ShearDiagram { beam: Beam, chart: Chart, lines: List<List<Point>>, shaded: List<Outlines> }
 
 pub fn ShearDiagram.new(beam: Beam, frames: [Frame]) -> ShearDiagram {
-  lines = frames.map(frame => line_of(beam, frame))
+  readings = frames.map(frame => readings_of(beam, frame))
   var low = 0.0, high = 0.0
-  for line in lines {
-    for point in line {
-      low = min(low, point.newtons)
-      high = max(high, point.newtons)
+  for along in readings {
+    for reading in along {
+      low = min(low, reading.newtons)
+      high = max(high, reading.newtons)
     }
   }
 
-  ShearDiagram { beam, lines, chart: Chart { top, low, high, is_upward: true } }
+  chart = Chart { top, low, high, is_upward: true }
+  lines = readings.map(along => along.map(each => Point { x: each.x, y: chart.y_of(each.newtons) }))
+  var so_far = Shading(chart.y_of(0.0)), shaded = List<Outlines>()
+  for line in lines {
+    so_far.cover(line)
+    shaded.push(so_far.outlines())
+  }
+
+  ShearDiagram { beam, chart, lines, shaded }
 }
 
-// The line begins and ends on the axis. It goes through every shear that a place has, and a walker
-// over a support gives it more than those on its two sides.
-fn line_of(beam: Beam, frame: Frame) -> List<Point> {
-  var line = List<Point>()
+// A shear, at `x` pixels across the picture.
+data Reading { x: F64, newtons: F64 }
+
+// A frame's line begins and ends on the axis. It goes through every shear that a place has, and a
+// walker over a support gives it more than those on its two sides.
+fn readings_of(beam: Beam, frame: Frame) -> List<Reading> {
+  var line = List<Reading>()
   for at in shear.corners(beam, frame.loads) {
     x = canvas.x_of(beam, F64(at))
     jump = shear.jump_at(beam, frame.loads, frame.rest.forces, at)
     [before, greatest, least, after] =
       arrays.map([jump.before, jump.greatest, jump.least, jump.after], shear.newtons)
-    line.push(Point { x, newtons: before })
-    if greatest > max(before, after) { line.push(Point { x, newtons: greatest }) }
-    if least < min(before, after) { line.push(Point { x, newtons: least }) }
-    line.push(Point { x, newtons: after })
+    line.push(Reading { x, newtons: before })
+    if greatest > max(before, after) { line.push(Reading { x, newtons: greatest }) }
+    if least < min(before, after) { line.push(Reading { x, newtons: least }) }
+    line.push(Reading { x, newtons: after })
   }
 
   line
 }
 
 // Returns the value of a `points` attribute.
-fn ShearDiagram.points(self, line: [Point]) -> Text {
-  line.map(point => "{px(point.x)},{px(@chart.y_of(point.newtons))}").join(" ")
-}
+fn points(line: [Point]) -> Text { line.map(point => "{px(point.x)},{px(point.y)}").join(" ") }
 
 // Returns the legend and the scales.
 pub fn ShearDiagram.backdrop(self) -> Html {
   """
-    <g id="shear"><text class="heading" x="24" y="{legend}">Shear, N</text>
+    <g id="shear">{style}<text class="heading" x="24" y="{legend}">Shear, N</text>
     <path class="now" d="M400 {legend - 4.0}h22"/><text x="428" y="{legend}">now</text>
+    <rect class="shear positive" x="490" y="{legend - 10.0}" width="22" height="12"/>
+    <text x="518" y="{legend}">worst positive so far</text>
+    <rect class="shear negative" x="670" y="{legend - 10.0}" width="22" height="12"/>
+    <text x="698" y="{legend}">worst negative so far</text>
     {@chart.value_scale()}{@chart.place_scale(@beam)}</g>
     """
 }
 
+// Shades the worst that each point has had, up to and including the frame numbered `index`.
+pub fn ShearDiagram.worst_until(self, index: Int) -> Html {
+  axis = px(@chart.y_of(0.0))
+  (start, end) = ("{canvas.beam_left},{axis}", "{canvas.beam_right},{axis}")
+  Html.join([
+    "<polygon class='shear positive' points='{start} {points(@shaded[index].above)} {end}'/>",
+    "<polygon class='shear negative' points='{start} {points(@shaded[index].below)} {end}'/>",
+  ])
+}
+
 // Draws the shear in the frame numbered `index`.
 pub fn ShearDiagram.line(self, index: Int) -> Html {
-  "<polyline class='shear now' points='{@points(@lines[index])}'/>"
+  "<polyline class='shear now' points='{points(@lines[index])}'/>"
 }

@@ -1,6 +1,6 @@
 // These tests read the shear back from the SVG, by the numbers on its scale.
 import ./model { Run, Sketch }
-import ./readback { Picture, Scale }
+import ./readback { Picture, Scale, y_at }
 
 // Rounding the scale's lines, and a point's x and y, adds up to less than this many pixels.
 const tolerance = 0.5
@@ -38,11 +38,63 @@ fn expect_line(run: Run, scale: Scale, picture: Picture, index: Int) {
   }
 }
 
+// Returns the shears that the frame numbered `index` has within `pixels` of `x`. They include the
+// least and the greatest.
+fn shears_near(run: Run, index: Int, x: F64, pixels: F64) -> List<F64> {
+  body = run.free_body(index)
+  (from, to) = (run.place_of(x - pixels), run.place_of(x + pixels))
+  var shears = [from, to].filter(at => 0.0 < at < body.length).map(at => body.shear(at))
+  for at in corners_of(run, index) {
+    if from <= F64(at) <= to { shears.append(run.shears(index, at)) }
+  }
+
+  shears
+}
+
+// Expects the shading to be the worst of the first `count` frames, in the columns that have a force
+// in the last of them or a corner of the shading, and in some others.
+fn expect_shading(run: Run, scale: Scale, picture: Picture, count: Int) {
+  for (class, sign) in [("positive", 1.0), ("negative", -1.0)] {
+    closed = picture.only("polygon class='shear {class}'").points()
+    (first, last) = (closed[0], closed[closed.size - 1])
+    expect (first.x, last.x) == (run.seen.left, run.seen.right)
+    expect first.y == scale.zero and last.y == scale.zero
+    outline = closed[1..closed.size - 1]
+    forces = corners_of(run, count - 1).map(at => run.x_of(F64(at)).round())
+    for x in forces
+        + outline.map(point => point.x)
+        + List.filled_by(7, i => 150.0 + 107.0 * F64(i)) {
+      // A force that's on the edge of a column may count on either side of it.
+      [least, most] = [0.499, 0.501].map(pixels => {
+        var worst = 0.0
+        for i in 0..count {
+          for shear in shears_near(run, i, x, pixels) { worst = max(worst, sign * shear) }
+        }
+
+        worst * scale.pixels_per_unit.abs()
+      }) else panic("there are two")
+
+      drawn = sign * (scale.zero - y_at(outline, x))
+      expect least - 1.0 - tolerance <= drawn <= most + 1.0 + tolerance
+    }
+  }
+}
+
 fn expect_diagram(run: Run) {
   scale = shear_scale(run)
-  for i, picture in run.seen.walk { expect_line(run, scale, picture, i) }
+  count = run.seen.walk.size
+  for i, picture in run.seen.walk {
+    expect_line(run, scale, picture, i)
+    expect_shading(run, scale, picture, i + 1)
+  }
+
+  frozen = crossing.worst_frame(run.crossed.frames) else {
+    expect not run.seen.ending.elements.any(element => element.tag.contains("shear"))
+    return
+  }
+
+  expect_shading(run, scale, run.seen.ending, count)
   if run.crossed.tip is none {
-    frozen = crossing.worst_frame(run.crossed.frames) else panic("it stands")
     expect_line(run, scale, run.seen.ending, frozen)
   } else {
     for picture in run.seen.toppling + [run.seen.ending] {
@@ -63,11 +115,11 @@ test "the line jumps up at a support and down at a walker, even one who's over t
     ]
 }
 
-test "each picture has its own frame's shear" {
+test "each picture has its own frame's shear, over the worst so far" {
   expect_diagram(Run(each(model.scenes), has_shear: true))
 }
 
-test "in any scene, each picture has its own frame's shear" (sketch: Sketch) {
+test "in any scene, the diagram has the shear now and the worst so far" (sketch: Sketch) {
   expect_diagram(Run(sketch.lines(), has_shear: true))
 }
 
@@ -78,4 +130,19 @@ test "the places are labelled as the bending's are, and the timeline is below th
   expect labels.map(label => "{label.text} at {label.number("x")}")
     == ["0 m at 120", "3 m at 660", "4 m at 840"]
   expect labels[0].number("y") + 20.0 < backdrop.only("rect class='track'").number("y")
+}
+
+test "the legend says which shading is which" {
+  run = Run("plank 4 m 0 N; support 0 m; support 4 m; walker 1 N; step 2 m", has_shear: true)
+  parts = run.seen.backdrop.group("shear").elements
+  sense = each("positive", "negative")
+  swatch = parts.find_where(each => each.tag.starts_with("rect class='shear {sense}'"))
+    else panic("the legend has a swatch")
+  expect parts[swatch + 1].text == "worst {sense} so far"
+}
+
+test "however many places a walker has stood in, a straight edge of the shading has few points" {
+  run = Run("plank 4 m 0 N; support 0 m; support 4 m; walker 800 N; step 2 cm", has_shear: true)
+  expect run.seen.ending.only("polygon class='shear positive'").attribute("points")
+    == "120,796 120,726 840,796 840,796"
 }
