@@ -101,11 +101,19 @@ fn Film.walk(self, edit reel: Reel, crossing_time: Duration) {
   }
 }
 
+// Marks and names the worst shear, if the shear is shown.
+fn Film.worst_shear(self, has_tipped: Bool) -> Html {
+  drawn = @shear else return ""
+  worst = crossing.worst_shear(@scene.beam, @frames) else panic("there are frames")
+  drawn.mark(worst.peak, wording.worst_shear(worst.peak, @frames[worst.index].lead, has_tipped))
+}
+
 fn Film.freeze_on_worst(self, reel: Reel) -> Html {
   worst = crossing.worst_frame(@frames) else panic("a beam that never tips has frames")
   words = caption("verdict", 0, wording.worst(@frames[worst], has_tipped: false))
   marker = @timeline.marker(@frames[worst].lead, "worst")
-  reel.ending_with("{words}{@picture(worst, @frames.size - 1, reel.pictures.size)}{marker}")
+  picture = @picture(worst, @frames.size - 1, reel.pictures.size)
+  reel.ending_with("{words}{picture}{@worst_shear(has_tipped: false)}{marker}")
 }
 
 fn Film.topple(self, edit reel: Reel, tip: Tip) -> Html {
@@ -118,6 +126,7 @@ fn Film.topple(self, edit reel: Reel, tip: Tip) -> Html {
     findings.push(@diagram.worst_until(@frames.size - 1))
     findings.push(@diagram.dot(@frames[worst].peak))
     findings.push(@shear?.worst_until(@frames.size - 1) else "")
+    findings.push(@worst_shear(has_tipped: true))
   }
 
   for i in 0..toppling_pictures {

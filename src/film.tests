@@ -262,10 +262,11 @@ test "in any scene, each walker who gets across takes the crossing time" (sketch
 // Returns what a picture has, but for the shear, and for the timeline that makes room for it.
 fn apart_from_shear(picture: Picture) -> List<Element> {
   picture.elements.filter(element => {
-    not [
-      "class='shear ", "rect class='track'", "path class='now'", "rect class='alarm'",
-      "'note alarm'",
-    ].any(mark => element.tag.contains(mark))
+    element.tag != "/text"
+      and not [
+        "class='shear ", "rect class='track'", "path class='now'", "rect class='alarm'",
+        "'note alarm'",
+      ].any(mark => element.tag.contains(mark))
   })
 }
 

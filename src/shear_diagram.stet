@@ -14,6 +14,7 @@ pub const height = 246.0
 const style: Html = embed "shear.html"
 
 const legend = 684.0
+const finding = 705.0
 const top = 726.0
 
 // `lines` and `shaded` have an item for each frame. `chart` covers them all, so the scale never
@@ -91,4 +92,13 @@ pub fn ShearDiagram.worst_until(self, index: Int) -> Html {
 // Draws the shear in the frame numbered `index`.
 pub fn ShearDiagram.line(self, index: Int) -> Html {
   "<polyline class='shear now' points='{points(@lines[index])}'/>"
+}
+
+// Marks the worst shear. Its words have a row to themselves, so no other label can be in their way.
+pub fn ShearDiagram.mark(self, peak: shear.Peak, words: Str) -> Html {
+  (x, y) = (canvas.x_of(@beam, F64(peak.at)), @chart.y_of(shear.newtons(peak.force)))
+  """
+    <circle class="shear alarm" cx="{px(x)}" cy="{px(y)}" r="5"/>
+    <text class="shear heading alarm" x="24" y="{finding}">{words}</text>
+    """
 }

@@ -1,6 +1,7 @@
 // These tests read the shear back from the SVG, by the numbers on its scale.
 import ./model { Run, Sketch }
 import ./readback { Picture, Scale, y_at }
+import ./wording
 
 // Rounding the scale's lines, and a point's x and y, adds up to less than this many pixels.
 const tolerance = 0.5
@@ -80,6 +81,34 @@ fn expect_shading(run: Run, scale: Scale, picture: Picture, count: Int) {
   }
 }
 
+// This finds the worst by the model, in which a tie is only exact to within rounding.
+fn expect_worst(run: Run, scale: Scale) {
+  var size = -1.0, found = (0, 0)
+  for index in 0..run.crossed.frames.size {
+    for at in corners_of(run, index) {
+      for shear in run.shears(index, at) {
+        if shear.abs() <= size + 1e-9 { continue }
+        size = shear.abs()
+        found = (index, at)
+      }
+    }
+  }
+
+  (index, at) = found
+  dot = run.seen.ending.only("circle class='shear alarm'")
+  expect dot.number("cx").is_near(run.x_of(F64(at)), 0.06)
+  expect run.shears(index, at).any(shear => {
+    shear.abs().is_near(size, 1e-9) and dot.number("cy").is_near(scale.y_of(shear), tolerance)
+  })
+
+  heading = if run.crossed.tip is none { "Worst shear: " } else { "Worst shear until then: " }
+  words = run.seen.ending.only("text class='shear ").text
+  (written, rest) = (words.strip_prefix(heading) else panic("{words} has no heading")).cut(' ')
+  expect written.to_float()?.is_near(size, min(size * 0.0051, 0.51) + 1e-6) == true
+  expect rest == "N at {wording.metres(at)}, {wording.when(run.crossed.frames[index].lead)}."
+  expect run.seen.backdrop.only("desc").text.ends_with(words)
+}
+
 fn expect_diagram(run: Run) {
   scale = shear_scale(run)
   count = run.seen.walk.size
@@ -94,6 +123,7 @@ fn expect_diagram(run: Run) {
   }
 
   expect_shading(run, scale, run.seen.ending, count)
+  expect_worst(run, scale)
   if run.crossed.tip is none {
     expect_line(run, scale, run.seen.ending, frozen)
   } else {
@@ -145,4 +175,14 @@ test "however many places a walker has stood in, a straight edge of the shading 
   run = Run("plank 4 m 0 N; support 0 m; support 4 m; walker 800 N; step 2 cm", has_shear: true)
   expect run.seen.ending.only("polygon class='shear positive'").attribute("points")
     == "120,796 120,726 840,796 840,796"
+}
+
+test "the picture freezes on the worst bending, and marks the worst shear of another frame" {
+  lines = "plank 10 m 2 kN; support 0 m; support 10 m; walker 4 kN; spacing 2 m; walker 6 kN"
+  ending = Run(lines, has_shear: true).seen.ending
+  expect ending.only("text class='verdict'").text
+    == "Worst bending: 23644 N·m sagging at 4.6 m, after 6.6 m."
+  expect ending.only("text class='shear ").text == "Worst shear: 10200 N at 0 m, after 2 m."
+  dot = ending.only("circle class='shear alarm'")
+  expect (dot.number("cx"), dot.number("cy")) == (120.0, top)
 }
