@@ -64,4 +64,6 @@ None.
 - The shear's line runs through every value that a place has, so a walker over a support makes a
   spike. Its shading is the worst in each column of pixels, drawn to within a pixel. That comes from
   the frames alone, so a long step gives it teeth.
+- With `--shear`, a support's long labels get more room, so in a crowd of supports they may be in
+  other rows, or left out. Without it, they keep a fixed width, and very long ones can touch.
 - With `--table`, the summary only has the worst shear if `--shear` is given too.

@@ -47,6 +47,13 @@ pub fn Label.overlaps(self, other: Label) -> Bool {
 
 pub fn Label.is_on_page(self) -> Bool { @width / 2.0 <= @x <= width - @width / 2.0 }
 
+// How much room each support's labels get. Fitted ones are given more if they're long, so that they
+// can't overlap. The picture without the shear keeps fixed ones, since it mustn't change.
+pub type Room = fixed | fitted
+
+// This is a generous guess at the width of a number and its unit.
+pub fn figure_width(label: Str) -> F64 { 7.3 * F64(label.char_count()) }
+
 // Gives each label, from left to right, the first of `rows` rows that has room for it, if any has.
 pub fn label_rows(labels: [Label], rows: Size) -> List<Int?> {
   var free_from = List.filled(rows, -F64.infinity()), chosen = List<Int?>()

@@ -1,6 +1,6 @@
 // The scales that a diagram is drawn on. It runs across the page as the beam does.
 import markup
-import ./canvas { Label, px }
+import ./canvas { Label, Room, px }
 import ./scene { Beam }
 import ./wording
 
@@ -40,11 +40,15 @@ fn Chart.rule(self, value: F64) -> Html {
 }
 
 // Marks the ends and the supports.
-pub fn Chart.place_scale(self, beam: Beam) -> List<Html> {
+pub fn Chart.place_scale(self, beam: Beam, room: Room) -> List<Html> {
   var places: List<Int> = [0, beam.length]
   for support in beam.supports { places.push_unique(support.at) }
   places.sort()
-  spots = places.map(at => Label { x: canvas.x_of(beam, F64(at)), width: 52.0 })
+  spots = places.map(at => {
+    needed = if room == :fitted { canvas.figure_width(wording.metres(at)) } else { 0.0 }
+    Label { x: canvas.x_of(beam, F64(at)), width: max(needed, 52.0) }
+  })
+
   bottom = @top + height
   var marks = List<Html>()
   for i, row in canvas.label_rows(spots, 2) {

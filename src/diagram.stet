@@ -2,7 +2,7 @@
 // side that's in tension, so that the diagram hangs the way the beam does.
 import markup
 import ./bending { Peak }
-import ./canvas { px }
+import ./canvas { Room, px }
 import ./chart { Chart }
 import ./crossing { Frame }
 import ./envelope { Envelope, Extremes }
@@ -38,7 +38,7 @@ pub fn Diagram.new(beam: Beam, frames: [Frame]) -> Diagram {
 }
 
 // Returns the legend and the scales.
-pub fn Diagram.backdrop(self) -> Html {
+pub fn Diagram.backdrop(self, room: Room) -> Html {
   """
     <text class="heading" x="24" y="{legend}">Bending moment, N·m</text>
     <path class="now" d="M400 {legend - 4.0}h22"/><text x="428" y="{legend}">now</text>
@@ -46,7 +46,7 @@ pub fn Diagram.backdrop(self) -> Html {
     <text x="518" y="{legend}">worst sagging so far</text>
     <rect class="hogging" x="670" y="{legend - 10.0}" width="22" height="12"/>
     <text x="698" y="{legend}">worst hogging so far</text>
-    {@chart.value_scale()}{@chart.place_scale(@beam)}
+    {@chart.value_scale()}{@chart.place_scale(@beam, room)}
     """
 }
 

@@ -1,7 +1,7 @@
 // Makes the SVG file, as a flip book. Each frame is drawn whole and shown in its turn, so nothing
 // on show is a blend of two solutions. A viewer that can't animate shows the ending.
 import markup
-import ./canvas
+import ./canvas { Room }
 import ./crossing { Crossing, Frame, Tip }
 import ./diagram { Diagram }
 import ./scene { Scene }
@@ -50,21 +50,24 @@ type Film {
   shear: ShearDiagram?,
   timeline: Timeline,
   height: F64,
+  room: Room,
 }
 
 fn Film.new(scene: Scene, frames: [Frame], tip: Tip?, has_shear: Bool) -> Film {
   end = tip?.lead else frames[frames.size - 1].lead
   shapes = frames.map(frame => stage.shape_of(scene.beam, frame))
   shear_height = if has_shear { shear_diagram.height } else { 0.0 }
+  room: Room = if has_shear { :fitted } else { :fixed }
   Film {
     scene,
     frames,
-    stage: Stage(scene, frames, shapes),
+    stage: Stage(scene, frames, shapes, room),
     shapes,
     diagram: Diagram(scene.beam, frames),
     shear: if has_shear { ShearDiagram(scene.beam, frames) } else { none },
     timeline: Timeline(scene.beam, end, shear_height),
     height: canvas.height + shear_height,
+    room,
   }
 }
 
@@ -166,7 +169,7 @@ pub fn svg(
     <text class="title" x="24" y="36">{scene.title}</text>
     <text class="note end" x="{canvas.width - 24.0}" y="64">The sag is exaggerated.</text>
     {film.stage.backdrop()}
-    {film.diagram.backdrop()}{shear_backdrop}
+    {film.diagram.backdrop(film.room)}{shear_backdrop}
     {film.timeline.backdrop(crossed.frames)}
     <clipPath id="page"><rect width="{canvas.width}" height="{film.height}"/></clipPath>
     <g clip-path="url(#page)">{pictures}</g>

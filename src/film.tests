@@ -279,3 +279,30 @@ test "in any scene, the shear changes no frame, nor its time, nor the ending" (s
   expect sheared.ending.only("rect class='alarm'").number("x")
     == plain.ending.only("rect class='alarm'").number("x")
 }
+
+fn expect_no_overlap(lines: Str) {
+  seen = Run(lines, has_shear: true).seen
+  height = seen.backdrop.only("rect class='paper'").number("height")
+  fixed = seen.backdrop.labels()
+  for picture in seen.walk + seen.toppling + [seen.ending] {
+    labels = fixed + picture.labels()
+    for i, label in labels {
+      expect labels[..i].first_where(other => other.area.meets(label.area)) is none
+      expect label.area.bottom <= height
+    }
+  }
+}
+
+test "with the shear, no label overlaps another" { expect_no_overlap(each(model.scenes)) }
+
+test "in any scene with the shear, no label overlaps another" (sketch: Sketch) {
+  expect_no_overlap(sketch.lines())
+}
+
+test "with the shear, long labels on a row of supports keep clear of each other" {
+  (spans, span, weight) = each((8, 1000, "90000000 kN"), (8, 1000, "0.001 N"), (13, 123_457, "1 N"))
+  supports = List.filled_by(spans + 1, i => "support {i * span} mm fastened").join("; ")
+  expect_no_overlap(
+    "plank {spans * span} mm 0 N; {supports}; walker {weight}; step {span * 5 / 2} mm"
+  )
+}

@@ -137,6 +137,45 @@ pub fn Picture.figures(self) -> List<Figure> {
   figures
 }
 
+// Returns every label in the picture. Each reaches from the top of its capitals to the bottom of
+// its descenders, and its size and alignment are those that the style sheet gives its class.
+pub fn Picture.labels(self) -> List<Tag> {
+  placed = @all("text ").filter(element => element.tag.contains(" x='")).map(element => {
+    classes = if element.tag.contains("class=") {
+      element.attribute("class").words().list()
+    } else {
+      []
+    }
+
+    size = classes.filter_map(font_size).first() else 13.0
+
+    // Bold letters are up to a tenth wider, but bold figures aren't.
+    is_bold = classes.any(class => class is "title" | "verdict" | "heading" | "force")
+    width = size / 1000.0 * element.text.char_list().sum(letter => {
+      advance(letter) * if is_bold and letter is 'a'..='z' { 1.1 } else { 1.0 }
+    })
+
+    is_centred = classes.has("middle") or classes.has("force")
+    left = element.number("x")
+      - width * if classes.has("end") { 1.0 } else if is_centred { 0.5 } else { 0.0 }
+    y = element.number("y")
+    Tag {
+      text: element.text,
+      area: Area { left, top: y - 0.75 * size, right: left + width, bottom: y + 0.25 * size },
+    }
+  })
+
+  placed + @figures().filter_map(figure => figure.label)
+}
+
+table font_size(class: Str) -> F64? {
+  "title"   => 22.0
+  "verdict" => 16.0
+  "caption" => 15.0
+  "note"    => 12.0
+  else      => none
+}
+
 // Returns true if `drawn` is `exact`, rounded to a tenth of a pixel.
 pub fn are_near(drawn: [F64], exact: [F64]) -> Bool {
   drawn.size == exact.size

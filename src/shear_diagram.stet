@@ -75,7 +75,7 @@ pub fn ShearDiagram.backdrop(self) -> Html {
     <text x="518" y="{legend}">worst positive so far</text>
     <rect class="shear negative" x="670" y="{legend - 10.0}" width="22" height="12"/>
     <text x="698" y="{legend}">worst negative so far</text>
-    {@chart.value_scale()}{@chart.place_scale(@beam)}</g>
+    {@chart.value_scale()}{@chart.place_scale(@beam, :fitted)}</g>
     """
 }
 

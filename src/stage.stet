@@ -1,7 +1,7 @@
 // Draws the beam, its supports with their forces, and the walkers.
 import markup
 import unicode
-import ./canvas { Label, px }
+import ./canvas { Label, Room, px }
 import ./crossing { Frame, Tip }
 import ./elastic
 import ./procession
@@ -47,7 +47,7 @@ pub type Stage {
   walker_rows: List<Int?>,
 }
 
-pub fn Stage.new(scene: Scene, frames: [Frame], shapes: [Shape]) -> Stage {
+pub fn Stage.new(scene: Scene, frames: [Frame], shapes: [Shape], room: Room) -> Stage {
   var sag = 0.0, force = 0.0, heaviest = 0.0
   for shape in shapes {
     for height in shape.heights { sag = max(sag, height.abs()) }
@@ -59,8 +59,6 @@ pub fn Stage.new(scene: Scene, frames: [Frame], shapes: [Shape]) -> Stage {
 
   for walker in scene.walkers { heaviest = max(heaviest, F64(walker.weight)) }
   beam = scene.beam
-  support_spots =
-    beam.supports.map(each => Label { x: canvas.x_of(beam, F64(each.at)), width: 84.0 })
   walker_labels = scene.walkers.map(walker => Text("{walker.name} {walker.weight_label}".trim()))
   label_widths = walker_labels.map(label => width_of(label))
   walker_spots = List.filled_by(scene.walkers.size, i => Label {
@@ -73,11 +71,28 @@ pub fn Stage.new(scene: Scene, frames: [Frame], shapes: [Shape]) -> Stage {
     sag_scale: canvas.scale_for(sag, greatest_sag),
     force_scale: canvas.scale_for(force, longest_arrow),
     heaviest,
-    support_rows: canvas.label_rows(support_spots, 3),
+    support_rows: canvas.label_rows(support_spots(beam, frames, room), 3),
     walker_labels,
     label_widths,
     walker_rows: canvas.label_rows(walker_spots, walker_label_rows),
   }
+}
+
+fn support_spots(beam: Beam, frames: [Frame], room: Room) -> List<Label> {
+  var spots = beam.supports.map(each => Label { x: canvas.x_of(beam, F64(each.at)), width: 84.0 })
+  if room == :fixed { return spots }
+  for frame in frames {
+    for i, newtons in frame.rest.forces.newtons() {
+      spots[i].width = max(spots[i].width, canvas.figure_width(force_label(newtons)))
+    }
+  }
+
+  spots
+}
+
+fn force_label(newtons: F64) -> Text {
+  verb = if newtons < 0.0 { "pulls " } else { "" }
+  "{verb}{wording.figure(newtons.abs())} N"
 }
 
 // This is a generous guess, which takes a capital, an m, a w or anything unusual to be very wide.
@@ -141,8 +156,7 @@ fn Stage.forces(self, frame: Frame) -> List<Html> {
     if is_lifted { parts.push(@trestle(support, "vacant")) }
     if newtons != 0.0 { parts.push(arrow(x, newtons * @force_scale, class)) }
     row = @support_rows[i] else continue
-    verb = if newtons < 0.0 { "pulls " } else { "" }
-    label: Text = if is_lifted { "lifted off" } else { "{verb}{wording.figure(newtons.abs())} N" }
+    label: Text = if is_lifted { "lifted off" } else { force_label(newtons) }
     parts.push(
       "<text class='force {class}' x='{x}' y='{ground + 68.0 + 15.0 * F64(row)}'>{label}</text>"
     )
