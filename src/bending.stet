@@ -25,7 +25,7 @@ spec fn point_moment(loads: [Load], forces: Forces, top: Int, bottom: Int) -> In
     - forces.denominator.value() * loads.sum(load => load.weight * lever(load.at, top, bottom))
 }
 
-spec fn lever(force_at: Int, top: Int, bottom: Int) -> Int { max(top - force_at * bottom, 0) }
+pub spec fn lever(force_at: Int, top: Int, bottom: Int) -> Int { max(top - force_at * bottom, 0) }
 
 pub spec fn scale_of(beam: Beam, forces: Forces) -> Int {
   2 * beam.length * forces.denominator.value()

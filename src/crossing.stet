@@ -2,7 +2,7 @@
 import ./bending { Peak }
 import ./contact { Rest }
 import ./elastic { Holding }
-import ./fraction
+import ./fraction { Fraction }
 import ./procession
 import ./scene { Beam, Scene }
 import ./shear
@@ -181,12 +181,72 @@ pub data WorstShear { index: Int, peak: shear.Peak }
 
 // Returns the earliest if several frames tie.
 pub fn worst_shear(beam: Beam, frames: [Frame]) -> WorstShear? {
-  var worst: WorstShear? = none
-  for index, frame in frames {
-    peak = shear.peak(beam, frame.loads, frame.rest.forces)
-    if worst is some(so_far) and not peak.force.exceeds_in_size(so_far.peak.force) { continue }
-    worst = WorstShear { index, peak }
+  claim (result is none) == frames.is_empty()
+  claim if result is some(worst) and are_loaded(beam, frames) {
+    is_worst_shear(beam, frames, worst)
   }
 
-  worst
+  if frames.is_empty() { return none }
+  var peaks = List<shear.Peak>()
+  for i, frame in frames {
+    invariant peaks.size == i
+    invariant if are_loaded(beam, frames) {
+      every j in 0..i {
+        shear.is_peak(beam, frames[j].loads, frames[j].rest.forces, peaks[j])
+      }
+    }
+
+    peaks.push(shear.peak(beam, frame.loads, frame.rest.forces))
+  }
+
+  index = greatest_of(peaks)
+  prove every i, frame in frames {
+    if are_loaded(beam, frames) {
+      shear.never_exceeds(beam, frame.loads, frame.rest.forces, peaks[index].force)
+    }
+  } by {
+    shear.limit_grows(beam, frame.loads, frame.rest.forces, peaks[i].force, peaks[index].force)
+  }
+
+  WorstShear { index, peak: peaks[index] }
+}
+
+fn greatest_of(peaks: [shear.Peak]) -> Int {
+  require peaks.size > 0
+  claim 0 <= result < peaks.size
+  claim every peak in peaks { not fraction.is_smaller(peaks[result].force, peak.force) }
+  claim every i in 0..result { fraction.is_smaller(peaks[i].force, peaks[result].force) }
+
+  var greatest = 0
+  for i in 1..peaks.size {
+    if peaks[i].force.exceeds_in_size(peaks[greatest].force) { greatest = i }
+  }
+
+  greatest
+}
+
+spec fn are_loaded(beam: Beam, frames: [Frame]) -> Bool {
+  every frame in frames { shear.is_loaded(beam, frame.loads, frame.rest.forces) }
+}
+
+// The frame that's named has that shear at that place. No cut in any frame has more, and those in
+// the frames before it have less.
+spec fn is_worst_shear(beam: Beam, frames: [Frame], worst: WorstShear) -> Bool {
+  0 <= worst.index < frames.size
+    and shear.is_peak(beam, frames[worst.index].loads, frames[worst.index].rest.forces, worst.peak)
+    and (every frame in frames {
+      shear.never_exceeds(beam, frame.loads, frame.rest.forces, worst.peak.force)
+    })
+    and every i in 0..worst.index {
+      any less: Fraction {
+        fraction.is_smaller(less, worst.peak.force)
+          and shear.never_exceeds(beam, frames[i].loads, frames[i].rest.forces, less)
+      }
+    }
+}
+
+// That holds of the frames of any crossing.
+pub proof fn nothing_shears_more(scene: Scene, frames: [Frame], worst: WorstShear) {
+  require cross(scene).frames == frames, worst_shear(scene.beam, frames) == worst
+  claim is_worst_shear(scene.beam, frames, worst)
 }

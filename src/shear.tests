@@ -1,4 +1,3 @@
-import ./bending
 import ./contact
 import ./samples { fastened, load, plank, resting }
 
