@@ -46,6 +46,9 @@ fn three_decimals(size: Fraction, thousandth: Int) -> Text {
 // Returns the nearest whole number of `unit`, with halves up.
 fn rounded(size: Fraction, unit: Int) -> Integer {
   require size.sign() >= 0 and unit > 0
+  spec step = size.denominator.value() * unit
+  claim (2 * result.value() - 1) * step <= 2 * size.numerator.value()
+  claim 2 * size.numerator.value() < (2 * result.value() + 1) * step
 
   size.numerator.div_rounded(size.denominator.mul_int(unit), :half_up)
     else panic("a unit isn't zero")
