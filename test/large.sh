@@ -15,7 +15,7 @@ walkers() {
 
 # Draws the scene on standard input, and checks that the file is whole and its numbers are finite.
 draw() {
-  "$PROGRAM" --out large.svg 2> summary
+  "$PROGRAM" "$@" --out large.svg 2> summary
   grep -q '^Worst bending: ' summary
   test "$(tail -n 1 large.svg)" = '</svg>'
   if grep -qE 'NaN|Infinity' large.svg; then exit 1; fi
@@ -25,6 +25,18 @@ draw() {
 { beam 60 0 ''; walkers 2; } | draw
 { beam 4 20 ''; walkers 3; echo 'step 2 mm'; } | draw
 { beam 200 0 fastened; walkers 1; echo 'step 50.5 m'; } | draw
+
+# Draws the scene on standard input with its shear, and checks that its table has $1 whole rows.
+draw_and_tabulate() {
+  cat > scene.txt
+  draw --shear < scene.txt
+  grep -q '^Worst shear: ' summary
+  "$PROGRAM" scene.txt --table --shear --out large.csv 2> table-summary
+  cmp summary table-summary
+  test "$(grep -cE '^[0-9]+\.[0-9]{3}(,(-?[0-9]+\.[0-9]{3})?){12}$' large.csv)" = "$1"
+}
+
+{ beam 40 200 ''; walkers 40; } | draw_and_tabulate 401
 
 # Checks that the scene on standard input is refused at once, and that the last SVG is left alone.
 refuse() {
@@ -61,11 +73,20 @@ END
 printf 'plank 19.997 m 20 kg\nsupport 0 m\nsupport 19.997 m\nwalker 90 kg\nstep 1 mm\n' | draw
 test "$(grep -c '>Walked ' large.svg)" = 20000
 
+# The shear's shading doesn't grow with the frames before it, so it adds less than a tenth.
+plain=$(wc -c < large.svg)
+printf 'plank 19.997 m 20 kg\nsupport 0 m\nsupport 19.997 m\nwalker 90 kg\nstep 1 mm\n' |
+  draw_and_tabulate 11
+test "$(grep -c '>Walked ' large.svg)" = 20000
+test "$(wc -c < large.svg)" -lt $((plain * 11 / 10))
+
 # These are the largest length and weights that can be read.
-draw << 'END'
+cat > largest.txt << 'END'
 plank 9223372036854775806 mm 9223372036854.775807 N
 support 0 mm fastened
 support 1 mm
 support 2 mm
 walker 9223372036854.775807 N
 END
+draw < largest.txt
+draw_and_tabulate 13 < largest.txt
