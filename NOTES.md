@@ -17,7 +17,8 @@ None.
 7. Whether the beam tips, when, and to which side never depend on the step.
 8. A refused scene leaves every file as it was.
 9. In every picture, a walker's label is clear of the other labels and of every head, and wholly
-   inside the picture. With `--shear`, no label overlaps another.
+   inside the picture. With `--shear`, no label overlaps another, short of the 45-figure caption
+   that's noted below.
 10. Each figure in the table is one that the frame it names really has, and no frame has a worse one.
 11. In every frame, the bending changes between any two places by the area under the shear between
     them, and no place has more shear than the worst that's named.
@@ -65,5 +66,6 @@ None.
   spike. Its shading is the worst in each column of pixels, drawn to within a pixel. That comes from
   the frames alone, so a long step gives it teeth.
 - With `--shear`, a support's long labels get more room, so in a crowd of supports they may be in
-  other rows, or left out. Without it, they keep a fixed width, and very long ones can touch.
+  other rows, or left out. Without it, they keep a fixed width, and very long ones can touch. In
+  either picture, a caption with some 45 figures in it reaches the note about the sag.
 - With `--table`, the summary only has the worst shear if `--shear` is given too.

@@ -18,8 +18,48 @@ to standard error, which for the painters is:
     Worst bending: 789 N·m sagging at 1.25 m, after 2.35 m.
 
 "At" is a place on the beam, and "after" is how far the leader has walked. The exit code is 1 for a
-mistake in the description, 2 for a wrong option or a file that can't be read, and 3 if the SVG can't
-be written. A beam that tips isn't an error.
+mistake in the description, 2 for a wrong option or a file that can't be read, and 3 if the SVG or the
+table can't be written. A beam that tips isn't an error.
+
+## Shear
+
+    out/span examples/painters.txt --shear --out painters.svg
+
+`--shear` adds a shear diagram under the bending, with a line for now and shading for the worst
+positive and negative shear so far. The animation still freezes on the greatest bending. The last
+picture marks the worst shear of the whole crossing, and the summary ends with it:
+
+    Worst shear: 1388 N at 3 m, after 4.1 m.
+
+Ties go to the earliest frame, and then the leftmost place.
+
+The shear at a cut is the net upward force on everything to its left, and positive is drawn upward.
+It jumps at supports and walkers, so both sides of a place count, but at an end only the side that's
+on the beam does. A walker who stands exactly at the place counts both as just before the cut and as
+just past it, even over a support.
+
+## The figures as a table
+
+    out/span examples/painters.txt --table --out painters.csv
+
+`--table` prints or saves a CSV table instead of the SVG. Neither `--shear` nor `--time` changes it.
+For 800 N crossing a weightless 4 m plank on its ends, with `step 400 mm`, it begins:
+
+    at_m,sagging_Nm,sagging_after_m,hogging_Nm,hogging_after_m,pos_shear_N,pos_shear_after_m,neg_shear_N,neg_shear_after_m,push_N,push_after_m,pull_N,pull_after_m
+    0.000,0.000,,0.000,,800.000,0.000,0.000,,800.000,0.000,0.000,
+    0.400,288.000,0.400,0.000,,720.000,0.400,80.000,0.400,,,,
+
+- There's a row at every tenth of each span and overhang, rounded to the nearest millimetre with
+  halves to the right. Only a support's row has a push and a pull.
+- Each worst is a size, and is followed by how far the leader had walked in the earliest frame that
+  has it. `-0.001` is the empty beam, before anyone steps on.
+- A worst that never happens is `0.000`, with an empty "after".
+- Numbers are rounded from their exact values, with halves up.
+- A beam that tips while it's empty has no rows.
+
+The worst figures are found among the frames, up to any tipping. So **a walker has to stand on a
+place in some frame to give the textbook's figure there.** With `step 1 m`, nobody stands at 0.4 m,
+and that row has 240 N·m of sagging, not 288. Choose a `step` that divides the places that you want.
 
 ## Describing a scene
 
@@ -57,7 +97,7 @@ fractions, and are only rounded to be shown.
 ## What's proved, and what's tested
 
 These are proved in exact arithmetic, for any run that finishes. The proofs start from the scene as
-it was read, and stop at the numbers that are handed to the drawing.
+it was read, and stop at the numbers that are handed to the drawing or the table.
 - There's a frame at every step while someone is on the beam, and on both sides of each stepping on
   or off, in order, until the beam tips. The millimetre before a tipping is the last frame. There
   are no others.
@@ -79,6 +119,13 @@ it was read, and stop at the numbers that are handed to the drawing.
 - At each point where it's worked out, the worst sagging and hogging so far are those of the frames
   up to then, and of no later one. Looking up a frame's moment at a point and rounding it to a
   float, choosing the points, and showing each result with the right frame are only tested.
+- In every frame, the bending changes between any two places by the area under the shear.
+- The worst shear that's named is one that its frame has at that place. No place in any frame has
+  more, even between millimetres, and every earlier frame has less.
+- Each figure in the table is one that the frame it names has at that place. No frame has a worse
+  one, and no earlier frame has one as bad. A figure is only said never to happen if no frame has it.
+  Rounding one gives the nearest thousandth, with halves up. Choosing the places, the units, and
+  writing each figure and its frame's distance in the right cell are only tested.
 
 This is checked in every frame as the program runs, and it would stop sooner than draw a frame that
 broke it:
@@ -88,7 +135,8 @@ These are only tested:
 - Three or more supports share the load so that the check above passes, and the shape is that of an
   elastic beam. The tests use textbook formulas and a numerical integration.
 - The search for the supports that hold the beam comes to an end.
-- The leftmost place is named if several tie.
+- The leftmost place is named if several tie, for the bending and for the shear.
+- Neither `--shear` nor `--table` changes the frames, the tipping or the frozen moment.
 - Reading the description, the command line and the summary.
 - The step that's chosen if none is given is short enough to find the worst bending. The proofs only
   speak of the bending in the frames, and not between them.
@@ -96,7 +144,7 @@ These are only tested:
 - `--out` doesn't overwrite the description, and each walker takes `--time` to cross.
 - All of the drawing. The tests read the SVG back, for sample scenes and generated ones, and compare
   each picture with a separate model: the sag, the walkers, the forces and their arrows, the bending
-  and its shading, the captions, the timeline, the toppling and the frozen frame. They don't run a
-  browser, so nothing checks the style sheet, or how a viewer plays the file.
-- Walkers' labels keep clear of each other, of the heads and of the picture's edges. The tests
-  measure them by Arial's widths.
+  and the shear with their shading, the captions, the timeline, the toppling and the frozen frame.
+  They don't run a browser, so nothing checks the style sheets, or how a viewer plays the file.
+- Walkers' labels keep clear of each other, of the heads and of the picture's edges. With
+  `--shear`, no label overlaps another. The tests measure them by Arial's widths.
