@@ -80,33 +80,6 @@ proof fn furthest_is_worst(
     is_furthest(values, values.size, sign, worst)
   require every i, frame in frames { is_extreme(beam, frame, at, effect, sign, values[i]) }
   claim is_worst(beam, frames, at, effect, sign, worst)
-
-  prove every i, frame in frames {
-    every cut: Cut {
-      (top, bottom) = amount(beam, frame, at, effect, cut)
-      if shear.is_on_beam(beam, at, 1, cut) { allows(worst, i, sign * top, bottom) }
-    }
-  } by {
-    if shear.is_on_beam(beam, at, 1, cut) {
-      prove is_extreme(beam, frame, at, effect, sign, values[i])
-      less_is_allowed(
-        worst,
-        i,
-        sign * amount(beam, frame, at, effect, cut).0,
-        sign * values[i].numerator.value(),
-        values[i].denominator.value(),
-      )
-    }
-  }
-
-  if worst is some(named) {
-    prove is_extreme(beam, frames[named.index], at, effect, sign, values[named.index])
-  }
-}
-
-proof fn less_is_allowed(worst: Worst?, index: Int, less: Int, top: Int, bottom: Int) {
-  require less <= top, allows(worst, index, top, bottom)
-  claim allows(worst, index, less, bottom)
 }
 
 // The bending and a support's force are the same at every cut, and every place has one that counts.
@@ -127,9 +100,4 @@ proof fn one_value_is_worst(
   }
 
   claim are_worsts(beam, frames, at, effect, worsts)
-
-  prove shear.is_on_beam(beam, at, 1, Cut { is_past_support: at == 0, is_past_walkers: false })
-
-  furthest_is_worst(beam, frames, at, effect, 1, values, worsts.positive)
-  furthest_is_worst(beam, frames, at, effect, -1, values, worsts.negative)
 }

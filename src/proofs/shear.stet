@@ -40,14 +40,8 @@ proof fn corners_are_enough(
     (top, bottom) = (place.numerator.value(), place.denominator.value())
     if is_on_beam(beam, top, bottom, cut) {
       cut_is_capped(beam, loads, forces, places, limit.numerator.value().abs(), top, bottom, cut)
-      capped_is_within(scaled_shear(beam, loads, forces, top, bottom, cut), bottom, limit)
     }
   }
-}
-
-proof fn capped_is_within(shear: Int, bottom: Int, limit: Fraction) {
-  require shear.abs() <= limit.numerator.value().abs() * bottom
-  claim is_within(shear, limit.denominator.value() * bottom, limit)
 }
 
 proof fn cut_is_capped(
@@ -65,13 +59,10 @@ proof fn cut_is_capped(
   require bottom > 0, is_on_beam(beam, top, bottom, cut)
   claim scaled_shear(beam, loads, forces, top, bottom, cut).abs() <= size * bottom
 
-  prove any at in places { at * bottom >= top }
-
   if places.find_where(at => at * bottom >= top) is some(next) {
     if places[next] * bottom == top {
       capped_at_corner(beam, loads, forces, size, places[next], bottom, cut)
     } else {
-      prove next > 0
       capped_between(beam, loads, forces, size, places[next - 1], places[next], top, bottom, cut)
     }
   }
@@ -96,8 +87,6 @@ proof fn capped_at_corner(
   prove weight_left_of(loads, at * bottom, bottom, cut.is_past_walkers)
     == weight_left_of(loads, at, 1, cut.is_past_walkers)
   prove is_on_beam(beam, at, 1, cut)
-  prove scaled_shear(beam, loads, forces, at * bottom, bottom, cut)
-    == bottom * scaled_shear(beam, loads, forces, at, 1, cut)
 }
 
 proof fn capped_between(
@@ -167,7 +156,6 @@ pub proof fn limit_grows(
     every cut: Cut { shears_within(beam, loads, forces, place, cut, larger) }
   } by {
     (top, bottom) = (place.numerator.value(), place.denominator.value())
-    prove shears_within(beam, loads, forces, place, cut, limit)
     if is_on_beam(beam, top, bottom, cut) {
       shear = scaled_shear(beam, loads, forces, top, bottom, cut)
       fraction.within_larger(shear, scale_of(beam, forces) * bottom, limit, larger)
