@@ -51,8 +51,10 @@ pub fn Label.is_on_page(self) -> Bool { @width / 2.0 <= @x <= width - @width / 2
 // can't overlap. The picture without the shear keeps fixed ones, since it mustn't change.
 pub type Room = fixed | fitted
 
-// This is a generous guess at the width of a number and its unit.
-pub fn figure_width(label: Str) -> F64 { 7.3 * F64(label.char_count()) }
+// This guesses the width of a number and its unit, with a little space beside it.
+pub fn figure_width(label: Str) -> F64 {
+  4.0 + label.char_list().sum(c => if c is ' ' | '.' | 'l' { 4.0 } else { 7.5 })
+}
 
 // Gives each label, from left to right, the first of `rows` rows that has room for it, if any has.
 pub fn label_rows(labels: [Label], rows: Size) -> List<Int?> {

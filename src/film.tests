@@ -259,15 +259,27 @@ test "in any scene, each walker who gets across takes the crossing time" (sketch
   }
 }
 
-// Returns what a picture has, but for the shear, and for the timeline that makes room for it.
+// Returns what a picture has, but for the shear, and for the timeline that makes room for it. A
+// support's label may be in another row, so that's left out too.
 fn apart_from_shear(picture: Picture) -> List<Element> {
-  picture.elements.filter(element => {
-    element.tag != "/text"
-      and not [
-        "class='shear ", "rect class='track'", "path class='now'", "rect class='alarm'",
-        "'note alarm'",
-      ].any(mark => element.tag.contains(mark))
-  })
+  picture.elements
+    .filter(element => {
+      element.tag != "/text"
+        and not [
+          "class='shear ", "rect class='track'", "path class='now'", "rect class='alarm'",
+          "'note alarm'",
+        ].any(mark => element.tag.contains(mark))
+    })
+    .map(element => {
+      is_force = element.tag.starts_with("text class='force ")
+      Element { ..element, tag: if is_force { element.tag.cut_text(" y=").0 } else { element.tag } }
+    })
+}
+
+test "with the shear, forces that fit side by side stay in one row" {
+  supports = "support 0 m fastened; support 1 m; support 7 m"
+  seen = Run("plank 8 m 0 N; {supports}; walker 1 N; step 1.7 m", has_shear: true).seen
+  expect seen.ending.all("text class='force ").map(label => label.number("y")) == [393.0; 3]
 }
 
 test "in any scene, the shear changes no frame, nor its time, nor the ending" (sketch: Sketch) {
