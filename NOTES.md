@@ -55,7 +55,8 @@ None.
   stacked in up to four rows, and stay below the captions. Their width is a generous guess.
 - The timeline has no "middle lifted" lane when there are only two supports.
 - Every frame is in the file, at about 5 kB each, or 20 to 70 kB on dozens of spans. So a very
-  short step makes a very large file, even within the limit on frames.
+  short step makes a very large file, even within the limit on frames. `--shear` adds up to half
+  as much again.
 - A scene with too many frames is refused within a second, however many it has, and no SVG is
   printed. Any other mistake in the description is reported first.
 - `--out` is refused if it names the description, or an exact copy of it, however that was read.
