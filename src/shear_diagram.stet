@@ -1,5 +1,4 @@
 // Draws the shear under the bending diagram. Positive shear is drawn upward.
-import arrays
 import markup
 import ./canvas { Point, px }
 import ./chart { Chart }
@@ -52,8 +51,8 @@ fn readings_of(beam: Beam, frame: Frame) -> List<Reading> {
   for at in shear.corners(beam, frame.loads) {
     x = canvas.x_of(beam, F64(at))
     jump = shear.jump_at(beam, frame.loads, frame.rest.forces, at)
-    [before, greatest, least, after] =
-      arrays.map([jump.before, jump.greatest, jump.least, jump.after], shear.newtons)
+    (before, after) = (shear.newtons(jump.before), shear.newtons(jump.after))
+    (least, greatest) = (shear.newtons(jump.least), shear.newtons(jump.greatest))
     line.push(Reading { x, newtons: before })
     if greatest > max(before, after) { line.push(Reading { x, newtons: greatest }) }
     if least < min(before, after) { line.push(Reading { x, newtons: least }) }
