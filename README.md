@@ -18,8 +18,8 @@ to standard error, which for the painters is:
     Worst bending: 789 N·m sagging at 1.25 m, after 2.35 m.
 
 "At" is a place on the beam, and "after" is how far the leader has walked. The exit code is 1 for a
-mistake in the description, 2 for a wrong option or a file that can't be read, and 3 if the SVG or the
-table can't be written. A beam that tips isn't an error.
+mistake in the description, 2 for a wrong option or a file that can't be read, and 3 if the SVG or
+the table can't be written. A beam that tips isn't an error.
 
 ## Shear
 
