@@ -1,7 +1,10 @@
 # Notes
 
 ## Open questions about the spec
-None.
+- What should `--after` show once the beam has tipped? The ticket doesn't list that as a wrong
+  option, and no forces could hold the beam. So from the tipping on, the still is the animation's
+  last picture, with the walkers where they were when it tipped, even if it could have stood again
+  further on. The summary ends as in "After 6 m: the plank has tipped.", and the exit code is 0.
 
 ## Rules that must always hold
 1. In every frame the support forces balance the loads, both as forces and as moments.
@@ -13,7 +16,7 @@ None.
 5. The animation stops where the beam tips, and never stops a beam that could stand. The beam stands
    at every whole millimetre before the one that's named, and can't stand at that one.
 6. The worst bending or shear shown at a point is the worst that the point has had in any frame so
-   far.
+   far. In a still, that's the frames before its moment, and the moment itself.
 7. Whether the beam tips, when, and to which side never depend on the step.
 8. A refused scene leaves every file as it was.
 9. In every picture, a walker's label is clear of the other labels and of every head, and wholly
@@ -22,7 +25,11 @@ None.
 10. Each figure in the table is one that the frame it names really has, and no frame has a worse one.
 11. In every frame, the bending changes between any two places by the area under the shear between
     them, and no place has more shear than the worst that's named.
-12. Neither `--shear` nor `--table` changes the frames, the tipping or the frozen moment.
+12. None of `--shear`, `--table` and `--after` changes the frames, the tipping or the frozen moment.
+13. Any forces and bending in a still are those for the walkers' exact places, whatever the step.
+    Rules 1 to 3 and 11 hold of it as of a frame, except that it can be worse than the worst that the
+    summary names, which comes from the frames alone.
+14. A wrong `--after` writes nothing.
 
 ## Other rules
 - A run that tips ends on the tipping, and the last picture is the beam going over. It has no support
@@ -70,3 +77,8 @@ None.
   other rows, or left out. Without it, they keep a fixed width, and very long ones can touch. In
   either picture, a caption with some 45 figures in it reaches the note about the sag.
 - With `--table`, the summary only has the worst shear if `--shear` is given too.
+- A still has the animation's scales, unless its moment falls between frames and needs more room.
+  Its timeline hides what's still to come, and it only marks the worst shear if the beam has tipped.
+- A still's summary line gives every support, even one whose label has no room in the picture.
+- The limit on frames applies to a still too. A mistake in the description is reported before an
+  `--after` that's past the end of the walk. That end is the same whether or not the beam tips.
