@@ -1,10 +1,11 @@
-// Solves each frame of a crossing in turn, and chooses the one that the animation ends on.
+// Solves each frame of a crossing in turn, and chooses the one that the animation ends on. It also
+// solves any one moment, for a still.
 import ./bending { Peak }
 import ./contact { Rest }
 import ./elastic { Holding }
 import ./fraction { Fraction }
 import ./procession
-import ./scene { Beam, Scene }
+import ./scene { Beam, Millimetres, Scene }
 import ./shear
 import ./statics { Load, Side }
 
@@ -43,14 +44,29 @@ pub fn cross(scene: Scene) -> Crossing {
   for i, lead in leads {
     invariant frames.size == i and every j in 0..i { frames[j].lead == leads[j] }
 
-    loads = procession.loads_at(scene, lead)
-    rest = contact.settle(scene.beam, loads, holding)
-    holding = copy rest.holding
-    peak = bending.peak(scene.beam, loads, rest.forces)
-    frames.push(Frame { lead, loads, rest, peak })
+    frame = solve(scene, lead, holding)
+    holding = copy frame.rest.holding
+    frames.push(frame)
   }
 
   Crossing { frames, tip }
+}
+
+// `guess` is where the search for the supports that hold the beam begins.
+fn solve(scene: Scene, lead: Int, guess: Holding) -> Frame {
+  loads = procession.loads_at(scene, lead)
+  rest = contact.settle(scene.beam, loads, guess)
+  peak = bending.peak(scene.beam, loads, rest.forces)
+  Frame { lead, loads, rest, peak }
+}
+
+// One moment of a crossing, which may fall between its frames.
+pub type Still = standing(Frame) | tipped(lead: Int, tip: Tip)
+
+// A beam that has tipped stays down, even if it could stand with the walkers at `lead`.
+pub fn still(scene: Scene, crossed: Crossing, lead: Millimetres) -> Still {
+  if crossed.tip is some(tip) and tip.lead <= lead { return :tipped(lead, tip) }
+  :standing(solve(scene, lead, contact.all_supports(scene.beam)))
 }
 
 fn tip_at(scene: Scene, lead: Int) -> Tip? {
