@@ -83,16 +83,11 @@ fn support_spots(beam: Beam, frames: [Frame], room: Room) -> List<Label> {
   if room == :fixed { return spots }
   for frame in frames {
     for i, newtons in frame.rest.forces.newtons() {
-      spots[i].width = max(spots[i].width, canvas.figure_width(force_label(newtons)))
+      spots[i].width = max(spots[i].width, canvas.figure_width(wording.force(newtons)))
     }
   }
 
   spots
-}
-
-fn force_label(newtons: F64) -> Text {
-  verb = if newtons < 0.0 { "pulls " } else { "" }
-  "{verb}{wording.figure(newtons.abs())} N"
 }
 
 // This is a generous guess, which takes a capital, an m, a w or anything unusual to be very wide.
@@ -156,7 +151,7 @@ fn Stage.forces(self, frame: Frame) -> List<Html> {
     if is_lifted { parts.push(@trestle(support, "vacant")) }
     if newtons != 0.0 { parts.push(arrow(x, newtons * @force_scale, class)) }
     row = @support_rows[i] else continue
-    label: Text = if is_lifted { "lifted off" } else { force_label(newtons) }
+    label = wording.reaction(newtons, is_lifted)
     parts.push(
       "<text class='force {class}' x='{x}' y='{ground + 68.0 + 15.0 * F64(row)}'>{label}</text>"
     )

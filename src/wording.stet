@@ -1,7 +1,7 @@
 // Puts a crossing into words, for the picture's captions and for the summary.
 import decimal
 import ./bending { Peak }
-import ./crossing { Crossing, Frame, Tip }
+import ./crossing { Crossing, Frame, Still, Tip }
 import ./scene { Beam, Scene }
 import ./shear
 import ./statics
@@ -27,6 +27,15 @@ pub fn moment(peak: Peak) -> Text {
   sense = if peak.moment.sign() > 0 { "sagging" } else { "hogging" }
   place = (peak.at.to_float().round() / 1000.0).to_fixed(3).without_trailing_zeros()
   "{size} {sense} at {place} m"
+}
+
+pub fn force(newtons: F64) -> Text {
+  verb = if newtons < 0.0 { "pulls " } else { "" }
+  "{verb}{figure(newtons.abs())} N"
+}
+
+pub fn reaction(newtons: F64, is_lifted: Bool) -> Text {
+  if is_lifted { "lifted off" } else { force(newtons) }
 }
 
 // Says how far the leader has come, as in "after 2.5 m".
@@ -64,8 +73,28 @@ pub fn worst_shear(peak: shear.Peak, lead: Int, has_tipped: Bool) -> Text {
   "{heading}: {figure(shear.newtons(peak.force).abs())} N at {metres(peak.at)}, {when(lead)}."
 }
 
+fn still_line(beam: Beam, still: Still) -> Text {
+  match still {
+    :standing(frame) => {
+      forces = frame.rest.forces.newtons()
+      supports = List.filled_by(forces.size, i => {
+        "{reaction(forces[i], frame.rest.is_lifted[i])} at {metres(beam.supports[i].at)}"
+      })
+
+      "After {metres(frame.lead)}: bending {moment(frame.peak)}. Supports: {supports.join(", ")}."
+    }
+    :tipped(lead, _) => "After {metres(lead)}: the {beam.kind} has tipped."
+  }
+}
+
 // Returns a line for each support's first lift-off in the order they happen, and then how it ends.
-pub fn summary(scene: Scene, crossed: Crossing, has_shear: Bool = false) -> List<Text> {
+// A still adds a last line, and changes no other.
+pub fn summary(
+  scene: Scene,
+  crossed: Crossing,
+  has_shear: Bool = false,
+  still: Still? = none,
+) -> List<Text> {
   var lines = List<Text>(), reported = Set<Int>()
   for frame in crossed.frames {
     for index, is_lifted in frame.rest.is_lifted {
@@ -84,5 +113,6 @@ pub fn summary(scene: Scene, crossed: Crossing, has_shear: Bool = false) -> List
     lines.push(worst_shear(found.peak, crossed.frames[found.index].lead, crossed.tip is not none))
   }
 
+  if still is some(shown) { lines.push(still_line(scene.beam, shown)) }
   lines
 }

@@ -88,3 +88,36 @@ test "a negative shear is given by its size" {
 test "a beam with no frames has no worst shear" {
   expect shear_line_of("plank 4 m 10 N; support 3 m; support 4 m; walker 600 N") is none
 }
+
+fn still_line_of(lines: Str, lead: Int) -> Text {
+  scene = description.parse(lines.replace("; ", "\n"))
+  crossed = crossing.cross(scene)
+  has_shear = each(false, true)
+  whole = summary(scene, crossed, has_shear, crossing.still(scene, crossed, lead))
+  expect whole[..whole.size - 1] == summary(scene, crossed, has_shear)
+  whole[whole.size - 1]
+}
+
+test "a still's line has its own bending and forces, even if they're worse than any frame's" {
+  expect still_line_of("plank 4 m 0 N; support 0 m; support 4 m; walker 800 N; step 4 m", 1000)
+    == "After 1 m: bending 600 N·m sagging at 1 m. Supports: 600 N at 0 m, 200 N at 4 m."
+}
+
+test "a still's line tells a pull, a lift-off and a touch apart" {
+  supports = "support 0 m fastened; support 1 m; support 2 m"
+  lines = "plank 4 m 0 N; {supports}; walker 600 N"
+  expect still_line_of(lines, 3000)
+    == "After 3 m: bending 600 N·m hogging at 2 m. "
+      + "Supports: pulls 300 N at 0 m, lifted off at 1 m, 900 N at 2 m."
+  expect still_line_of(lines, 0)
+    == "After 0 m: bending 0 N·m. Supports: 600 N at 0 m, 0 N at 1 m, 0 N at 2 m."
+}
+
+test "from the tipping on, a still's line has no figures" {
+  lines = "ladder 6 m 1200 N; support 0 m; support 4 m; walker 800 N; step 1 m"
+  expect [5500, 5501, 6000].map(lead => still_line_of(lines, lead)) == [
+    "After 5.5 m: bending 1600 N·m hogging at 4 m. Supports: 0 N at 0 m, 2000 N at 4 m.",
+    "After 5.501 m: the ladder has tipped.",
+    "After 6 m: the ladder has tipped.",
+  ]
+}
