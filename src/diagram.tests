@@ -158,3 +158,31 @@ test "the legend and the places are labelled truly" {
     else panic("the legend has a swatch")
   expect backdrop.elements[swatch + 1].text == "worst {class} so far"
 }
+
+fn expect_still(lines: Str, lead: Int) {
+  run = Run.still(lines, lead)
+  index = run.index_of(lead) else return
+  (scale, picture) = (run.seen.backdrop.scale(), run.seen.ending)
+  expect_curve(run, scale, picture, index)
+  expect_shading(run, scale, picture, index + 1)
+  sagging = picture.only("polygon class='sagging'").points()
+  for point in picture.only("polyline class='now'").points() {
+    expect top <= point.y <= top + chart.height
+    expect point.y <= y_at(sagging, point.x) + 2.0 + tolerance
+  }
+}
+
+test "a still between frames has its own bending, over the worst until then" {
+  expect_still(each(model.scenes), each(1234, 3333))
+}
+
+test "any still has its own bending, over the worst until then" (sketch: Sketch, part: u8) {
+  expect_still(sketch.lines(), sketch.lead_at(part))
+}
+
+test "a still's bending fills the diagram, when the step is so long that no frame has any" {
+  lines = "plank 4 m 0 N; support 0 m; support 4 m; walker 600 N; step 4 m"
+  expect_still(lines, 1000)
+  dot = Run.still(lines, 1000).seen.ending.only("circle class='alarm'")
+  expect (dot.number("cx"), dot.number("cy")) == (300.0, 618.0)
+}

@@ -1,8 +1,9 @@
 // Makes the SVG file, as a flip book. Each frame is drawn whole and shown in its turn, so nothing
-// on show is a blend of two solutions. A viewer that can't animate shows the ending.
+// on show is a blend of two solutions. A viewer that can't animate shows the ending. A still is
+// one page of the book.
 import markup
 import ./canvas { Room }
-import ./crossing { Crossing, Frame, Tip }
+import ./crossing { Crossing, Frame, Still, Tip }
 import ./diagram { Diagram }
 import ./scene { Scene }
 import ./shear_diagram { ShearDiagram }
@@ -96,11 +97,16 @@ fn Film.seconds_of(self, index: Int, crossing_time: Duration) -> F64 {
     / (F64(@scene.beam.length) + 1.0)
 }
 
+// Draws the frame numbered `index` as it goes by, with its caption and its place on the timeline.
+fn Film.passing(self, index: Int, id: Int) -> Html {
+  frame = @frames[index]
+  words = caption("caption", 0, wording.progress(@scene.beam, frame))
+  "{words}{@picture(index, index, id)}{@timeline.cursor(frame.lead)}"
+}
+
 fn Film.walk(self, edit reel: Reel, crossing_time: Duration) {
-  for i, frame in @frames {
-    words = caption("caption", 0, wording.progress(@scene.beam, frame))
-    picture: Html = "{words}{@picture(i, i, reel.pictures.size)}{@timeline.cursor(frame.lead)}"
-    reel.show(picture, @seconds_of(i, crossing_time))
+  for i in 0..@frames.size {
+    reel.show(@passing(i, reel.pictures.size), @seconds_of(i, crossing_time))
   }
 }
 
@@ -119,7 +125,8 @@ fn Film.freeze_on_worst(self, reel: Reel) -> Html {
   reel.ending_with("{words}{picture}{@worst_shear(has_tipped: false)}{marker}")
 }
 
-fn Film.topple(self, edit reel: Reel, tip: Tip) -> Html {
+// Returns what's shown around a beam that's going over: the verdict, and the worst until then.
+fn Film.findings(self, tip: Tip) -> List<Html> {
   var findings: List<Html> = [
     caption("verdict", 0, wording.tipping(@scene.beam, tip)),
     @timeline.marker(tip.lead, "tips"),
@@ -132,6 +139,11 @@ fn Film.topple(self, edit reel: Reel, tip: Tip) -> Html {
     findings.push(@worst_shear(has_tipped: true))
   }
 
+  findings
+}
+
+fn Film.topple(self, edit reel: Reel, tip: Tip) -> Html {
+  findings = @findings(tip)
   for i in 0..toppling_pictures {
     progress = (F64(i) / F64(toppling_pictures)).powi(2)
     picture = @stage.toppling(tip, progress, reel.pictures.size)
@@ -139,6 +151,30 @@ fn Film.topple(self, edit reel: Reel, tip: Tip) -> Html {
   }
 
   reel.ending_with("{findings}{@stage.toppling(tip, 1.0, reel.pictures.size)}")
+}
+
+// Returns the whole file, with `pictures` over the backdrop that they share.
+fn Film.file(self, summary: [Text], pictures: Html) -> Text {
+  shear_backdrop: Html = @shear?.backdrop() else ""
+
+  // The clip path cuts off walkers at the edge of the picture, even in a wider window.
+  whole: Html = """
+    <svg xmlns="http://www.w3.org/2000/svg" viewBox="0 0 {canvas.width} {@height}" role="img">
+    <title>{@scene.title}</title>
+    <desc>{summary.join(" ")}</desc>
+    {style}
+    <rect class="paper" width="{canvas.width}" height="{@height}"/>
+    <text class="title" x="24" y="36">{@scene.title}</text>
+    <text class="note end" x="{canvas.width - 24.0}" y="64">The sag is exaggerated.</text>
+    {@stage.backdrop()}
+    {@diagram.backdrop(@room)}{shear_backdrop}
+    {@timeline.backdrop(@frames)}
+    <clipPath id="page"><rect width="{canvas.width}" height="{@height}"/></clipPath>
+    <g clip-path="url(#page)">{pictures}</g>
+    </svg>
+
+    """
+  whole.xml()
 }
 
 // `crossing_time` is how long one walker takes from end to end.
@@ -157,24 +193,23 @@ pub fn svg(
     film.freeze_on_worst(reel)
   }
 
-  shear_backdrop: Html = film.shear?.backdrop() else ""
+  film.file(wording.summary(scene, crossed, has_shear), pictures)
+}
 
-  // The clip path cuts off walkers at the edge of the picture, even in a wider window.
-  whole: Html = """
-    <svg xmlns="http://www.w3.org/2000/svg" viewBox="0 0 {canvas.width} {film.height}" role="img">
-    <title>{scene.title}</title>
-    <desc>{wording.summary(scene, crossed, has_shear).join(" ")}</desc>
-    {style}
-    <rect class="paper" width="{canvas.width}" height="{film.height}"/>
-    <text class="title" x="24" y="36">{scene.title}</text>
-    <text class="note end" x="{canvas.width - 24.0}" y="64">The sag is exaggerated.</text>
-    {film.stage.backdrop()}
-    {film.diagram.backdrop(film.room)}{shear_backdrop}
-    {film.timeline.backdrop(crossed.frames)}
-    <clipPath id="page"><rect width="{canvas.width}" height="{film.height}"/></clipPath>
-    <g clip-path="url(#page)">{pictures}</g>
-    </svg>
-
-    """
-  whole.xml()
+// A moment between frames is drawn as one more frame, so the scales and the shading take it in.
+pub fn still_svg(scene: Scene, crossed: Crossing, still: Still, has_shear: Bool) -> Text {
+  summary = wording.summary(scene, crossed, has_shear, still)
+  match still {
+    :standing(frame) => {
+      earlier = crossed.frames.filter(each => each.lead < frame.lead)
+      index = earlier.size
+      frames = earlier + [frame] + crossed.frames.filter(each => each.lead > frame.lead)
+      film = Film(scene, frames, crossed.tip, has_shear)
+      film.file(summary, film.passing(index, id: 0))
+    }
+    :tipped(_, tip) => {
+      film = Film(scene, crossed.frames, tip, has_shear)
+      film.file(summary, "{film.findings(tip)}{film.stage.toppling(tip, 1.0, id: 0)}")
+    }
+  }
 }

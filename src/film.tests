@@ -1,7 +1,7 @@
 import decimal
 import ./description
 import ./model { Run, Sketch }
-import ./readback { Element, Picture }
+import ./readback { Animation, Element, Picture }
 
 fn svg_of(lines: Str) -> Text {
   scene = description.parse(lines.replace("; ", "\n"))
@@ -178,15 +178,17 @@ fn expect_bending(run: Run, index: Int, words: Str, label: Str) {
   expect moment.is_near(sign * body.greatest_bending(), slack + 1e-6)
 }
 
+fn expect_caption(run: Run, picture: Picture, index: Int) {
+  words = picture.only("text class='caption'").text
+  lead = run.crossed.frames[index].lead
+  expect number_after(words, "Walked ") == F64(max(lead, 0)) / 1000.0
+  carried = run.crossed.frames[index].rest.forces.newtons().sum()
+  expect is_three_figures_of(number_after(words, "Total load "), carried)
+  expect_bending(run, index, words, "Bending ")
+}
+
 fn expect_captions(run: Run) {
-  for i, picture in run.seen.walk {
-    words = picture.only("text class='caption'").text
-    lead = run.crossed.frames[i].lead
-    expect number_after(words, "Walked ") == F64(max(lead, 0)) / 1000.0
-    carried = run.crossed.frames[i].rest.forces.newtons().sum()
-    expect is_three_figures_of(number_after(words, "Total load "), carried)
-    expect_bending(run, i, words, "Bending ")
-  }
+  for i, picture in run.seen.walk { expect_caption(run, picture, i) }
 }
 
 // This finds the worst frame by the model, in which a tie is only exact to within rounding.
@@ -292,8 +294,9 @@ test "in any scene, the shear changes no frame, nor its time, nor the ending" (s
     == plain.ending.only("rect class='alarm'").number("x")
 }
 
-fn expect_no_overlap(lines: Str) {
-  seen = Run(lines, has_shear: true).seen
+fn expect_no_overlap(lines: Str) { expect_labels_apart(Run(lines, has_shear: true).seen) }
+
+fn expect_labels_apart(seen: Animation) {
   height = seen.backdrop.only("rect class='paper'").number("height")
   fixed = seen.backdrop.labels()
   for picture in seen.walk + seen.toppling + [seen.ending] {
@@ -317,4 +320,77 @@ test "with the shear, long labels on a row of supports keep clear of each other"
   expect_no_overlap(
     "plank {spans * span} mm 0 N; {supports}; walker {weight}; step {span * 5 / 2} mm"
   )
+}
+
+// Leaves out what only a film needs: its groups, their times, and a new id for each beam.
+fn drawn_in(picture: Picture) -> List<Text> {
+  picture.elements
+    .filter(element => {
+      element.tag is not "" | "/g" | "/svg" and not element.tag.starts_with("set ")
+    })
+    .map(element => {
+      has_id = element.tag.starts_with("use ") or element.tag.starts_with("polyline id=")
+      tag = if has_id {
+        element.tag.cut_text("' ").1 else panic("more follows")
+      } else {
+        element.tag
+      }
+
+      "{tag}>{element.text.trim()}"
+    })
+}
+
+// Expects a still to be the film's own `picture`, on the same backdrop.
+fn expect_same_picture(still: Run, run: Run, picture: Picture) {
+  expect drawn_in(still.seen.ending) == drawn_in(picture)
+  expect still.seen.backdrop.elements.filter(each => each.tag != "desc")
+    == run.seen.backdrop.elements.filter(each => each.tag != "desc")
+  expect still.seen.backdrop.only("desc").text.starts_with(run.seen.backdrop.only("desc").text)
+}
+
+test "a still at a frame is the animation's own picture, and after a tipping it's the last one" {
+  (lines, has_shear) = (each(model.scenes), each(false, true))
+  run = Run(lines, has_shear)
+  for i in 1..run.crossed.frames.size by 3 {
+    expect_same_picture(
+      Run.still(lines, run.crossed.frames[i].lead, has_shear),
+      run,
+      run.seen.walk[i],
+    )
+  }
+
+  tip = run.crossed.tip else return
+  for lead in [tip.lead, tip.lead + 500] {
+    expect_same_picture(Run.still(lines, lead, has_shear), run, run.seen.ending)
+  }
+}
+
+test "a still of a beam that tips under its own weight has no forces or bending" {
+  lines = "plank 4 m 10 N; support 0 m; support 1 m; walker 600 N"
+  picture = Run.still(lines, 0, each(false, true)).seen.ending
+  expect picture.only("text class='force ").text == "tips here"
+  expect picture.all("polygon").is_empty() and picture.all("polyline class=").is_empty()
+}
+
+test "in any still, the caption is true, and the summary has the picture's own words" (
+  sketch: Sketch,
+  part: u8,
+) {
+  lead = sketch.lead_at(part)
+  run = Run.still(sketch.lines(), lead)
+  index = run.index_of(lead) else return
+  expect_caption(run, run.seen.ending, index)
+  bending = run.seen.ending.only("text class='caption'").text.cut_text("Bending ").1
+    else panic("the caption has the bending")
+  labels = run.seen.ending.all("text class='force ")
+  supports = List.filled_by(labels.size, i => {
+    "{labels[i].text} at {wording.metres(run.scene.beam.supports[i].at)}"
+  })
+
+  line = "After {wording.metres(lead)}: bending {bending}. Supports: {supports.join(", ")}."
+  expect run.seen.backdrop.only("desc").text.ends_with(line)
+}
+
+test "in any still with the shear, no label overlaps another" (sketch: Sketch, part: u8) {
+  expect_labels_apart(Run.still(sketch.lines(), sketch.lead_at(part), has_shear: true).seen)
 }

@@ -15,6 +15,27 @@ pub fn Run.new(lines: Str, has_shear: Bool = false) -> Run {
   Run { scene, crossed, seen: Animation(film.svg(scene, crossed, 4s, has_shear)) }
 }
 
+// Draws the still at `lead`, and reads it back as an ending with no walk before it. If the beam
+// stands, that moment is put among the frames.
+pub fn Run.still(lines: Str, lead: Int, has_shear: Bool = false) -> Run {
+  scene = description.parse(lines.replace("; ", "\n"))
+  var crossed = crossing.cross(scene)
+  still = crossing.still(scene, crossed, lead)
+  seen = Animation.of_still(film.still_svg(scene, crossed, still, has_shear))
+  if still is :standing(frame) {
+    crossed.frames.retain(each => each.lead != lead)
+    crossed.frames.push(frame)
+    crossed.frames.sort_by(each => each.lead)
+  }
+
+  Run { scene, crossed, seen }
+}
+
+// Returns the number of the frame at `lead`, unless the beam has tipped by then.
+pub fn Run.index_of(self, lead: Int) -> Int? {
+  @crossed.frames.find_where(frame => frame.lead == lead)
+}
+
 // Places are in millimetres.
 pub fn Run.x_of(self, place: F64) -> F64 {
   @seen.left + (@seen.right - @seen.left) * place / F64(@scene.beam.length)
@@ -122,6 +143,11 @@ pub fn Sketch.lines(self) -> Text {
 
   lines.add("; step {@unit * 17 / 10} mm; spacing {@spacing * @unit / 10} mm")
   lines + "; walker {@weights[0]} N Ada; walker {@weights[1]} N Ben"
+}
+
+// Returns a lead from the start of the walk, at 0, to its end, at 255.
+pub fn Sketch.lead_at(self, part: u8) -> Int {
+  (8 * @unit + @spacing * @unit / 10) * Int(part) / 255
 }
 
 // Between them, these have lift-offs, a pull, an overhang, a tie and a tipping to each side.

@@ -218,3 +218,10 @@ pub fn Animation.new(svg: Str) -> Animation {
     level,
   }
 }
+
+// Reads a still as a film that's only its ending.
+pub fn Animation.of_still(svg: Str) -> Animation {
+  expect not svg.contains("<set") and not svg.contains("<animate") and not svg.contains("display")
+  start = `<g clip-path="url(#page)">`
+  Animation(svg.replace(start, "{start}<g id='ending'>"))
+}

@@ -186,3 +186,18 @@ test "the picture freezes on the worst bending, and marks the worst shear of ano
   dot = ending.only("circle class='shear alarm'")
   expect (dot.number("cx"), dot.number("cy")) == (120.0, top)
 }
+
+fn expect_still(lines: Str, lead: Int) {
+  run = Run.still(lines, lead, has_shear: true)
+  index = run.index_of(lead) else return
+  expect_line(run, shear_scale(run), run.seen.ending, index)
+  expect_shading(run, shear_scale(run), run.seen.ending, index + 1)
+}
+
+test "a still between frames has its own shear, over the worst until then" {
+  expect_still(each(model.scenes), each(1234, 3333))
+}
+
+test "any still has its own shear, over the worst until then" (sketch: Sketch, part: u8) {
+  expect_still(sketch.lines(), sketch.lead_at(part))
+}

@@ -29,14 +29,14 @@ fn bent(run: Run, index: Int) -> List<Point> {
   line.map(point => Point { x: point.x, y: point.y - level - tilt * (point.x - left) })
 }
 
-fn expect_sag(run: Run) {
+// `pictures` has the number of the frame that each one shows.
+fn expect_sag(run: Run, pictures: [(Int, Picture)]) {
   shapes = List.filled_by(run.crossed.frames.size, i => bent(run, i))
   largest = shapes.flat_map(shape => shape.map(point => point.y.abs())).max() else 0.0
 
   // Where nothing bends the beam, the model has only its own rounding.
   scale = if largest > 1e-6 { 42.0 / largest } else { 0.0 }
-  expect run.seen.walk.size == shapes.size
-  for i, picture in run.seen.walk {
+  for (i, picture) in pictures {
     line = picture.beam()
     expect line[0].x == run.seen.left and line[line.size - 1].x == run.seen.right
     for point in line {
@@ -71,8 +71,13 @@ fn expect_walkers(run: Run, picture: Picture, lead: Int) {
   }
 }
 
+fn numbered_walk(run: Run) -> List<(Int, Picture)> {
+  List.filled_by(run.seen.walk.size, i => (i, run.seen.walk[i]))
+}
+
 fn expect_walk(run: Run) {
-  expect_sag(run)
+  expect run.seen.walk.size == run.crossed.frames.size
+  expect_sag(run, numbered_walk(run))
   for i, picture in run.seen.walk { expect_walkers(run, picture, run.crossed.frames[i].lead) }
 }
 
@@ -99,14 +104,16 @@ fn arrow_of(path: Element) -> (F64, F64) {
   (numbers[0], if path.attribute("d").contains("l7 10h") { numbers[5] } else { -numbers[3] })
 }
 
-fn expect_supports(run: Run) {
+fn expect_supports(run: Run) { expect_supports_in(run, numbered_walk(run)) }
+
+fn expect_supports_in(run: Run, pictures: [(Int, Picture)]) {
   supports = run.scene.beam.supports
   xs = supports.map(support => run.x_of(F64(support.at)))
   expect are_near(run.seen.backdrop.all("path class='support'").map(path => path.number("d")), xs)
   bolted = supports.filter(support => support.is_fastened).map(support => run.x_of(F64(support.at)))
   all_forces = run.crossed.frames.map(frame => frame.rest.forces.newtons())
   largest = all_forces.flat_map(forces => forces.map(force => force.abs())).max() else 0.0
-  for i, picture in run.seen.walk {
+  for (i, picture) in pictures {
     expect are_near(picture.all("circle class='bolt'").map(bolt => bolt.number("cx")), bolted)
     labels = picture.all("text class='force ")
     expect are_near(labels.map(label => label.number("x")), xs)
@@ -266,4 +273,21 @@ test "in any crowd, the labels are clear of each other, of the heads and of the 
   }
 
   expect_clear_labels(Run(lines))
+}
+
+fn expect_still(lines: Str, lead: Int) {
+  run = Run.still(lines, lead)
+  expect_clear_labels(run)
+  index = run.index_of(lead) else return
+  expect_sag(run, [(index, run.seen.ending)])
+  expect_supports_in(run, [(index, run.seen.ending)])
+  expect_walkers(run, run.seen.ending, lead)
+}
+
+test "a still between frames has its own sag, forces and walkers" {
+  expect_still(each(model.scenes), each(1234, 3333))
+}
+
+test "any still has its own sag, forces and walkers" (sketch: Sketch, part: u8) {
+  expect_still(sketch.lines(), sketch.lead_at(part))
 }

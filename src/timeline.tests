@@ -76,3 +76,14 @@ test "the strip records the lift-offs that the frames show, and marks the ending
 test "in any scene, the strip agrees with the frames" (sketch: Sketch) {
   expect_strip(Run(sketch.lines()))
 }
+
+test "a still's cursor is at its own moment, and hides the lift-offs that are still to come" {
+  lines = "plank 4 m 0 N; support 0 m; support 2 m; support 4 m; walker 320 N; step 1 m"
+  picture = Run.still(lines, 1500).seen.ending
+
+  // The strip is 720 pixels from -1 mm to 4001 mm.
+  x = 120.0 + 720.0 * 1501.0 / 4002.0
+  expect picture.only("path class='now'").number("d").is_near(x, 0.06)
+  track = picture.only("rect class='track'")
+  expect track.number("x").is_near(x, 0.06) and (x + track.number("width")).is_near(841.0, 0.06)
+}
