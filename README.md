@@ -61,6 +61,25 @@ The worst figures are found among the frames, up to any tipping. So **a walker h
 place in some frame to give the textbook's figure there.** With `step 1 m`, nobody stands at 0.4 m,
 and that row has 240 N·m of sagging, not 288. Choose a `step` that divides the places that you want.
 
+## One moment as a still
+
+    out/span examples/painters.txt --after 2.35m --out moment.svg
+
+`--after` draws one picture with no animation, of when the leader has walked that far. The distance
+is in `m`, `cm` or `mm`, with no space, and needn't be a multiple of the step. `--shear` adds its
+diagram, and `--time` changes nothing. The summary still describes the whole crossing, and then ends
+with that moment's greatest bending, and each support from left to right:
+
+    After 2.35 m: bending 789 N·m sagging at 1.25 m. Supports: 647 N at 0 m, 991 N at 3 m, lifted off at 6 m.
+
+- The forces and the bending are those for the walkers' exact places. So between two frames, a still
+  can be worse than the summary's worst, which comes from the frames alone.
+- The shading is the worst of the earlier frames and of that moment.
+- From a tipping on, the still is the animation's last picture, of the beam going over. The summary
+  then ends as in `After 6 m: the plank has tipped.`
+- It's a wrong option if the distance is negative, has no unit, is finer than a millimetre, or is
+  past the moment when the last walker reaches the right end. So is `--after` with `--table`.
+
 ## Describing a scene
 
     # A line that begins with # is a comment.

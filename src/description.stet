@@ -49,6 +49,12 @@ fn read_length(number: Str, symbol: Str) -> Millimetres {
   Millimetres.of(length) else fail Problem.negative
 }
 
+// Reads a length that has no space before its unit, as in 2.35m.
+pub fn read_distance(text: Str) -> Millimetres? {
+  symbol = try ["cm", "mm", "m"].first_where(each => text.ends_with(each))
+  read_length(text.trim_suffix(symbol), symbol) catch _ { none }
+}
+
 fn read_positive_length(number: Str, symbol: Str) -> Millimetres {
   length = read_length(number, symbol)
   if length == 0 { fail Problem.zero }

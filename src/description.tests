@@ -140,3 +140,9 @@ test "a damaged description is read or refused, and never panics" (position: u8,
   bytes[Int(position) % bytes.size] = byte
   _ = parse(bytes.utf8_lossy()) catch _ { return }
 }
+
+expect ["2.35m", "235cm", "2350mm", "0m"].map(read_distance) == [2350, 2350, 2350, 0]
+
+expect ["2.35 m", "2.35", "-1mm", "0.5mm", "1mmm", "mm", ""].all(
+  text => read_distance(text) is none
+)

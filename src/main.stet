@@ -1,18 +1,31 @@
-// span [FILE] [--out PATH] [--time DURATION] [--shear] [--table]
+// span [FILE] [--out PATH] [--time DURATION] [--shear] [--table | --after DISTANCE]
 //
-// Reads the description of a beam and its walkers, and writes an animated SVG of the crossing, or a
-// table of its figures.
+// Reads the description of a beam and its walkers, and writes an animated SVG of the crossing, a
+// still of one moment, or a table of its figures.
 import cli
 import io
 import system
 import ./crossing
 import ./description
 import ./film
-import ./scene { Scene }
+import ./procession
+import ./scene { Millimetres, Scene }
 import ./sheet
 import ./wording
 
 type CrossingTime = Duration where it > 0s, "has to be more than zero"
+
+// How far the leader has walked.
+data Distance { lead: Millimetres }
+
+Distance is Shown {
+  fn text(self) -> Text { "{@lead}mm" }
+}
+
+Distance is FromText {
+  misfit = "has to be 0 or more whole millimetres, in m, cm or mm, as in 2.35m"
+  fn read(text: Str) -> Distance? { Distance { lead: try description.read_distance(text) } }
+}
 
 // Animates a beam bending as walkers cross it, from the description in FILE or on standard input.
 data Options {
@@ -21,12 +34,20 @@ data Options {
   time: CrossingTime = 6s,  // how long one walker takes to cross
   shear: Bool,              // show the shear as well as the bending
   table: Bool,              // make a CSV table of the worst figures, instead of the SVG
+  after: Distance?,         // draw a still of when the leader has walked this far, as in 2.35m
+} where after is none or not table, "--after can't be used with --table"
+
+Options is cli.Cli {
+  file as "FILE", out as "-o --out PATH", after as "--after DISTANCE"
 }
 
-Options is cli.Cli { file as "FILE", out as "-o --out PATH" }
-
 // The ways that a run can fail. Each one holds the message for the user.
-type Failure = bad_description(Text) | read_failed(Text) | out_is_input | write_failed(Text)
+type Failure =
+  | bad_description(Text)
+  | read_failed(Text)
+  | past_the_end(Text)
+  | out_is_input
+  | write_failed(Text)
 
 fn parse_scene(bytes: [u8]) -> Scene {
   text = bytes.utf8() else fail Failure.bad_description("the description isn't UTF-8 text")
@@ -48,14 +69,22 @@ fn run(options: Options) {
   }
 
   scene = parse_scene(source)
+  end = procession.end_of_walk(scene)
+  if options.after is some(after) and after.lead > end {
+    fail Failure.past_the_end("--after is past the end of the walk, which is {wording.when(end)}")
+  }
+
   if options.out is some(out) {
     is_input = holds_description(out.path(), source) catch e { fail Failure.write_failed("{e}") }
     if is_input { fail Failure.out_is_input }
   }
 
   crossed = crossing.cross(scene)
+  still = options.after.map(after => crossing.still(scene, crossed, after.lead))
   (name, output) = if options.table {
     ("table", sheet.csv(scene.beam, crossed.frames))
+  } else if still is some(shown) {
+    ("SVG", film.still_svg(scene, crossed, shown, options.shear))
   } else {
     ("SVG", film.svg(scene, crossed, options.time, options.shear))
   }
@@ -64,19 +93,29 @@ fn run(options: Options) {
     fail Failure.write_failed("couldn't write the {name}: {e}")
   }
 
-  for line in wording.summary(scene, crossed, options.shear) { io.print_error(line) }
+  for line in wording.summary(scene, crossed, options.shear, still) { io.print_error(line) }
 }
 
 fn report_error(exit_code: u8, message: Str) -> u8 {
   io.report(exit_code, "span: {system.unquoted_line(message)}")
 }
 
+// In `FILE --after 2.35 m`, the unit is taken for a second file before the distance is looked at.
+fn report_wrong_option(error: cli.Error) -> u8 {
+  words = Env.args().map(argument => "{argument}")
+  has_loose_unit = error.reason == :too_many
+    and words.any(word => word.starts_with("--after"))
+    and words.any(word => word is "m" | "cm" | "mm")
+  if not has_loose_unit { return cli.report(error) }
+  cli.report(cli.invalid("span", "--after takes no space before its unit, as in 2.35m"))
+}
+
 fn main() -> u8 {
-  options = cli.read<Options>("span") catch e { return cli.report(e) }
+  options = cli.read<Options>("span") catch e { return report_wrong_option(e) }
   run(options) catch failure {
     return match failure {
       :bad_description(message) => report_error(1, message)
-      :read_failed(message) => report_error(2, message)
+      :read_failed(message) | :past_the_end(message) => report_error(2, message)
       :out_is_input => report_error(2, "--out would overwrite the description")
       :write_failed(message) => report_error(3, message)
     }

@@ -190,3 +190,128 @@ test "a table that can't be saved exits with 3" with scenarios {
     expect outcome.exit_code == 3 and outcome.stderr.starts_with("span: couldn't write the table: ")
   })
 }
+
+const one_walker = "plank 4 m 20 kg\nsupport 0 m\nsupport 4 m\nwalker 80 kg\n"
+
+const painters = "plank 6 m 15 kg\nsupport 0 m\nsupport 3 m\nsupport 6 m\n"
+  + "walker 62 kg Ada\nspacing 1.1 m\nwalker 90 kg Ben\nspacing 2.4 m\nwalker 35 kg Kit\n"
+
+test "--after saves a still, and ends the summary with that moment" with scenarios {
+  (arguments, input, ending) = each(
+    (
+      "--after 1m",
+      one_walker,
+      """
+        Worst bending: 883 N·m sagging at 2 m, after 2 m.
+        After 1 m: bending 662 N·m sagging at 1 m. Supports: 687 N at 0 m, 294 N at 4 m.
+        """,
+    ),
+    (
+      "--after 235cm --shear",
+      painters,
+      """
+        Worst bending: 789 N·m sagging at 1.25 m, after 2.35 m.
+        Worst shear: 1388 N at 3 m, after 4.1 m.
+        After 2.35 m: bending 789 N·m sagging at 1.25 m. Supports: 647 N at 0 m, 991 N at 3 m, lifted off at 6 m.
+        """,
+    ),
+    (
+      "--after 4m --time 12s",
+      "plank 4 m 40 kg\nsupport 0 m fastened\nsupport 1.5 m\nwalker 75 kg Diver\n",
+      """
+        Worst bending: 2146 N·m hogging at 1.5 m, after 4 m.
+        After 4 m: bending 2146 N·m hogging at 1.5 m. Supports: pulls 1357 N at 0 m, 2485 N at 1.5 m.
+        """,
+    ),
+    (
+      "--after 1234mm",
+      "plank 4 m 0 N\nsupport 0 m\nsupport 4 m\nwalker 800 N\nstep 1 m\n",
+      """
+        Worst bending: 800 N·m sagging at 2 m, after 2 m.
+        After 1.234 m: bending 683 N·m sagging at 1.234 m. Supports: 553 N at 0 m, 247 N at 4 m.
+        """,
+    ),
+    (
+      "--after 5m",
+      "plank 4 m 0 N\nsupport 0 m\nsupport 4 m\nwalker 800 N\nspacing 6 m\nwalker 600 N\n",
+      """
+        Worst bending: 800 N·m sagging at 2 m, after 2 m.
+        After 5 m: bending 0 N·m. Supports: 0 N at 0 m, 0 N at 4 m.
+        """,
+    ),
+    (
+      "--after 6m",
+      "plank 6 m 1200 N\nsupport 0 m\nsupport 4 m\nwalker 800 N\nstep 1 m\n",
+      """
+        The plank tips to the right about the support at 4 m, after 5.501 m.
+        Worst bending until then: 1600 N·m hogging at 4 m, after 5.5 m.
+        After 6 m: the plank has tipped.
+        """,
+    ),
+  )
+
+  with_tool(() => {
+    outcome = run_command("{arguments} --out still.svg", input: input)
+    expect outcome.exit_code == 0 and outcome.stdout == ""
+    expect outcome.stderr.ends_with("{ending}\n")
+    saved = read_file("still.svg") else panic("the still is saved")
+    expect saved.starts_with("<svg ") and not saved.contains("<set")
+    expect saved.contains(">Shear, N<") == arguments.contains("--shear")
+  })
+}
+
+test "a still is the same printed or saved, in any unit, and at any pace" with scenarios {
+  with_tool(() => {
+    printed = run_command("in --after 2.35m")
+    expect printed.exit_code == 0 and printed.stdout.contains(">Walked 2.350 m ")
+    expect run_command("in --after {each("235cm", "2350mm", "2.3500m --time 1s")}") == printed
+    expect run_command("in --after 2.35m -o a.svg") == CommandResult { stderr: printed.stderr }
+    expect read_file("a.svg") == printed.stdout
+    expect run_command("in --after 2.35m -o in").exit_code == 2 and read_file("in") == plank
+    expect run_command("in --after 2.35m -o nowhere/a.svg").exit_code == 3
+  })
+}
+
+test "--after runs from the first step on to the last walker at the right end" with scenarios {
+  with_tool(() => {
+    expect run_command("--after {each("0m", "9.5m")}", input: painters).exit_code == 0
+    expect run_command("--after 9.501m", input: painters) == CommandResult {
+      exit_code: 2,
+      stderr: "span: --after is past the end of the walk, which is after 9.5 m\n",
+    }
+  })
+}
+
+test "a wrong --after exits with 2, is named, and writes nothing" with scenarios {
+  wrong = each(
+    "-1m",
+    "-1mm",
+    "1",
+    "1 m",
+    "m",
+    "1km",
+    "1.0005m",
+    "0.05cm",
+    "0.5mm",
+    "4.001m",
+    "99999999999999999999m",
+    "1m --table",
+  )
+
+  out = each("", "-o old.svg", "-o new.svg")
+  with_tool(() => {
+    write_file("old.svg", "old")
+    outcome = run_command("in {out} --after {wrong}")
+    expect outcome.exit_code == 2 and outcome.stdout == "" and outcome.stderr.contains("--after")
+    expect read_file("old.svg") == "old" and read_file("new.svg") is none
+  })
+}
+
+test "a space before the unit is blamed on --after, and a second file isn't" with scenarios {
+  with_tool(() => {
+    expect run_command("in {each("--after 2.35 m", "--after=235 cm")}").stderr
+      == "span: --after takes no space before its unit, as in 2.35m (see --help)\n"
+    expect run_command("in {each("m", "other --after 1m")}").stderr
+      == "span: too many arguments for [FILE]: expected at most 1 (see --help)\n"
+  })
+}

@@ -14,6 +14,11 @@ pub fn loads_at(scene: Scene, lead: Int) -> List<Load> {
     .map(walker => Load { at: lead - walker.behind, weight: walker.weight })
 }
 
+// Returns the lead at which the last walker reaches the right end.
+pub fn end_of_walk(scene: Scene) -> Int {
+  scene.walkers[scene.walkers.size - 1].behind + scene.beam.length
+}
+
 // Each place on the beam bears the weight of just the walkers who have come that far, and so the
 // loads have the same total and the same moment as the walkers.
 pub spec fn are_the_walkers(scene: Scene, lead: Int, loads: [Load]) -> Bool {
