@@ -90,3 +90,15 @@ walker 9223372036854.775807 N
 END
 draw < largest.txt
 draw_and_tabulate 13 < largest.txt
+
+# Draws a still of the scene on standard input after $1, and checks that it names $2 supports.
+still() {
+  draw --shear --after "$1"
+  if grep -q '<set' large.svg; then exit 1; fi
+  test "$(tail -n 1 summary | sed 's/^After .* Supports: //' | grep -o ' at ' | wc -l)" = "$2"
+}
+
+still 9223372036854775806mm 3 < largest.txt
+{ beam 200 0 ''; walkers 1; echo 'step 50.5 m'; } | still 12.345m 201
+printf 'plank 19.997 m 20 kg\nsupport 0 m\nsupport 19.997 m\nwalker 90 kg\nstep 1 mm\n' |
+  still 19.997m 2
