@@ -145,9 +145,13 @@ it was read, and stop at the numbers that are handed to the drawing or the table
   one, and no earlier frame has one as bad. A figure is only said never to happen if no frame has it.
   Rounding one gives the nearest thousandth, with halves up. Choosing the places, the units, and
   writing each figure and its frame's distance in the right cell are only tested.
+- A still is solved for the walkers' exact places, whatever the step. What's said above of a frame's
+  loads, forces, supports and greatest bending holds of it too. It has no forces just when the beam
+  has tipped, at that millimetre or an earlier one. Reading the distance, refusing a wrong one, and
+  the still's picture and summary line are only tested.
 
-This is checked in every frame as the program runs, and it would stop sooner than draw a frame that
-broke it:
+This is checked in every frame and still as the program runs, and it would stop sooner than draw one
+that broke it:
 - The beam hasn't left a fastened support, and a support that it has left carries nothing.
 
 These are only tested:
@@ -155,7 +159,7 @@ These are only tested:
   elastic beam. The tests use textbook formulas and a numerical integration.
 - The search for the supports that hold the beam comes to an end.
 - The leftmost place is named if several tie, for the bending and for the shear.
-- Neither `--shear` nor `--table` changes the frames, the tipping or the frozen moment.
+- None of `--shear`, `--table` and `--after` changes the frames, the tipping or the frozen moment.
 - Reading the description, the command line and the summary.
 - The step that's chosen if none is given is short enough to find the worst bending. The proofs only
   speak of the bending in the frames, and not between them.
@@ -163,7 +167,8 @@ These are only tested:
 - `--out` doesn't overwrite the description, and each walker takes `--time` to cross.
 - All of the drawing. The tests read the SVG back, for sample scenes and generated ones, and compare
   each picture with a separate model: the sag, the walkers, the forces and their arrows, the bending
-  and the shear with their shading, the captions, the timeline, the toppling and the frozen frame.
-  They don't run a browser, so nothing checks the style sheets, or how a viewer plays the file.
+  and the shear with their shading, the captions, the timeline, the toppling, the frozen frame
+  and the stills. They don't run a browser, so nothing checks the style sheets, or how a viewer
+  plays the file.
 - Walkers' labels keep clear of each other, of the heads and of the picture's edges. With
   `--shear`, no label overlaps another. The tests measure them by Arial's widths.

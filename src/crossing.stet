@@ -54,6 +54,8 @@ pub fn cross(scene: Scene) -> Crossing {
 
 // `guess` is where the search for the supports that hold the beam begins.
 fn solve(scene: Scene, lead: Int, guess: Holding) -> Frame {
+  claim result.lead == lead and stands(scene, result)
+
   loads = procession.loads_at(scene, lead)
   rest = contact.settle(scene.beam, loads, guess)
   peak = bending.peak(scene.beam, loads, rest.forces)
@@ -65,6 +67,17 @@ pub type Still = standing(Frame) | tipped(lead: Int, tip: Tip)
 
 // A beam that has tipped stays down, even if it could stand with the walkers at `lead`.
 pub fn still(scene: Scene, crossed: Crossing, lead: Millimetres) -> Still {
+  proved require is_first_tipping(scene, crossed.tip)
+  claim if result is :standing(frame) { frame.lead == lead and stands(scene, frame) }
+  claim if result is :tipped(asked, tip) {
+    asked == lead and tip.lead <= lead and is_first_tipping(scene, tip)
+  }
+
+  // No forces are given for a beam that has already gone over, however briefly it was off balance.
+  claim every earlier in -1..=lead {
+    if procession.tips_at(scene, earlier) { result is :tipped(_, _) }
+  }
+
   if crossed.tip is some(tip) and tip.lead <= lead { return :tipped(lead, tip) }
   :standing(solve(scene, lead, contact.all_supports(scene.beam)))
 }

@@ -16,6 +16,9 @@ pub fn loads_at(scene: Scene, lead: Int) -> List<Load> {
 
 // Returns the lead at which the last walker reaches the right end.
 pub fn end_of_walk(scene: Scene) -> Int {
+  claim every walker in scene.walkers { result - walker.behind >= scene.beam.length }
+  claim any walker in scene.walkers { result - walker.behind == scene.beam.length }
+
   scene.walkers[scene.walkers.size - 1].behind + scene.beam.length
 }
 
