@@ -115,43 +115,48 @@ fractions, and are only rounded to be shown.
 
 ## What's proved, and what's tested
 
-These are proved in exact arithmetic, for any run that finishes. The proofs start from the scene as
-it was read, and stop at the numbers that are handed to the drawing or the table.
+The proofs use exact arithmetic, and hold for any run that finishes. They have two limits:
+- They start from the scene as it was read, and stop at the numbers that are handed to the picture,
+  the summary or the table.
+- **"Worst" means the worst in any frame.** The beam can have more bending or shear between two
+  frames, or lift off there unnoticed. With a long step, the true worst can be many times larger.
+
+These are proved of the walk:
 - There's a frame at every step while someone is on the beam, and on both sides of each stepping on
-  or off, in order, until the beam tips. The millimetre before a tipping is the last frame. There
-  are no others.
-- A description is only accepted if its whole walk has 20000 frames or fewer, and the quick count
-  that refuses one never overstates them.
-- A frame's loads are just the walkers who are on the beam, each at their own place.
-- In every frame, the support forces balance the beam and those walkers, as forces and as moments.
+  or off. They're in order, and there are no others, except that a beam that tips has its last frame
+  a millimetre before.
+- A description is only accepted if its whole walk has 20000 frames or fewer.
+- The beam tips at the first whole millimetre of the walk at which the load is centred beyond an
+  outermost support, with no other one fastened. No forces that the supports can give would hold it
+  there, and the side that's named is the one that goes down.
+- Whether it tips, when, and to which side don't depend on the step.
+
+These are proved of every frame, and of every still of a standing beam:
+- The loads are just the walkers who are on the beam, each at their exact place, whatever the step.
+- The support forces balance the beam and those walkers, as forces and as moments.
 - An unfastened support never pulls.
 - The beam never sinks through a support, and a support is marked as lifted off just when there's a
-  gap above it. That takes the beam's shape from Macaulay's formula, which is only tested.
-- The crossing only stops where no forces that the supports can give would hold the beam, and it
-  names the side that goes down.
-- The beam tips at the first whole millimetre of the walk at which the load is centred beyond an
-  outermost support, with no other one fastened. So whether it tips, when, and to which side don't
-  depend on the step.
-- A frame's greatest bending comes from its own loads and forces, and is the bending at the place
-  that's named. No other place bends more, even between millimetres.
-- The frame that's chosen as the worst has the greatest bending of all, and is the earliest if tied.
-- At each point where it's worked out, the worst sagging and hogging so far are those of the frames
-  up to then, and of no later one. Looking up a frame's moment at a point and rounding it to a
-  float, choosing the points, and showing each result with the right frame are only tested.
-- In every frame, the bending changes between any two places by the area under the shear.
-- The worst shear that's named is one that its frame has at that place. No place in any frame has
-  more, even between millimetres, and every earlier frame has less.
-- Each figure in the table is one that the frame it names has at that place. No frame has a worse
-  one, and no earlier frame has one as bad. A figure is only said never to happen if no frame has it.
-  Rounding one gives the nearest thousandth, with halves up. Choosing the places, the units, and
-  writing each figure and its frame's distance in the right cell are only tested.
-- A still is solved for the walkers' exact places, whatever the step. What's said above of a frame's
-  loads, forces, supports and greatest bending holds of it too. It has no forces just when the beam
-  has tipped, at that millimetre or an earlier one. Reading the distance, refusing a wrong one, and
-  the still's picture and summary line are only tested.
+  gap above it. The formula for the beam's shape (Macaulay's) is only tested.
+- The greatest bending is what those loads and forces give at the place that's named. No other place
+  on the beam bends more.
+- The bending changes between any two places by the area under the shear.
 
-This is checked in every frame and still as the program runs, and it would stop sooner than draw one
-that broke it:
+It's also proved that a still has no forces just when the beam has tipped by that moment.
+
+These are proved of the worst figures:
+- The frame that's chosen as the worst bends most, and is the earliest if several tie.
+- The worst shear really occurs in the frame and at the place that are named. No place in any frame
+  has more, and every earlier frame has less.
+- Each figure in the table really occurs at its place, in the frame that it names. No frame has a
+  worse one, and no earlier frame has one as bad. A figure is only said never to happen if no frame
+  has it. It's rounded to the nearest thousandth, with halves up. Choosing the rows, converting the
+  units and filling in the cells are only tested.
+- The shading for the worst bending so far takes in every frame up to then, and no later one.
+  Choosing its points, working out each frame's bending there, and showing the right shading with
+  each picture are only tested.
+
+This is checked in every frame and still as the program runs. If it failed, the program would stop
+and draw nothing:
 - The beam hasn't left a fastened support, and a support that it has left carries nothing.
 
 These are only tested:
@@ -160,9 +165,9 @@ These are only tested:
 - The search for the supports that hold the beam comes to an end.
 - The leftmost place is named if several tie, for the bending and for the shear.
 - None of `--shear`, `--table` and `--after` changes the frames, the tipping or the frozen moment.
-- Reading the description, the command line and the summary.
-- The step that's chosen if none is given is short enough to find the worst bending. The proofs only
-  speak of the bending in the frames, and not between them.
+- Reading the description and the command line, refusing a wrong `--after`, and wording the summary.
+- If no step is given, the one that's chosen finds the worst bending to within 1%. That doesn't
+  cover the worst shear, which can be a few percent short and at another place.
 - A scene with exactly 20000 frames is accepted. A refusal is quick, and leaves `--out` as it was.
 - `--out` doesn't overwrite the description, and each walker takes `--time` to cross.
 - All of the drawing. The tests read the SVG back, for sample scenes and generated ones, and compare
