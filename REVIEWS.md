@@ -45,3 +45,46 @@ In these scenes, a semicolon stands for a new line.
    `plank 90 m 9000 N; walker 10 N; step 10 m`, with a fastened support at every metre. At
    `--after 0m`, the line shows level hogging across spans whose middles really sag, by half as
    much. NOTES.md allows this, as "90 straight pieces".
+
+## 2027-01-07, a second look at the same program (0ea5e64)
+
+**I found one small bug.** A semicolon again stands for a new line.
+
+### The bug: the default step can miss the worst bending by more than the promised 1%
+- **Input:** `plank 5 m 100 kg; walker 800 N; spacing 0.3 m; walker 800 N`, with an unfastened support
+  at every half metre from 0 m to 5 m, and no `step`.
+- **Right answer:** at least 87.3 N·m. README.md says that if no step is given, "the one that's chosen
+  finds the worst bending to within 1%". The true worst is 88.2 N·m at 0.172 m, after 0.472 m. A
+  separate exact model has that bending there, and so do `step 1 mm` and `--after 0.472m`.
+- **What it did:** "Worst bending: 86.9 N·m sagging at 0.15 m, after 0.45 m.", which is 1.4% short.
+
+The largest miss that I found is 2%, and can be checked by hand. Take `plank 4 m 0 N; support 0.1 m;
+support 0.6 m fastened; support 0.9 m; support 1.45 m; support 2 m; support 2.5 m; support 2.95 m;
+support 3.4 m; support 3.95 m; walker 8 kN; spacing 0.3 m; walker 8 kN; spacing 0.6 m; walker 5 kN`.
+The summary says 960 N·m. After 0.425 m the plank rests on its first two supports alone, the first
+carries 10400 N, and the bending under the leader is 10400 × 0.325 − 8000 × 0.3 = 980 N·m.
+
+Of 1,500 random scenes with 3 to 12 spans, 24 missed by more than 1%. A search for bad scenes found
+none with six supports or fewer.
+
+### What else I tried
+- 20,000 scenes full of ties, with symmetric supports, supports a millimetre apart, and weightless
+  beams and walkers. None hung or panicked. Stills taken at frames had those frames' captions and
+  forces. On 5,000 of the scenes, the output matched the program from before `--after`, byte for byte.
+- Every frame of 600 animations (70 tip) against a separate exact model. The shear's line and the
+  timeline's lift-offs agreed, and the shear's shading was never more than about a pixel short. The
+  pictures follow each other with no gap or overlap.
+- Last pictures in Chromium, such as a beam that tips while empty, no load at all, a 300 mm ruler and
+  a 40 m bridge. It opens a file of 20000 frames in 13 s.
+- Odd values of `--time`, and odd ways to write a weight. `--out` with four runs at once, with a write
+  that fails part way, and with a run that's killed while solving. The file was whole or as it had been.
+- A rail on 101 even supports takes 5 s, and 201 take 29 s. With `--shear`, 300 walkers on the beam at
+  once take 4 s. 1,000 take 95 s and write 729 MB, but no lecture has those.
+
+### For the owner to decide
+1. **A long title is cut off at the picture's edge, with no warning.** In Chromium, `title Example 4.2:
+   a simply supported scaffold board with two overhangs, crossed by three bricklayers` ends at "three
+   bri". Should a title of more than about 85 letters be shrunk, wrapped or refused?
+2. **A second weight on a walker's line is taken for a name.** `walker 80 kg + 20 kg`, for someone with
+   a load, is solved as 80 kg and labelled "+ 20 kg 80 kg". On a weightless 4 m plank on its ends, that
+   gives 785 N·m, where 100 kg gives 981. README.md allows any name. Should such a one be refused?
