@@ -315,3 +315,19 @@ test "a space before the unit is blamed on --after, and a second file isn't" wit
       == "span: too many arguments for [FILE]: expected at most 1 (see --help)\n"
   })
 }
+
+test "a second weight on a walker's line is refused, and a number in a name isn't" with scenarios {
+  beam = "plank 4 m 0 N\nsupport 0 m\nsupport 4 m\n"
+  (walkers, line) = each(
+    ("walker 80 kg + 20 kg", 4),
+    ("walker 80 kg Ada\nspacing 1 m\nwalker 700 N Ben (tools 0.2kN)", 6),
+  )
+
+  with_tool(() => {
+    expect run_command("-o a.svg", input: beam + walkers)
+      == CommandResult { exit_code: 1, stderr: "span: line {line}: a walker has only one weight\n" }
+    expect read_file("a.svg") is none
+    expect run_command("-o a.svg", input: beam + "walker 80 kg Painter 2 Nick")
+      == CommandResult { stderr: "Worst bending: 785 N·m sagging at 2 m, after 2 m.\n" }
+  })
+}
