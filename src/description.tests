@@ -83,6 +83,50 @@ test "a mistake is reported with its line" {
   }
 }
 
+// A name is words, numbers and units, with a gap after each. It holds a weight just when a number
+// comes straight before a unit that no letter follows.
+table Piece | text: Str | is_number: Bool | is_unit: Bool | begins_with_letter: Bool {
+  whole     | "20"      | true            | false         | false
+  fraction  | "0.2"     | true            | false         | false
+  wide      | "２"      | true            | false         | false
+  kg        | "kg"      | false           | true          | true
+  newtons   | "N"       | false           | true          | true
+  kn        | "kN"      | false           | true          | true
+  word      | "ick"     | false           | false         | true
+  accented  | "úñez"    | false           | false         | true
+  sign      | "+"       | false           | false         | false
+  bracket   | ")"       | false           | false         | false
+  dash      | "–"       | false           | false         | false
+}
+
+table Gap  | text: Str {
+  nothing  | ""
+  space    | " "
+  several  | " \t "
+  no_break | "\u{a0}"
+  thin     | " \u{2009}"
+}
+
+test "a walker's line is refused just when it has a second weight, and any other name is kept" (
+  pieces: [(Piece, Gap); 4],
+) {
+  name = pieces.map(((piece, gap)) => "{piece.text}{gap.text}").join("")
+  var has_weight = false
+  for i in 1..pieces.size {
+    ((before, _), (piece, gap)) = (pieces[i - 1], pieces[i])
+    runs_on = gap == :nothing and pieces.get(i + 1)?.0.begins_with_letter == true
+    if before.is_number and piece.is_unit and not runs_on { has_weight = true }
+  }
+
+  text = "{smallest}spacing 1 m\nwalker {each("80 kg", "700 N", "0.7 kN")} {name}"
+  if has_weight {
+    mistake = mistake_in(text)
+    expect mistake?.line == 6 and mistake?.problem.message == "a walker has only one weight"
+  } else {
+    expect parse(text).walkers[1].name == name.words().list().join(" ")
+  }
+}
+
 test "a title or a step can only be given once" {
   line = each("title Two", "step 1 m")
   expect mistake_in("{smallest}{line}\n{line}") == Mistake { line: 6, problem: :repeated }
