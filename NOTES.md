@@ -30,6 +30,7 @@
     Rules 1 to 3 and 11 hold of it as of a frame, except that it can be worse than the worst that the
     summary names, which comes from the frames alone.
 14. A wrong `--after` writes nothing.
+15. No weight in kg, N or kN on a walker's line is silently ignored.
 
 ## Other rules
 - A run that tips ends on the tipping, and the last picture is the beam going over. It has no support
@@ -66,6 +67,8 @@
   as much again.
 - A scene with too many frames is refused within a second, however many it has, and no SVG is
   printed. Any other mistake in the description is reported first.
+- In looking for a weight in a name, digits, spaces and letters are those of any script. So a
+  no-break space doesn't hide one, and "2 Núñez" isn't one.
 - `--out` is refused if it names the description, or an exact copy of it, however that was read.
 - A worst shear of 0 N still names its place, which is the left end of the empty beam.
 - The shear diagram is below the bending, and the timeline is below both. The worst shear is marked

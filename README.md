@@ -104,6 +104,10 @@ with that moment's greatest bending, and each support from left to right:
 Lengths are in `m`, `cm` or `mm`, to the millimetre. Weights are in `kg` (to the gram, with gravity
 at 9.81 m/s²), `N` or `kN`. Put a space before the unit.
 
+A walker has only one weight, so add up a person and their load yourself. A name is refused if it
+holds a weight: a digit, any spaces, and then `kg`, `N` or `kN` with no letter after it. So
+`walker 80 kg + 20 kg` is a mistake, and `walker 80 kg Axle 2` isn't.
+
 A scene may have up to 20000 frames. One with more is refused as a mistake in the description, and
 needs a longer step. They're counted over the whole walk, as if the beam never tipped: one for each
 step with someone on the beam, and one on each side of every stepping on or off that isn't counted

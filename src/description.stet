@@ -1,5 +1,6 @@
 // Reads the lecturer's description of a scene. README.md gives the format.
 import decimal
+import unicode
 import ./procession
 import ./scene { Beam, Kind, Micronewtons, Millimetres, Scene, Support, Walker }
 
@@ -10,6 +11,7 @@ pub table Problem  | message: Str {
   bad_beam         | "expected a length and a weight, as in: plank 4 m 18 kg"
   bad_support      | "expected a place, as in: support 0.5 m, or: support 0.5 m fastened"
   bad_walker       | "expected a weight and perhaps a name, as in: walker 70 kg Ada"
+  second_weight    | "a walker has only one weight"
   bad_length       | "expected a length in m, cm or mm, as in 1.25 m, in whole millimetres"
   bad_weight       | "expected a weight in kg, N or kN, as in 72.5 kg"
   negative         | "a length or a weight can't be negative"
@@ -66,6 +68,25 @@ fn read_weight(number: Str, symbol: Str) -> Micronewtons {
   count = decimal.read(number, unit.places) else fail Problem.bad_weight
   weight = count.checked_mul(unit.micronewtons) else fail Problem.too_large
   Micronewtons.of(weight) else fail Problem.negative
+}
+
+fn begins_with_weight_unit(text: Str) -> Bool {
+  WeightUnit.all.any(unit => {
+    rest = text.strip_prefix(unit.symbol) else return false
+    not (rest.bytes.decode_char(0) is some((next, _)) and unicode.is_letter(next))
+  })
+}
+
+// Looks for a digit, any spaces, and then a unit of weight with no letter after it.
+fn holds_weight(name: Str) -> Bool {
+  var follows_digit = false
+  for (at, c) in unicode.char_indices(name) {
+    if c.is_space() { continue }
+    if follows_digit and begins_with_weight_unit(name[at..]) { return true }
+    follows_digit = unicode.is_digit(c)
+  }
+
+  false
 }
 
 data BeamLine { kind: Kind, length: Millimetres, weight: Micronewtons }
@@ -125,13 +146,14 @@ fn read_support(words: [Str]) -> Support {
 fn Draft.add_walker(edit self, words: [Str]) {
   [number, unit, ..] = words else fail Problem.bad_walker
   weight = read_weight(number, unit)
+  name = words[2..].join(" ")
+  if holds_weight(name) { fail Problem.second_weight }
   var behind = 0
   if @walkers.last() is some(ahead) {
     spacing = @spacing else fail Problem.no_spacing
     behind = ahead.behind.checked_add(spacing) else fail Problem.too_large
   }
 
-  name = words[2..].join(" ")
   @walkers.push(Walker { name, weight, weight_label: "{number} {unit}", behind })
 }
 
