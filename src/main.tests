@@ -331,3 +331,13 @@ test "a second weight on a walker's line is refused, and a number in a name isn'
       == CommandResult { stderr: "Worst bending: 785 N·m sagging at 2 m, after 2 m.\n" }
   })
 }
+
+test "two stills in one page have their own beams, and don't style its title" with scenarios {
+  with_tool(() => {
+    first = run_command("--after 1m", input: painters).stdout
+    second = run_command("--after 8m", input: painters).stdout
+    beam = (second.cut_text("<use href='#").1 else panic("the beam is drawn")).cut('\'').0
+    expect second.contains("id='{beam}'") and not first.contains("id='{beam}'")
+    expect not first.contains(".title ")
+  })
+}
