@@ -31,6 +31,8 @@
     summary names, which comes from the frames alone.
 14. A wrong `--after` writes nothing.
 15. No weight in kg, N or kN on a walker's line is silently ignored.
+16. A picture looks and plays the same beside others in one page as it does alone, and leaves the
+    rest of the page alone. The same description and options always give the same bytes.
 
 ## Other rules
 - A run that tips ends on the tipping, and the last picture is the beam going over. It has no support
@@ -82,6 +84,8 @@
 - With `--table`, the summary only has the worst shear if `--shear` is given too.
 - A still has the animation's scales, unless its moment falls between frames and needs more room.
   Its timeline hides what's still to come, and it only marks the worst shear if the beam has tipped.
+- A page's own classes and text styles don't reach into a picture, but a rule that it gives for an
+  SVG tag, such as `svg` or `text`, does. Two copies of one picture have the same ids, and look right.
 - A still's summary line gives every support, even one whose label has no room in the picture.
 - The limit on frames applies to a still too. A mistake in the description is reported before an
   `--after` that's past the end of the walk. That end is the same whether or not the beam tips.

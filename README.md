@@ -21,6 +21,10 @@ to standard error, which for the painters is:
 mistake in the description, 2 for a wrong option or a file that can't be read, and 3 if the SVG or
 the table can't be written. A beam that tips isn't an error.
 
+You can also paste the SVG text into a web page, beside any other stills and animations. Each looks
+and plays as it does alone, and leaves the rest of the page as it was. Their classes and ids all
+begin with `lcs-`, so don't give your own that prefix.
+
 ## Shear
 
     out/span examples/painters.txt --shear --out painters.svg
@@ -177,7 +181,9 @@ These are only tested:
 - All of the drawing. The tests read the SVG back, for sample scenes and generated ones, and compare
   each picture with a separate model: the sag, the walkers, the forces and their arrows, the bending
   and the shear with their shading, the captions, the timeline, the toppling, the frozen frame
-  and the stills. They don't run a browser, so nothing checks the style sheets, or how a viewer
+  and the stills. They don't run a browser, so nothing checks how the styles look, or how a viewer
   plays the file.
+- Pictures can share a page. The tests read their ids, classes and style rules, and find that
+  different pictures share no id, and that no rule reaches the page or restyles another picture.
 - Walkers' labels keep clear of each other, of the heads and of the picture's edges. With
   `--shear`, no label overlaps another. The tests measure them by Arial's widths.

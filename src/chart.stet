@@ -34,8 +34,8 @@ fn Chart.rule(self, value: F64) -> Html {
   y = @y_of(value)
   class = if value == 0.0 { "axis" } else { "grid" }
   """
-    <path class="{class}" d="M{canvas.beam_left} {px(y)}H{canvas.beam_right}"/>
-    <text class="note end" x="{canvas.beam_left - 10.0}" y="{px(y + 4.0)}">{wording.figure(value).without_trailing_zeros()}</text>
+    <path class="lcs-{class}" d="M{canvas.beam_left} {px(y)}H{canvas.beam_right}"/>
+    <text class="lcs-note lcs-end" x="{canvas.beam_left - 10.0}" y="{px(y + 4.0)}">{wording.figure(value).without_trailing_zeros()}</text>
     """
 }
 
@@ -54,8 +54,8 @@ pub fn Chart.place_scale(self, beam: Beam, room: Room) -> List<Html> {
   for i, row in canvas.label_rows(spots, 2) {
     y = bottom + 22.0 + 13.0 * F64(row else continue)
     marks.push("""
-      <path class="grid" d="M{px(spots[i].x)} {@top - 8.0}V{bottom + 8.0}"/>
-      <text class="note middle" x="{px(spots[i].x)}" y="{y}">{wording.metres(places[i])}</text>
+      <path class="lcs-grid" d="M{px(spots[i].x)} {@top - 8.0}V{bottom + 8.0}"/>
+      <text class="lcs-note lcs-middle" x="{px(spots[i].x)}" y="{y}">{wording.metres(places[i])}</text>
       """)
   }
 

@@ -40,11 +40,11 @@ pub fn Diagram.new(beam: Beam, frames: [Frame]) -> Diagram {
 // Returns the legend and the scales.
 pub fn Diagram.backdrop(self, room: Room) -> Html {
   """
-    <text class="heading" x="24" y="{legend}">Bending moment, N·m</text>
-    <path class="now" d="M400 {legend - 4.0}h22"/><text x="428" y="{legend}">now</text>
-    <rect class="sagging" x="490" y="{legend - 10.0}" width="22" height="12"/>
+    <text class="lcs-heading" x="24" y="{legend}">Bending moment, N·m</text>
+    <path class="lcs-now" d="M400 {legend - 4.0}h22"/><text x="428" y="{legend}">now</text>
+    <rect class="lcs-sagging" x="490" y="{legend - 10.0}" width="22" height="12"/>
     <text x="518" y="{legend}">worst sagging so far</text>
-    <rect class="hogging" x="670" y="{legend - 10.0}" width="22" height="12"/>
+    <rect class="lcs-hogging" x="670" y="{legend - 10.0}" width="22" height="12"/>
     <text x="698" y="{legend}">worst hogging so far</text>
     {@chart.value_scale()}{@chart.place_scale(@beam, room)}
     """
@@ -59,17 +59,17 @@ pub fn Diagram.worst_until(self, index: Int) -> Html {
     canvas.points(@beam, so_far.places, so_far.extremes.map(each => @chart.y_of(each.hogging)))
 
   // A free end has no moment, so each outline closes along the axis.
-  "<polygon class='sagging' points='{sagging}'/><polygon class='hogging' points='{hogging}'/>"
+  "<polygon class='lcs-sagging' points='{sagging}'/><polygon class='lcs-hogging' points='{hogging}'/>"
 }
 
 pub fn Diagram.curve(self, frame: Frame) -> Html {
   places = canvas.stations(@beam, frame.loads)
   ys = envelope.moments(@beam, frame, places).map(moment => @chart.y_of(moment))
-  "<polyline class='now' points='{canvas.points(@beam, places, ys)}'/>"
+  "<polyline class='lcs-now' points='{canvas.points(@beam, places, ys)}'/>"
 }
 
 // Marks a frame's greatest bending.
 pub fn Diagram.dot(self, peak: Peak) -> Html {
   y = @chart.y_of(bending.newton_metres(peak.moment))
-  "<circle class='alarm' cx='{px(canvas.x_of(@beam, peak.at.to_float()))}' cy='{px(y)}' r='5'/>"
+  "<circle class='lcs-alarm' cx='{px(canvas.x_of(@beam, peak.at.to_float()))}' cy='{px(y)}' r='5'/>"
 }

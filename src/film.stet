@@ -1,7 +1,11 @@
 // Makes the SVG file, as a flip book. Each frame is drawn whole and shown in its turn, so nothing
 // on show is a blend of two solutions. A viewer that can't animate shows the ending. A still is
 // one page of the book.
+//
+// In a web page, the file's ids, classes and style rules are the whole page's. So they all begin
+// with lcs-, for "Load Crosses the Span", and an id has the film's serial number too.
 import markup
+import sha256
 import ./canvas { Room }
 import ./crossing { Crossing, Frame, Still, Tip }
 import ./diagram { Diagram }
@@ -34,15 +38,16 @@ fn Reel.show(edit self, picture: Html, seconds: F64) {
 }
 
 fn Reel.ending_with(self, ending: Html) -> Html {
-  "{@pictures}<g id='ending'>{set_display(false, 0.0, @seconds)}{ending}</g>"
+  "{@pictures}<g class='lcs-ending'>{set_display(false, 0.0, @seconds)}{ending}</g>"
 }
 
 fn caption(class: Str, row: Int, words: Str) -> Html {
-  "<text class='{class}' x='24' y='{64 + 22 * row}'>{words}</text>"
+  "<text class='lcs-{class}' x='24' y='{64 + 22 * row}'>{words}</text>"
 }
 
 // Everything that's needed to draw any picture of the crossing.
 type Film {
+  serial: Int,
   scene: read Scene,
   frames: [Frame],
   shapes: List<Shape>,
@@ -54,15 +59,24 @@ type Film {
   room: Room,
 }
 
-fn Film.new(scene: Scene, frames: [Frame], tip: Tip?, has_shear: Bool) -> Film {
+// This is a hash of all that was asked for, so it's the same on every run, and differs between
+// films. `view` is a still's moment, or an animation's pace.
+fn serial_of(scene: Scene, has_shear: Bool, view: Str) -> Int {
+  hash = sha256.sha256("{scene} {has_shear} {view}").be64(0) else panic("a hash has 32 bytes")
+  Int(hash >> 1)
+}
+
+fn Film.new(scene: Scene, frames: [Frame], tip: Tip?, has_shear: Bool, view: Str) -> Film {
+  serial = serial_of(scene, has_shear, view)
   end = tip?.lead else frames[frames.size - 1].lead
   shapes = frames.map(frame => stage.shape_of(scene.beam, frame))
   shear_height = if has_shear { shear_diagram.height } else { 0.0 }
   room: Room = if has_shear { :fitted } else { :fixed }
   Film {
+    serial,
     scene,
     frames,
-    stage: Stage(scene, frames, shapes, room),
+    stage: Stage(scene, frames, shapes, room, serial),
     shapes,
     diagram: Diagram(scene.beam, frames),
     shear: if has_shear { ShearDiagram(scene.beam, frames) } else { none },
@@ -159,18 +173,18 @@ fn Film.file(self, summary: [Text], pictures: Html) -> Text {
 
   // The clip path cuts off walkers at the edge of the picture, even in a wider window.
   whole: Html = """
-    <svg xmlns="http://www.w3.org/2000/svg" viewBox="0 0 {canvas.width} {@height}" role="img">
+    <svg xmlns="http://www.w3.org/2000/svg" viewBox="0 0 {canvas.width} {@height}" role="img" class="lcs-picture">
     <title>{@scene.title}</title>
     <desc>{summary.join(" ")}</desc>
     {style}
-    <rect class="paper" width="{canvas.width}" height="{@height}"/>
-    <text class="title" x="24" y="36">{@scene.title}</text>
-    <text class="note end" x="{canvas.width - 24.0}" y="64">The sag is exaggerated.</text>
+    <rect class="lcs-paper" width="{canvas.width}" height="{@height}"/>
+    <text class="lcs-title" x="24" y="36">{@scene.title}</text>
+    <text class="lcs-note lcs-end" x="{canvas.width - 24.0}" y="64">The sag is exaggerated.</text>
     {@stage.backdrop()}
     {@diagram.backdrop(@room)}{shear_backdrop}
     {@timeline.backdrop(@frames)}
-    <clipPath id="page"><rect width="{canvas.width}" height="{@height}"/></clipPath>
-    <g clip-path="url(#page)">{pictures}</g>
+    <clipPath id="lcs-{@serial}-page"><rect width="{canvas.width}" height="{@height}"/></clipPath>
+    <g clip-path="url(#lcs-{@serial}-page)">{pictures}</g>
     </svg>
 
     """
@@ -184,7 +198,7 @@ pub fn svg(
   crossing_time: Duration,
   has_shear: Bool = false,
 ) -> Text {
-  film = Film(scene, crossed.frames, crossed.tip, has_shear)
+  film = Film(scene, crossed.frames, crossed.tip, has_shear, "in {crossing_time}")
   var reel = Reel {}
   film.walk(edit reel, crossing_time)
   pictures = if crossed.tip is some(tip) {
@@ -204,11 +218,11 @@ pub fn still_svg(scene: Scene, crossed: Crossing, still: Still, has_shear: Bool)
       earlier = crossed.frames.filter(each => each.lead < frame.lead)
       index = earlier.size
       frames = earlier + [frame] + crossed.frames.filter(each => each.lead > frame.lead)
-      film = Film(scene, frames, crossed.tip, has_shear)
+      film = Film(scene, frames, crossed.tip, has_shear, "after {frame.lead}")
       film.file(summary, film.passing(index, id: 0))
     }
-    :tipped(_, tip) => {
-      film = Film(scene, crossed.frames, tip, has_shear)
+    :tipped(lead, tip) => {
+      film = Film(scene, crossed.frames, tip, has_shear, "after {lead}")
       film.file(summary, "{film.findings(tip)}{film.stage.toppling(tip, 1.0, id: 0)}")
     }
   }

@@ -5,12 +5,12 @@ import ./readback { Animation, Element, Picture }
 
 fn svg_of(lines: Str) -> Text {
   scene = description.parse(lines.replace("; ", "\n"))
-  svg(scene, crossing.cross(scene), 4s)
+  readback.without_prefixes(svg(scene, crossing.cross(scene), 4s))
 }
 
 // Returns what's left on show when the animation is over.
 fn ending_of(lines: Str) -> Text {
-  svg_of(lines).cut_text("<g id='ending'>").1 else panic("every film has an ending")
+  svg_of(lines).cut_text("<g class='ending'>").1 else panic("every film has an ending")
 }
 
 test "the worst moment is drawn with its support forces" {

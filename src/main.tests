@@ -26,7 +26,7 @@ test "a beam that tips isn't an error, and its animation ends there" with scenar
     printed =
       run_command("", input: "plank 4 m 600 N\nsupport 0 m\nsupport 3 m\nwalker 1200 N\nstep 60 cm")
     expect printed.exit_code == 0 and printed.stderr.starts_with(verdict)
-    expect printed.stdout.cut_text("<g id='ending'>").1?.contains(verdict) == true
+    expect printed.stdout.cut_text("<g class='lcs-ending'>").1?.contains(verdict) == true
   })
 }
 

@@ -49,9 +49,10 @@ pub fn Picture.only(self, start: Str) -> Element {
   element
 }
 
-// Returns what's in the group with this id, which has no groups of its own.
-pub fn Picture.group(self, id: Str) -> Picture {
-  start = @elements.find_where(each => each.tag == "g id='{id}'") else panic("there's no {id}")
+// Returns what's in the group of this class, which has no groups of its own.
+pub fn Picture.group(self, name: Str) -> Picture {
+  start =
+    @elements.find_where(each => each.tag == "g class='{name}'") else panic("there's no {name}")
   size = @elements[start..].find_where(each => each.tag == "/g") else panic("a group ends")
   Picture { elements: copy @elements[start + 1..start + size] }
 }
@@ -200,9 +201,15 @@ pub data Animation {
   level: F64,
 }
 
+// The tests name classes and ids without their prefixes, which page.tests looks at.
+pub fn without_prefixes(svg: Str) -> Text {
+  clip = svg.cut_text("url(#").1 else panic("a film is clipped to its page")
+  svg.replace(clip.cut_text("page)").0, "").replace("lcs-", "")
+}
+
 pub fn Animation.new(svg: Str) -> Animation {
-  source = svg.replace("\"", "'")
-  (reel, some(ending)) = source.cut_text("<g id='ending'>") else panic("a film has an ending")
+  source = without_prefixes(svg).replace("\"", "'")
+  (reel, some(ending)) = source.cut_text("<g class='ending'>") else panic("a film has an ending")
   pieces = reel.split_text("<g display='none'>").list()
   backdrop = Picture(pieces[0])
   [left, level, right] = backdrop.only("path class='unbent'").numbers("d") else panic("it's a line")
@@ -222,6 +229,6 @@ pub fn Animation.new(svg: Str) -> Animation {
 // Reads a still as a film that's only its ending.
 pub fn Animation.of_still(svg: Str) -> Animation {
   expect not svg.contains("<set") and not svg.contains("<animate") and not svg.contains("display")
-  start = `<g clip-path="url(#page)">`
-  Animation(svg.replace(start, "{start}<g id='ending'>"))
+  start = `-page)">`
+  Animation(svg.replace(start, "{start}<g class='ending'>"))
 }

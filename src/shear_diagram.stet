@@ -68,11 +68,11 @@ fn points(line: [Point]) -> Text { line.map(point => "{px(point.x)},{px(point.y)
 // Returns the legend and the scales.
 pub fn ShearDiagram.backdrop(self) -> Html {
   """
-    <g id="shear">{style}<text class="heading" x="24" y="{legend}">Shear, N</text>
-    <path class="now" d="M400 {legend - 4.0}h22"/><text x="428" y="{legend}">now</text>
-    <rect class="shear positive" x="490" y="{legend - 10.0}" width="22" height="12"/>
+    <g class="lcs-shear">{style}<text class="lcs-heading" x="24" y="{legend}">Shear, N</text>
+    <path class="lcs-now" d="M400 {legend - 4.0}h22"/><text x="428" y="{legend}">now</text>
+    <rect class="lcs-shear lcs-positive" x="490" y="{legend - 10.0}" width="22" height="12"/>
     <text x="518" y="{legend}">worst positive so far</text>
-    <rect class="shear negative" x="670" y="{legend - 10.0}" width="22" height="12"/>
+    <rect class="lcs-shear lcs-negative" x="670" y="{legend - 10.0}" width="22" height="12"/>
     <text x="698" y="{legend}">worst negative so far</text>
     {@chart.value_scale()}{@chart.place_scale(@beam, :fitted)}</g>
     """
@@ -83,21 +83,21 @@ pub fn ShearDiagram.worst_until(self, index: Int) -> Html {
   axis = px(@chart.y_of(0.0))
   (start, end) = ("{canvas.beam_left},{axis}", "{canvas.beam_right},{axis}")
   Html.join([
-    "<polygon class='shear positive' points='{start} {points(@shaded[index].above)} {end}'/>",
-    "<polygon class='shear negative' points='{start} {points(@shaded[index].below)} {end}'/>",
+    "<polygon class='lcs-shear lcs-positive' points='{start} {points(@shaded[index].above)} {end}'/>",
+    "<polygon class='lcs-shear lcs-negative' points='{start} {points(@shaded[index].below)} {end}'/>",
   ])
 }
 
 // Draws the shear in the frame numbered `index`.
 pub fn ShearDiagram.line(self, index: Int) -> Html {
-  "<polyline class='shear now' points='{points(@lines[index])}'/>"
+  "<polyline class='lcs-shear lcs-now' points='{points(@lines[index])}'/>"
 }
 
 // Marks the worst shear. Its words have a row to themselves, so no other label can be in their way.
 pub fn ShearDiagram.mark(self, peak: shear.Peak, words: Str) -> Html {
   (x, y) = (canvas.x_of(@beam, F64(peak.at)), @chart.y_of(shear.newtons(peak.force)))
   """
-    <circle class="shear alarm" cx="{px(x)}" cy="{px(y)}" r="5"/>
-    <text class="shear heading alarm" x="24" y="{finding}">{words}</text>
+    <circle class="lcs-shear lcs-alarm" cx="{px(x)}" cy="{px(y)}" r="5"/>
+    <text class="lcs-shear lcs-heading lcs-alarm" x="24" y="{finding}">{words}</text>
     """
 }

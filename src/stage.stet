@@ -35,8 +35,9 @@ pub fn shape_of(beam: Beam, frame: Frame) -> Shape {
   Shape { places, heights: exact.map(height => height.to_float()) }
 }
 
-// The scales and the rows of the labels are the same in every frame.
+// The scales and the rows of the labels are the same in every frame. `serial` is the film's.
 pub type Stage {
+  serial: Int,
   scene: Scene,
   sag_scale: F64,
   force_scale: F64,
@@ -47,7 +48,7 @@ pub type Stage {
   walker_rows: List<Int?>,
 }
 
-pub fn Stage.new(scene: Scene, frames: [Frame], shapes: [Shape], room: Room) -> Stage {
+pub fn Stage.new(scene: Scene, frames: [Frame], shapes: [Shape], room: Room, serial: Int) -> Stage {
   var sag = 0.0, force = 0.0, heaviest = 0.0
   for shape in shapes {
     for height in shape.heights { sag = max(sag, height.abs()) }
@@ -67,6 +68,7 @@ pub fn Stage.new(scene: Scene, frames: [Frame], shapes: [Shape], room: Room) -> 
   })
 
   Stage {
+    serial,
     scene,
     sag_scale: canvas.scale_for(sag, greatest_sag),
     force_scale: canvas.scale_for(force, longest_arrow),
@@ -103,8 +105,8 @@ pub fn Stage.backdrop(self) -> Html {
   right = canvas.beam_right + 16.0
   supports = @scene.beam.supports.map(support => @trestle(support, "support"))
   """
-    <path class="ground" d="M0 {deck}H{left}V{ground}H{right}V{deck}H{canvas.width}V{ground + ground_depth}H0z"/>
-    <path class="unbent" d="M{canvas.beam_left} {deck + thickness / 2.0}H{canvas.beam_right}"/>
+    <path class="lcs-ground" d="M0 {deck}H{left}V{ground}H{right}V{deck}H{canvas.width}V{ground + ground_depth}H0z"/>
+    <path class="lcs-unbent" d="M{canvas.beam_left} {deck + thickness / 2.0}H{canvas.beam_right}"/>
     {supports}
     """
 }
@@ -112,7 +114,7 @@ pub fn Stage.backdrop(self) -> Html {
 fn Stage.x_of(self, place: Int) -> F64 { canvas.x_of(@scene.beam, F64(place)) }
 
 fn Stage.trestle(self, support: Support, class: Str) -> Html {
-  "<path class='{class}' d='M{px(@x_of(support.at))} {deck + thickness}L{px(@x_of(support.at) + 13.0)} {ground}h-26z'/>"
+  "<path class='lcs-{class}' d='M{px(@x_of(support.at))} {deck + thickness}L{px(@x_of(support.at) + 13.0)} {ground}h-26z'/>"
 }
 
 // `id` has to be different for each beam in the file.
@@ -137,7 +139,7 @@ pub fn Stage.toppling(self, tip: Tip, progress: F64, id: Int) -> Html {
   trestles =
     beam.supports.map(each => @trestle(each, if each.at == pivot { "alarm" } else { "vacant" }))
   label: Html =
-    "<text class='force alarm' x='{px(@x_of(pivot))}' y='{ground + 24.0}'>tips here</text>"
+    "<text class='lcs-force lcs-alarm' x='{px(@x_of(pivot))}' y='{ground + 24.0}'>tips here</text>"
   "{trestles}{label}{@beam(drawn, id)}{@walkers(tip.lead, drawn)}"
 }
 
@@ -153,7 +155,7 @@ fn Stage.forces(self, frame: Frame) -> List<Html> {
     row = @support_rows[i] else continue
     label = wording.reaction(newtons, is_lifted)
     parts.push(
-      "<text class='force {class}' x='{x}' y='{ground + 68.0 + 15.0 * F64(row)}'>{label}</text>"
+      "<text class='lcs-force lcs-{class}' x='{x}' y='{ground + 68.0 + 15.0 * F64(row)}'>{label}</text>"
     )
   }
 
@@ -165,10 +167,10 @@ fn arrow(x: Str, length: F64, class: Str) -> Html {
   top = ground + 5.0
   shaft = px(length.abs())
   if length > 0.0 {
-    return "<path class='{class}' d='M{x} {top}l7 10h-5v{shaft}h-4v-{shaft}h-5z'/>"
+    return "<path class='lcs-{class}' d='M{x} {top}l7 10h-5v{shaft}h-4v-{shaft}h-5z'/>"
   }
 
-  "<path class='{class}' d='M{x} {top}h2v{shaft}h5l-7 10l-7-10h5v-{shaft}z'/>"
+  "<path class='lcs-{class}' d='M{x} {top}h2v{shaft}h5l-7 10l-7-10h5v-{shaft}z'/>"
 }
 
 // One line is stroked several times, for a plank's edge and face, or a ladder's rungs and rails.
@@ -176,19 +178,19 @@ fn Stage.beam(self, shape: Shape, id: Int) -> Html {
   ys = shape.heights.map(height => deck + thickness / 2.0 - height)
   line = canvas.points(@scene.beam, shape.places, ys)
   strokes: Html = match @scene.beam.kind {
-    :plank => "<use href='#b{id}' class='edge'/><use href='#b{id}' class='face'/>"
-    :ladder => "<use href='#b{id}' class='rungs'/><use href='#b{id}' class='rail' y='-5'/><use href='#b{id}' class='rail' y='4'/>"
+    :plank => "<use href='#lcs-{@serial}-b{id}' class='lcs-edge'/><use href='#lcs-{@serial}-b{id}' class='lcs-face'/>"
+    :ladder => "<use href='#lcs-{@serial}-b{id}' class='lcs-rungs'/><use href='#lcs-{@serial}-b{id}' class='lcs-rail' y='-5'/><use href='#lcs-{@serial}-b{id}' class='lcs-rail' y='4'/>"
   }
 
   var bolts = List<Html>()
   for support in @scene.beam.supports {
     if not support.is_fastened { continue }
     bolts.push(
-      "<circle class='bolt' cx='{px(@x_of(support.at))}' cy='{deck + thickness / 2.0}' r='5'/>"
+      "<circle class='lcs-bolt' cx='{px(@x_of(support.at))}' cy='{deck + thickness / 2.0}' r='5'/>"
     )
   }
 
-  "<defs><polyline id='b{id}' points='{line}'/></defs>{strokes}{bolts}"
+  "<defs><polyline id='lcs-{@serial}-b{id}' points='{line}'/></defs>{strokes}{bolts}"
 }
 
 // Where the feet of the walker numbered `index` are, in one picture.
@@ -260,7 +262,7 @@ fn Stage.walker(self, stance: Stance, baseline: F64?) -> Html {
   }
 
   """
-    <g class="walker w{index % walker_colors}" transform="translate({px(x)} {px(y)})"><g transform="scale({size.to_fixed(2)})">
-    <path d="{legs}{arms}"/><path class="body" d="M0 -31L1 -49"/><circle cx="2" cy="-64" r="7"/></g>{label}</g>
+    <g class="lcs-walker lcs-w{index % walker_colors}" transform="translate({px(x)} {px(y)})"><g transform="scale({size.to_fixed(2)})">
+    <path d="{legs}{arms}"/><path class="lcs-body" d="M0 -31L1 -49"/><circle cx="2" cy="-64" r="7"/></g>{label}</g>
     """
 }

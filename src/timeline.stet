@@ -64,36 +64,36 @@ pub fn Timeline.backdrop(self, frames: [Frame]) -> Html {
   for row, lane in @lanes {
     y = @top + lane_height * F64(row)
     parts.push(
-      "<text class='note end' x='{canvas.beam_left - 10.0}' y='{y + 10.0}'>{lane.label}</text>"
+      "<text class='lcs-note lcs-end' x='{canvas.beam_left - 10.0}' y='{y + 10.0}'>{lane.label}</text>"
     )
     for (start, stop) in @stretches(frames, lane) {
       width = max(@x_of(stop) - @x_of(start), 1.0)
       parts.push(
-        "<rect class='vacant' x='{px(@x_of(start))}' y='{y + 2.0}' width='{px(width)}' height='9'/>"
+        "<rect class='lcs-vacant' x='{px(@x_of(start))}' y='{y + 2.0}' width='{px(width)}' height='9'/>"
       )
     }
   }
 
   below = @top + @height() + 15.0
   """
-    {parts}<text class="note" x="{canvas.beam_left}" y="{below}">start of the walk</text>
-    <text class="note end" x="{canvas.beam_right}" y="{below}">{wording.when(@end)}</text>
+    {parts}<text class="lcs-note" x="{canvas.beam_left}" y="{below}">start of the walk</text>
+    <text class="lcs-note lcs-end" x="{canvas.beam_right}" y="{below}">{wording.when(@end)}</text>
     """
 }
 
 fn Timeline.track_from(self, x: F64) -> Html {
-  "<rect class='track' x='{px(x)}' y='{@top}' width='{px(canvas.beam_right + 1.0 - x)}' height='{@height()}'/>"
+  "<rect class='lcs-track' x='{px(x)}' y='{@top}' width='{px(canvas.beam_right + 1.0 - x)}' height='{@height()}'/>"
 }
 
 pub fn Timeline.cursor(self, lead: Int) -> Html {
-  "{@track_from(@x_of(lead))}<path class='now' d='M{px(@x_of(lead))} {@top}v{@height()}'/>"
+  "{@track_from(@x_of(lead))}<path class='lcs-now' d='M{px(@x_of(lead))} {@top}v{@height()}'/>"
 }
 
 // Marks the moment that the animation ends on.
 pub fn Timeline.marker(self, lead: Int, label: Str) -> Html {
   x = @x_of(lead)
   """
-    <rect class="alarm" x="{px(x - 1.5)}" y="{@top - 3.0}" width="3" height="{@height() + 6.0}"/>
-    <text class="note alarm" x="{px(x + 6.0)}" y="{@top + @height() / 2.0 + 4.0}">{label}</text>
+    <rect class="lcs-alarm" x="{px(x - 1.5)}" y="{@top - 3.0}" width="3" height="{@height() + 6.0}"/>
+    <text class="lcs-note lcs-alarm" x="{px(x + 6.0)}" y="{@top + @height() / 2.0 + 4.0}">{label}</text>
     """
 }
