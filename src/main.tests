@@ -341,3 +341,15 @@ test "two stills in one page have their own beams, and don't style its title" wi
     expect not first.contains(".title ")
   })
 }
+
+test "the worst shear is found as a walker passes a support between two steps" with scenarios {
+  input = "plank 4.4 m 0 N\nsupport 0 m\nsupport 1.56 m\nsupport 3.25 m\nsupport 4.4 m\n"
+    + "walker 400 N\nspacing 1.45 m\nwalker 850 N\n"
+  with_tool(() => {
+    expect run_command("--shear -o a.svg", input: input).stderr.ends_with("""
+      Worst bending: 278 N·m sagging at 2.15 m, after 3.6 m.
+      Worst shear: 907 N at 1.56 m, after 3.01 m.
+
+      """)
+  })
+}
