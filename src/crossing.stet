@@ -33,6 +33,11 @@ pub fn cross(scene: Scene) -> Crossing {
     }
   }
 
+  // Up to any tipping, each moment with a walker over a support is a frame, whatever the step.
+  claim every walker in scene.walkers {
+    every support in scene.beam.supports { shows(result, walker.behind + support.at) }
+  }
+
   var leads = procession.leads(scene)
   tip = first_tipping(scene, leads)
   if tip is some(Tip { lead, .. }) {
@@ -152,6 +157,12 @@ spec fn follows(crossing: Crossing, leads: [Int]) -> Bool {
     and frames[last].lead == tip.lead - 1
     and -1 <= frames[last].lead <= leads[last]
     and every i in 0..last { frames[i].lead == leads[i] and leads[i] < frames[last].lead }
+}
+
+// There's a frame at `lead`, unless the beam has tipped by then.
+spec fn shows(crossing: Crossing, lead: Int) -> Bool {
+  (crossing.tip is some(tip) and tip.lead <= lead)
+    or any frame in crossing.frames { frame.lead == lead }
 }
 
 // Whether the beam tips, when, and to which side are the same for any two steps.
