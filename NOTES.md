@@ -33,6 +33,7 @@
 15. No weight in kg, N or kN on a walker's line is silently ignored.
 16. A picture looks and plays the same beside others in one page as it does alone, and leaves the
     rest of the page alone. The same description and options always give the same bytes.
+17. Up to any tipping, every moment with a walker over a support is a frame, whatever the step.
 
 ## Other rules
 - A run that tips ends on the tipping, and the last picture is the beam going over. It has no support
@@ -40,8 +41,8 @@
 - Hogging counts as bending. The greatest bending is the size of the moment, sagging or hogging,
   anywhere along the beam.
 - A fastened support is a pin. It can pull as well as push, and doesn't stop the beam from turning.
-- There's a frame at each multiple of the step while someone is on the beam, and on both sides of
-  each stepping on or off, a millimetre apart. A walker at the very end is on the beam.
+- The frames on both sides of a stepping on or off are a millimetre apart. A walker at the very end
+  is on the beam.
 - The millimetre before a tipping is the last frame, and counts like any other. A beam that tips
   while it's still empty has no frames.
 - The walkers keep a steady pace, and each frame is on show while they're nearest to it. The empty

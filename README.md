@@ -114,8 +114,8 @@ holds a weight: a digit, any spaces, and then `kg`, `N` or `kN` with no letter a
 
 A scene may have up to 20000 frames. One with more is refused as a mistake in the description, and
 needs a longer step. They're counted over the whole walk, as if the beam never tipped: one for each
-step with someone on the beam, and one on each side of every stepping on or off that isn't counted
-already.
+step with someone on the beam, one on each side of every stepping on or off, and one whenever a
+walker is exactly over a support. A moment that's a frame for several reasons counts once.
 
 The beam is level, uniform and elastic, the supports are rigid, and the walkers don't bounce. Forces
 and bending don't then depend on the stiffness, so none is asked for. They're solved in exact
@@ -130,9 +130,9 @@ The proofs use exact arithmetic, and hold for any run that finishes. They have t
   frames, or lift off there unnoticed. With a long step, the true worst can be many times larger.
 
 These are proved of the walk:
-- There's a frame at every step while someone is on the beam, and on both sides of each stepping on
-  or off. They're in order, and there are no others, except that a beam that tips has its last frame
-  a millimetre before.
+- Up to any tipping, there's a frame at every step while someone is on the beam, on both sides of
+  each stepping on or off, and whenever a walker is over a support. They're in order, and there are
+  no others, except that a beam that tips has its last frame a millimetre before.
 - A description is only accepted if its whole walk has 20000 frames or fewer.
 - The beam tips at the first whole millimetre of the walk at which the load is centred beyond an
   outermost support, with no other one fastened. No forces that the supports can give would hold it

@@ -36,6 +36,8 @@ pub fn cross(scene: Scene) -> Crossing {
   // Up to any tipping, each moment with a walker over a support is a frame, whatever the step.
   claim every walker in scene.walkers {
     every support in scene.beam.supports { shows(result, walker.behind + support.at) }
+  } by {
+    shows_each_support(scene, result, procession.leads(scene))
   }
 
   var leads = procession.leads(scene)
@@ -97,6 +99,7 @@ fn tip_at(scene: Scene, lead: Int) -> Tip? {
 fn first_tipping(scene: Scene, leads: [Int]) -> Tip? {
   proved require procession.covers_the_walk(scene, leads)
   claim is_first_tipping(scene, result)
+  claim if result is some(tip) { leads.any(lead => tip.lead <= lead) }
 
   for i, lead in leads {
     invariant every j in 0..i { not procession.tips_at(scene, leads[j]) }
@@ -163,6 +166,17 @@ spec fn follows(crossing: Crossing, leads: [Int]) -> Bool {
 spec fn shows(crossing: Crossing, lead: Int) -> Bool {
   (crossing.tip is some(tip) and tip.lead <= lead)
     or any frame in crossing.frames { frame.lead == lead }
+}
+
+proof fn shows_each_support(scene: Scene, crossing: Crossing, leads: [Int]) {
+  require procession.covers_the_walk(scene, leads), procession.passes_each_support(scene, leads)
+  require follows(crossing, leads)
+  claim every walker in scene.walkers {
+    every support in scene.beam.supports { shows(crossing, walker.behind + support.at) }
+  }
+
+  procession.leads_increase(leads)
+  prove every i in 0..leads.size { shows(crossing, leads[i]) }
 }
 
 // Whether the beam tips, when, and to which side are the same for any two steps.

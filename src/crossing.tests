@@ -75,7 +75,7 @@ test "a walker who steps on within a millimetre of the point of balance holds th
 }
 
 test "the millimetre before a tipping is the last frame, and isn't repeated" {
-  (step, leads) = each(("2 m", [-1, 0, 2000, 3500]), ("1.75 m", [-1, 0, 1750, 3500]))
+  (step, leads) = each(("2 m", [-1, 0, 2000, 3000, 3500]), ("1.75 m", [-1, 0, 1750, 3000, 3500]))
   crossing = crossing_of("plank 4 m 600 N; support 0 m; support 3 m; walker 1200 N; step {step}")
   expect crossing.frames.map(frame => frame.lead) == leads
 }

@@ -159,6 +159,12 @@ test "the gap between two walkers has no frames, so it doesn't count toward the 
   expect mistake_in(smallest + "step 1 mm\nspacing 4000 m\nwalker 70 kg") is none
 }
 
+test "a walker over a support counts toward the limit, unless that's a step already" {
+  text = "plank 39.994 m 0 N\nsupport 0 m\nsupport 20 m\nwalker 1 N\nstep 2 mm\n"
+  expect procession.leads(parse(text + "support 2 mm")).size == 20_000
+  expect mistake_in(text + "support 3 mm") == Mistake { line: none, problem: :too_many_frames }
+}
+
 type Step = Int where 1 <= it <= 7
 type Spacing = Int where 0 <= it <= 200_000
 

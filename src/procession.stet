@@ -61,14 +61,46 @@ pub spec fn tips_at(scene: Scene, lead: Int) -> Bool {
   tips_to(scene, lead, :left) or tips_to(scene, lead, :right)
 }
 
-// Returns, in order, each multiple of the step at which someone is on the beam, and the millimetres
-// on both sides of each stepping on or off. Between those, the load's centre moves steadily one
-// way, so however long the step is, it can't jump over a tipping.
+// Returns the lead of every frame, in order.
 pub fn leads(scene: Scene) -> List<Int> {
-  claim covers_the_walk(scene, result)
-  claim every lead in result {
-    any walker in scene.walkers { is_frame_of(scene, walker, lead) }
+  claim covers_the_walk(scene, result) and passes_each_support(scene, result)
+  claim are_frames(scene, result)
+
+  found = gather_leads(scene, limit: none).keys().sorted()
+  prove has_stepping_on_and_off(scene, scene.walkers[0], found)
+  prove every lead in found { lead >= -1 }
+  prove every i in 0..found.size { found[0] <= found[i] }
+  found
+}
+
+// Adds each moment with a walker over a support, where the shear peaks. There can be millions, so
+// this stops once it has more than `limit` leads.
+fn gather_leads(scene: Scene, limit: Int?) -> Set<Int> {
+  claim are_frames(scene, result.keys())
+  claim has_steps_and_ends(scene, result.keys())
+  claim passes_each_support(scene, result.keys()) or (limit is some(most) and result.size > most)
+
+  var found = Set.of(steps_and_ends(scene))
+  for i, walker in scene.walkers {
+    invariant are_frames(scene, found.keys()) and has_steps_and_ends(scene, found.keys())
+    invariant every j in 0..i { has_each_support(scene, scene.walkers[j], found.keys()) }
+
+    if limit is some(most) and found.size > most { break }
+    if i > 0 and walker.behind == scene.walkers[i - 1].behind { continue }
+    spec before = found.keys()
+    found.extend(scene.beam.supports.map(support => walker.behind + support.at))
+    prove every lead in before { found.keys().has(lead) }
+    prove has_each_support(scene, walker, found.keys())
   }
+
+  found
+}
+
+// Returns each multiple of the step at which someone is on the beam, and the millimetres on both
+// sides of each stepping on or off. Between those, the load's centre moves steadily one way, so
+// however long the step is, it can't jump over a tipping.
+fn steps_and_ends(scene: Scene) -> List<Int> {
+  claim has_steps_and_ends(scene, result) and are_frames(scene, result)
 
   var found = List<Int>()
   for i, walker in scene.walkers {
@@ -102,11 +134,6 @@ pub fn leads(scene: Scene) -> List<Int> {
     }
   }
 
-  found.sort()
-  found.dedup()
-  prove has_stepping_on_and_off(scene, scene.walkers[0], found)
-  prove every lead in found { lead >= -1 }
-  prove every i in 0..found.size { found[0] <= found[i] }
   found
 }
 
@@ -127,7 +154,19 @@ pub fn has_more_frames_than(scene: Scene, limit: Int) -> Bool {
   claim if leads(scene) returns all { result == (all.size > limit) }
   claim if not result { leads(scene).size <= limit }
 
-  step_count(scene) > limit or leads(scene).size > limit
+  if step_count(scene) > limit { return true }
+  found = gather_leads(scene, limit)
+  prove every all: [Int] {
+    if covers_the_walk(scene, all) and passes_each_support(scene, all) and are_frames(scene, all) {
+      (found.size > limit) == (all.size > limit)
+    }
+  } by {
+    leads_are_distinct(all)
+    no_more_than_all(scene, found.keys(), all)
+    if found.size <= limit { no_more_than_all(scene, all, found.keys()) }
+  }
+
+  found.size > limit
 }
 
 // Returns how many of the frames are at a multiple of the step, with someone on the beam.
@@ -160,8 +199,16 @@ fn step_count(scene: Scene) -> Int {
 pub spec fn covers_the_walk(scene: Scene, leads: [Int]) -> Bool {
   leads.first() == -1
     and (every i in 1..leads.size { leads[i - 1] < leads[i] })
-    and (every walker in scene.walkers { has_stepping_on_and_off(scene, walker, leads) })
+    and has_steps_and_ends(scene, leads)
+}
+
+spec fn has_steps_and_ends(scene: Scene, leads: [Int]) -> Bool {
+  (every walker in scene.walkers { has_stepping_on_and_off(scene, walker, leads) })
     and every walker in scene.walkers { has_each_step(scene, walker, leads) }
+}
+
+pub spec fn passes_each_support(scene: Scene, leads: [Int]) -> Bool {
+  every walker in scene.walkers { has_each_support(scene, walker, leads) }
 }
 
 spec fn has_stepping_on_and_off(scene: Scene, walker: Walker, leads: [Int]) -> Bool {
@@ -178,6 +225,16 @@ spec fn has_each_step(scene: Scene, walker: Walker, leads: [Int]) -> Bool {
   }
 }
 
+spec fn has_each_support(scene: Scene, walker: Walker, leads: [Int]) -> Bool {
+  every support in scene.beam.supports { leads.has(walker.behind + support.at) }
+}
+
+spec fn are_frames(scene: Scene, leads: [Int]) -> Bool {
+  every lead in leads {
+    any walker in scene.walkers { is_frame_of(scene, walker, lead) }
+  }
+}
+
 spec fn is_frame_of(scene: Scene, walker: Walker, lead: Int) -> Bool {
   at = lead - walker.behind
   at == -1
@@ -185,4 +242,5 @@ spec fn is_frame_of(scene: Scene, walker: Walker, lead: Int) -> Bool {
     or at == scene.beam.length
     or at == scene.beam.length + 1
     or (is_on_beam(scene, walker, lead) and lead % scene.step == 0)
+    or any support in scene.beam.supports { support.at == at }
 }

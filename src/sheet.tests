@@ -141,7 +141,7 @@ test "the figures are worked out at the rounded places" {
     0.701,1.226,0.750,0.000,,0.000,,2.489,0.500,,,,
     0.802,0.948,0.750,0.000,,0.000,,3.744,0.750,,,,
     0.902,0.524,0.750,0.000,,0.000,,4.739,0.750,,,,
-    1.002,0.000,,0.003,1.005,1.030,1.005,5.983,1.000,6.018,1.005,0.000,
+    1.002,0.000,,0.003,1.005,1.030,1.002,5.985,1.002,6.018,1.005,0.000,
     1.003,0.000,,0.002,1.005,1.020,1.005,0.000,,,,,
     1.004,0.000,,0.001,1.005,1.010,1.005,0.000,,,,,
     1.005,0.000,,0.000,,1.000,1.005,0.000,,,,,

@@ -69,6 +69,9 @@ END
 # No one of these walkers takes 20000 steps, but they take 95 million between them.
 { beam 19 20 ''; printf 'step 1 mm\nspacing 20 m\n'; yes 'walker 1 N' | head -n 5000; } | refuse
 
+# These take few steps, but pass over a support 25 million times.
+{ beam 5000 20 ''; printf 'step 9000 m\nspacing 1 mm\n'; yes 'walker 1 N' | head -n 5000; } | refuse
+
 # This has exactly 20000 frames.
 printf 'plank 19.997 m 20 kg\nsupport 0 m\nsupport 19.997 m\nwalker 90 kg\nstep 1 mm\n' | draw
 test "$(grep -c '>Walked ' large.svg)" = 20000

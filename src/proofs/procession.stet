@@ -69,11 +69,51 @@ proof fn tipping_shows(scene: Scene, leads: [Int], next: Int, before: Int, lead:
   load_moves_right(scene, lead, after)
 }
 
-proof fn leads_increase(leads: [Int]) {
+pub proof fn leads_increase(leads: [Int]) {
   require every i in 1..leads.size { leads[i - 1] < leads[i] }
   claim every i in 0..leads.size {
     every j in i + 1..leads.size { leads[i] < leads[j] }
   }
+}
+
+proof fn leads_are_distinct(leads: [Int]) {
+  require every i in 1..leads.size { leads[i - 1] < leads[i] }
+  claim leads.all_distinct(lead => lead)
+
+  leads_increase(leads)
+}
+
+// A list of different frames is no longer than one that has every frame.
+proof fn no_more_than_all(scene: Scene, leads: [Int], all: [Int]) {
+  require are_frames(scene, leads), leads.all_distinct(lead => lead)
+  require has_steps_and_ends(scene, all), passes_each_support(scene, all)
+  claim leads.size <= all.size
+
+  prove every lead in leads { all.has(lead) } by { frame_is_listed(scene, all, lead) }
+
+  pigeonhole(leads, lead => lead, all)
+}
+
+proof fn frame_is_listed(scene: Scene, all: [Int], lead: Int) {
+  require has_steps_and_ends(scene, all), passes_each_support(scene, all)
+  require any walker in scene.walkers { is_frame_of(scene, walker, lead) }
+  claim all.has(lead)
+
+  prove every walker in scene.walkers {
+    if is_frame_of(scene, walker, lead) { all.has(lead) }
+  } by {
+    walkers_frame_is_listed(scene, walker, all, lead)
+  }
+}
+
+proof fn walkers_frame_is_listed(scene: Scene, walker: Walker, all: [Int], lead: Int) {
+  require has_stepping_on_and_off(scene, walker, all), has_each_step(scene, walker, all)
+  require has_each_support(scene, walker, all), is_frame_of(scene, walker, lead)
+  claim all.has(lead)
+
+  count = lead / scene.step
+  prove if is_on_beam(scene, walker, count * scene.step) { all.has(count * scene.step) }
+  prove if lead % scene.step == 0 { lead == count * scene.step }
 }
 
 proof fn load_moves_right(scene: Scene, earlier: Int, later: Int) {
