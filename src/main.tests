@@ -353,3 +353,17 @@ test "the worst shear is found as a walker passes a support between two steps" w
       """)
   })
 }
+
+const long_step = "Warning: with so long a step, worse bending or a lift-off may be missed.\n"
+
+test "a long step begins the summary with a warning, whatever the options" with scenarios {
+  input = "plank 6 m 15 kg\nsupport 0 m\nsupport 3 m\nsupport 6 m\nwalker 80 kg\nstep 3 m\n"
+  options = each("", "--shear", "--table", "--after 1.5m")
+  with_tool(() => {
+    outcome = run_command("{options} -o a", input: input)
+    expect outcome.exit_code == 0 and read_file("a") is not none
+    expect outcome.stderr.starts_with(
+      "{long_step}Worst bending: 27.6 N·m hogging at 3 m, before anyone steps on.\n"
+    )
+  })
+}
