@@ -121,3 +121,23 @@ test "from the tipping on, a still's line has no figures" {
     "After 6 m: the ladder has tipped.",
   ]
 }
+
+type Gap = Int where 1 <= it <= 60
+type Overhang = Int where 0 <= it <= 60
+type Step = Int where 1 <= it <= 7
+
+test "a summary begins with a warning just when a given step is over a tenth of every stretch" (
+  overhangs: [Overhang; 2],
+  spans: [Gap; 2],
+  step: Step?,
+) {
+  places = [overhangs[0], overhangs[0] + spans[0], overhangs[0] + spans.sum()]
+  var lines = "plank {overhangs.sum() + spans.sum()} mm 9 N; walker 5 N"
+  for at in places { lines.add("; support {at} mm") }
+  if step is some(given) { lines.add("; step {given} mm") }
+  stretches: List<Int> = [overhangs[0], spans[0], spans[1], overhangs[1]]
+  is_long = step is some(given) and stretches.all(stretch => 10 * given > stretch)
+  warning = "Warning: with so long a step, worse bending or a lift-off may be missed."
+  said = summary_of(lines)
+  expect said.count(line => line == warning) == Int(is_long) and (said[0] == warning) == is_long
+}
