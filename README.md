@@ -112,6 +112,11 @@ A walker has only one weight, so add up a person and their load yourself. A name
 holds a weight: a digit, any spaces, and then `kg`, `N` or `kN` with no letter after it. So
 `walker 80 kg + 20 kg` is a mistake, and `walker 80 kg Axle 2` isn't.
 
+If a `step` line gives more than a tenth of the longest span or overhang, the run goes on, but the
+summary begins with this, whatever the options:
+
+    Warning: with so long a step, worse bending or a lift-off may be missed.
+
 A scene may have up to 20000 frames. One with more is refused as a mistake in the description, and
 needs a longer step. They're counted over the whole walk, as if the beam never tipped: one for each
 step with someone on the beam, one on each side of every stepping on or off, and one whenever a
@@ -173,7 +178,8 @@ These are only tested:
 - The search for the supports that hold the beam comes to an end.
 - The leftmost place is named if several tie, for the bending and for the shear.
 - None of `--shear`, `--table` and `--after` changes the frames, the tipping or the frozen moment.
-- Reading the description and the command line, refusing a wrong `--after`, and wording the summary.
+- Reading the description and the command line, refusing a second weight or a wrong `--after`,
+  warning of a long step, and wording the summary.
 - If no step is given, the one that's chosen finds the worst bending to within 1%. That doesn't
   cover the worst shear, which can be a few percent short and at another place.
 - A scene with exactly 20000 frames is accepted. A refusal is quick, and leaves `--out` as it was.

@@ -176,22 +176,11 @@ fn Draft.placed_supports(self, length: Millimetres) -> List<Support> {
   supports
 }
 
-// Returns the length of the longest span or overhang.
-fn longest_stretch(beam: Beam) -> Int {
-  var longest = 0, from = 0
-  for support in beam.supports {
-    longest = max(longest, support.at - from)
-    from = support.at
-  }
-
-  max(longest, beam.length - from)
-}
-
 // Returns the longest round step (1, 2 or 5 mm times a power of ten) that takes 80 or more to cross
 // the beam, and 10 or more to cross its longest stretch. A walker who's a twentieth of a span from
 // its middle bends it a hundredth less than there.
 fn default_step(beam: Beam) -> Millimetres {
-  longest = max(min(beam.length / 80, longest_stretch(beam) / 10), 1)
+  longest = max(min(beam.length / 80, beam.longest_stretch() / 10), 1)
   var power = 1
   while power * 10 <= longest { power *= 10 }
   if 5 * power <= longest { 5 * power } else if 2 * power <= longest { 2 * power } else { power }
@@ -213,6 +202,7 @@ fn Draft.finish(self) -> Scene {
     beam,
     walkers: @walkers,
     step: @step else default_step(beam),
+    is_step_given: @step is not none,
   }
 
   if procession.has_more_frames_than(whole, max_frames) {

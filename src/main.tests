@@ -3,6 +3,7 @@ import file_details
 import server/scenarios { CommandResult, read_file, run_command, write_file }
 
 const plank = "plank 4 m 100 N\nsupport 0 m\nsupport 4 m\nwalker 600 N\n"
+const long_step = "Warning: with so long a step, worse bending or a lift-off may be missed.\n"
 
 fn with_tool(scene: fn()) {
   scenarios.run(main, autostart: false, files: [("in", plank)], scene)
@@ -25,17 +26,18 @@ test "a beam that tips isn't an error, and its animation ends there" with scenar
     verdict = "The plank tips to the right about the support at 3 m, after 3.501 m."
     printed =
       run_command("", input: "plank 4 m 600 N\nsupport 0 m\nsupport 3 m\nwalker 1200 N\nstep 60 cm")
-    expect printed.exit_code == 0 and printed.stderr.starts_with(verdict)
+    expect printed.exit_code == 0 and printed.stderr.starts_with("{long_step}{verdict}")
     expect printed.stdout.cut_text("<g class='lcs-ending'>").1?.contains(verdict) == true
   })
 }
 
 test "a plank that balances after 5.5 m tips a millimetre later, whatever the step" with scenarios {
-  step = each("1 m", "6 m", "50 cm", "37 cm")
+  (step, is_long) = each(("1 m", true), ("6 m", true), ("50 cm", true), ("37 cm", false))
+  warning = if is_long { long_step } else { "" }
   with_tool(() => {
     input = "plank 6 m 1200 N\nsupport 0 m\nsupport 4 m\nwalker 800 N\nstep {step}"
     expect run_command("-o a.svg", input: input).stderr == """
-      The plank tips to the right about the support at 4 m, after 5.501 m.
+      {warning}The plank tips to the right about the support at 4 m, after 5.501 m.
       Worst bending until then: 1600 N·m hogging at 4 m, after 5.5 m.
 
       """
@@ -140,7 +142,7 @@ test "after a tipping, --shear gives the worst until then" with scenarios {
     input = "plank 6 m 1200 N\nsupport 0 m\nsupport 4 m\nwalker 800 N\nstep 1 m\n"
     expect run_command("--shear --out a.svg", input: input) == CommandResult {
       stderr: """
-        The plank tips to the right about the support at 4 m, after 5.501 m.
+        {long_step}The plank tips to the right about the support at 4 m, after 5.501 m.
         Worst bending until then: 1600 N·m hogging at 4 m, after 5.5 m.
         Worst shear until then: 1300 N at 4 m, after 4 m.
 
@@ -354,8 +356,6 @@ test "the worst shear is found as a walker passes a support between two steps" w
   })
 }
 
-const long_step = "Warning: with so long a step, worse bending or a lift-off may be missed.\n"
-
 test "a long step begins the summary with a warning, whatever the options" with scenarios {
   input = "plank 6 m 15 kg\nsupport 0 m\nsupport 3 m\nsupport 6 m\nwalker 80 kg\nstep 3 m\n"
   options = each("", "--shear", "--table", "--after 1.5m")
@@ -365,5 +365,16 @@ test "a long step begins the summary with a warning, whatever the options" with 
     expect outcome.stderr.starts_with(
       "{long_step}Worst bending: 27.6 N·m hogging at 3 m, before anyone steps on.\n"
     )
+  })
+}
+
+test "a still shows what a long step missed" with scenarios {
+  input = "plank 6 m 15 kg\nsupport 0 m\nsupport 3 m\nsupport 6 m\nwalker 80 kg\nstep 3 m\n"
+  with_tool(() => {
+    expect run_command("--after 1.5m -o a", input: input).stderr == """
+      {long_step}Worst bending: 27.6 N·m hogging at 3 m, before anyone steps on.
+      After 1.5 m: bending 561 N·m sagging at 1.5 m. Supports: 392 N at 0 m, 540 N at 3 m, lifted off at 6 m.
+
+      """
   })
 }

@@ -149,6 +149,34 @@ test "the figures are worked out at the rounded places" {
     """
 }
 
+test "the table has a walker over a support, though no step lands there" {
+  lines = "plank 4 m 0 N; support 0 m fastened; support 2.5 m; walker 800 N; step 1 m"
+  expect rows_of(lines) == """
+    0.000,0.000,,0.000,,800.000,0.000,480.000,4.000,800.000,0.000,480.000,4.000
+    0.250,120.000,1.000,120.000,4.000,480.000,1.000,480.000,4.000,,,,
+    0.500,240.000,1.000,240.000,4.000,480.000,1.000,480.000,4.000,,,,
+    0.750,360.000,1.000,360.000,4.000,480.000,1.000,480.000,4.000,,,,
+    1.000,480.000,1.000,480.000,4.000,480.000,1.000,480.000,4.000,,,,
+    1.250,400.000,1.000,600.000,4.000,160.000,2.000,480.000,4.000,,,,
+    1.500,320.000,1.000,720.000,4.000,160.000,2.000,480.000,4.000,,,,
+    1.750,280.000,2.000,840.000,4.000,160.000,2.000,480.000,4.000,,,,
+    2.000,320.000,2.000,960.000,4.000,160.000,2.000,640.000,2.000,,,,
+    2.250,160.000,2.000,1080.000,4.000,0.000,,640.000,2.000,,,,
+    2.500,0.000,,1200.000,4.000,800.000,2.500,800.000,2.500,1280.000,4.000,0.000,
+    2.650,0.000,,1080.000,4.000,800.000,3.000,0.000,,,,,
+    2.800,0.000,,960.000,4.000,800.000,3.000,0.000,,,,,
+    2.950,0.000,,840.000,4.000,800.000,3.000,0.000,,,,,
+    3.100,0.000,,720.000,4.000,800.000,4.000,0.000,,,,,
+    3.250,0.000,,600.000,4.000,800.000,4.000,0.000,,,,,
+    3.400,0.000,,480.000,4.000,800.000,4.000,0.000,,,,,
+    3.550,0.000,,360.000,4.000,800.000,4.000,0.000,,,,,
+    3.700,0.000,,240.000,4.000,800.000,4.000,0.000,,,,,
+    3.850,0.000,,120.000,4.000,800.000,4.000,0.000,,,,,
+    4.000,0.000,,0.000,,800.000,4.000,0.000,,,,,
+
+    """
+}
+
 test "a beam that tips while it's empty has no rows" {
   lines = "plank 6 m 20 kg; support 0 m; support 2 m; walker 70 kg"
   expect rows_of(lines) == ""

@@ -87,8 +87,8 @@ fn still_line(beam: Beam, still: Still) -> Text {
   }
 }
 
-// Returns a line for each support's first lift-off in the order they happen, and then how it ends.
-// A still adds a last line, and changes no other.
+// Returns any warning, a line for each support's first lift-off in the order they happen, and then
+// how it ends. A still adds a last line, and changes no other.
 pub fn summary(
   scene: Scene,
   crossed: Crossing,
@@ -96,6 +96,10 @@ pub fn summary(
   still: Still? = none,
 ) -> List<Text> {
   var lines = List<Text>(), reported = Set<Int>()
+  if scene.has_long_step() {
+    lines.push("Warning: with so long a step, worse bending or a lift-off may be missed.")
+  }
+
   for frame in crossed.frames {
     for index, is_lifted in frame.rest.is_lifted {
       if not is_lifted or reported.has(index) { continue }

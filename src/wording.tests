@@ -6,6 +6,8 @@ expect [0.0, 12345.6, 650.0, 99.96, -12.34, 0.012345].map(value => figure(value)
 expect figure(1e-6) == "0.00000100" and figure(-1e-120) == "≈0"
 expect metres(2500) == "2.5 m" and metres(10_000) == "10 m" and metres(0) == "0 m"
 
+const warning = "Warning: with so long a step, worse bending or a lift-off may be missed."
+
 fn summary_of(lines: Str) -> List<Text> {
   scene = description.parse(lines.replace("; ", "\n"))
   summary(scene, crossing.cross(scene))
@@ -21,6 +23,7 @@ test "each end's first lift-off is reported, in order" {
 
 test "a tipping is reported with the worst bending before it" {
   expect summary_of("ladder 4 m 600 N; support 0 m; support 3 m; walker 1200 N; step 50 cm") == [
+    warning,
     "The ladder tips to the right about the support at 3 m, after 3.501 m.",
     "Worst bending until then: 1031 N·m sagging at 1.5 m, after 1.5 m.",
   ]
@@ -29,6 +32,7 @@ test "a tipping is reported with the worst bending before it" {
 test "the millimetre before a tipping counts for the lift-offs and the worst bending" {
   supports = "support 0 m; support 2 m; support 4 m"
   expect summary_of("plank 6 m 1200 N; {supports}; walker 800 N; step 6 m") == [
+    warning,
     "The plank lifts off the support at 2 m, first after 5.5 m.",
     "The plank tips to the right about the support at 4 m, after 5.501 m.",
     "Worst bending until then: 1600 N·m hogging at 4 m, after 5.5 m.",
@@ -137,7 +141,14 @@ test "a summary begins with a warning just when a given step is over a tenth of 
   if step is some(given) { lines.add("; step {given} mm") }
   stretches: List<Int> = [overhangs[0], spans[0], spans[1], overhangs[1]]
   is_long = step is some(given) and stretches.all(stretch => 10 * given > stretch)
-  warning = "Warning: with so long a step, worse bending or a lift-off may be missed."
   said = summary_of(lines)
   expect said.count(line => line == warning) == Int(is_long) and (said[0] == warning) == is_long
+}
+
+test "exactly a tenth brings no warning, and nor does a step that wasn't given" {
+  lines = "plank 6 m 0 N; support 0 m fastened; support 2 m; walker 1 N"
+  expect ["400 mm", "401 mm", "9223372036854775807 mm"].map(
+    step => summary_of("{lines}; step {step}").has(warning)
+  ) == [false, true, true]
+  expect not summary_of("plank 5 mm 0 N; support 0 m; support 5 mm; walker 1 N").has(warning)
 }
