@@ -152,3 +152,15 @@ test "exactly a tenth brings no warning, and nor does a step that wasn't given" 
   ) == [false, true, true]
   expect not summary_of("plank 5 mm 0 N; support 0 m; support 5 mm; walker 1 N").has(warning)
 }
+
+// The true worsts are 88.2 and 980 N·m.
+test "the default step comes within a hundredth of the worst bending on many short spans" {
+  even = List.filled_by(11, i => "support {500 * i} mm").join("; ")
+  expect summary_of("plank 5 m 100 kg; {even}; walker 800 N; spacing 0.3 m; walker 800 N").last()
+    == "Worst bending: 88.0 N·m sagging at 0.18 m, after 0.48 m."
+  uneven = "support 0.1 m; support 0.6 m fastened; support 0.9 m; support 1.45 m; support 2 m; "
+    + "support 2.5 m; support 2.95 m; support 3.4 m; support 3.95 m"
+  walkers = "walker 8 kN; spacing 0.3 m; walker 8 kN; spacing 0.6 m; walker 5 kN"
+  expect summary_of("plank 4 m 0 N; {uneven}; {walkers}").last()
+    == "Worst bending: 979 N·m sagging at 0.42 m, after 0.42 m."
+}
