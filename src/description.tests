@@ -55,6 +55,29 @@ test "short spans shorten the step, unless there's a long span or overhang too" 
   expect step_for(8000, [0, 1, 7999, 8000]) == 100
 }
 
+type Stretch = Int where 1 <= it <= 3000
+type Overhang = Int where 0 <= it <= 3000
+type Repeats = Int where 1 <= it <= 8
+
+test "the default step is the longest round one with 80 to the beam and 25 to its longest stretch" (
+  overhangs: [Overhang; 2],
+  spans: [Stretch; 2],
+  repeats: Repeats,
+) {
+  var at: Int = overhangs[0], supports: List<Int> = [at]
+  for i in 0..2 * repeats {
+    at += spans[i % 2]
+    supports.push(at)
+  }
+
+  length = at + overhangs[1]
+  longest = max(max(overhangs[0], overhangs[1]), max(spans[0], spans[1]))
+  fitting = [2, 5, 10, 20, 50, 100, 200, 500].last_where(
+    step => 80 * step <= length and 25 * step <= longest
+  )
+  expect step_for(length, supports) == (fitting else 1)
+}
+
 fn mistake_in(text: Str) -> Mistake? {
   _ = parse(text) catch mistake { return mistake }
   none
