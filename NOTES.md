@@ -68,6 +68,9 @@
 - Every frame is in the file, at about 5 kB each, or 20 to 70 kB on dozens of spans. So a very
   short step makes a very large file, even within the limit on frames. `--shear` adds up to half
   as much again.
+- The default step is the longest of 1, 2 or 5 mm times a power of ten that takes 80 or more to
+  cross the beam and 25 or more to cross its longest span or overhang, or else 1 mm. It isn't
+  lengthened to fit the limit on frames.
 - A scene with too many frames is refused within a second, however many it has, and no SVG is
   printed. Any other mistake in the description is reported first.
 - In looking for a weight in a name, digits, spaces and letters are those of any script. So a

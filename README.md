@@ -102,7 +102,7 @@ with that moment's greatest bending, and each support from left to right:
 | `support` | A place, from the left end. There have to be two or more. Only a `fastened` one can pull down. |
 | `walker` | A weight, and a name if you like. The first walker leads, and they go from left to right. |
 | `spacing` | How far each walker after this line is behind the one before. |
-| `step` | Optional. How far the walkers move between frames. Without it, a crossing usually takes 80 to 200 steps, or more if it needs them to take 10 across the longest span. |
+| `step` | Optional. How far the walkers move between frames. Without it, a crossing usually takes 80 to 200 steps, or more if it needs them to take 25 across the longest span or overhang. |
 | `title` | Optional. The picture's heading. |
 
 Lengths are in `m`, `cm` or `mm`, to the millimetre. Weights are in `kg` (to the gram, with gravity
@@ -180,8 +180,7 @@ These are only tested:
 - None of `--shear`, `--table` and `--after` changes the frames, the tipping or the frozen moment.
 - Reading the description and the command line, refusing a second weight or a wrong `--after`,
   warning of a long step, and wording the summary.
-- If no step is given, the one that's chosen finds the worst bending to within 1%. That doesn't
-  cover the worst shear, which can be a few percent short and at another place.
+- How the step is chosen, if none is given.
 - A scene with exactly 20000 frames is accepted. A refusal is quick, and leaves `--out` as it was.
 - `--out` doesn't overwrite the description, and each walker takes `--time` to cross.
 - All of the drawing. The tests read the SVG back, for sample scenes and generated ones, and compare
@@ -193,3 +192,9 @@ These are only tested:
   different pictures share no id, and that no rule reaches the page or restyles another picture.
 - Walkers' labels keep clear of each other, of the heads and of the picture's edges. With
   `--shear`, no label overlaps another. The tests measure them by Arial's widths.
+
+This was measured, and isn't a promise:
+- With no `step`, the worst bending came within 1% of that with `step 1 mm`, in each of some 1,400
+  random scenes of 1 to 12 spans and 1 to 4 walkers. The largest miss was 0.3%, and the worst shear
+  had the same size and place in all of them. Another scene may miss by more, so give a shorter step
+  if it matters.

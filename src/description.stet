@@ -177,10 +177,10 @@ fn Draft.placed_supports(self, length: Millimetres) -> List<Support> {
 }
 
 // Returns the longest round step (1, 2 or 5 mm times a power of ten) that takes 80 or more to cross
-// the beam, and 10 or more to cross its longest stretch. A walker who's a twentieth of a span from
-// its middle bends it a hundredth less than there.
+// the beam, and 25 or more to cross its longest stretch. README.md says how near the true worst
+// bending that has been measured to come.
 fn default_step(beam: Beam) -> Millimetres {
-  longest = max(min(beam.length / 80, beam.longest_stretch() / 10), 1)
+  longest = max(min(beam.length / 80, beam.longest_stretch() / 25), 1)
   var power = 1
   while power * 10 <= longest { power *= 10 }
   if 5 * power <= longest { 5 * power } else if 2 * power <= longest { 2 * power } else { power }

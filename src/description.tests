@@ -50,7 +50,7 @@ expect [1, 159, 160, 3999, 4000, 8000].map(length => step_for(length, [0, length
   == [1, 1, 2, 20, 50, 100]
 
 test "short spans shorten the step, unless there's a long span or overhang too" {
-  expect step_for(8000, List.filled_by(17, i => 500 * i)) == 50
+  expect step_for(8000, List.filled_by(17, i => 500 * i)) == 20
   expect step_for(8000, each([0, 1], [7999, 8000])) == 100
   expect step_for(8000, [0, 1, 7999, 8000]) == 100
 }

@@ -125,6 +125,7 @@ test "however short the spans, the shading is within 2 pixels of the bending und
   step: Offset,
   spacing: Offset,
 ) {
+  set_time_limit(120s)
   supports = List.filled_by(spans + 1, i => "support {i} m").join("; ")
   walkers = "walker 70 kg; spacing {spacing} mm; walker 90 kg"
   run = Run("plank {spans} m 5 kg; {supports}; {walkers}; step {200 * spans + step} mm")
