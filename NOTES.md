@@ -1,10 +1,9 @@
 # Notes
 
 ## Open questions about the spec
-- What should `--after` show once the beam has tipped? The ticket doesn't list that as a wrong
-  option, and no forces could hold the beam. So from the tipping on, the still is the animation's
-  last picture, with the walkers where they were when it tipped, even if it could have stood again
-  further on. The summary ends as in "After 6 m: the plank has tipped.", and the exit code is 0.
+- Should a name with a point just before its unit, as in `walker 80 kg + 20. kg`, be refused? The
+  ticket's rule needs a digit there, and says that other names stay, so it's kept as a name, like
+  "1. N. Smith". But `20. kg` is accepted as a walker's own weight.
 
 ## Rules that must always hold
 1. In every frame the support forces balance the loads, both as forces and as moments.
@@ -30,10 +29,13 @@
     Rules 1 to 3 and 11 hold of it as of a frame, except that it can be worse than the worst that the
     summary names, which comes from the frames alone.
 14. A wrong `--after` writes nothing.
-15. No weight in kg, N or kN on a walker's line is silently ignored.
+15. No weight in kg, N or kN on a walker's line is silently ignored. README.md says what counts as one.
 16. A picture looks and plays the same beside others in one page as it does alone, and leaves the
     rest of the page alone. The same description and options always give the same bytes.
 17. Up to any tipping, every moment with a walker over a support is a frame, whatever the step.
+18. From a tipping on, a still is the animation's last picture, with the walkers where they were when
+    it tipped, even if the beam could have stood again further on. The summary ends as in
+    "After 6 m: the plank has tipped.", and the exit code is 0.
 
 ## Other rules
 - A run that tips ends on the tipping, and the last picture is the beam going over. It has no support
