@@ -67,8 +67,8 @@
 - In a crowd of walkers or supports, a label that has no room is left out. Walkers' labels are
   stacked in up to four rows, and stay below the captions. Their width is a generous guess.
 - The timeline has no "middle lifted" lane when there are only two supports.
-- Every frame is in the file, at about 5 kB each, or 20 to 70 kB on dozens of spans. So a very
-  short step makes a very large file, even within the limit on frames. `--shear` adds up to half
+- Every frame is in the file, at about 5 kB each, or 20 to 80 kB on dozens of spans. So a very
+  short step, or the default one on dozens of spans, makes a very large file, even within the limit on frames. `--shear` adds up to half
   as much again.
 - The default step is the longest of 1, 2 or 5 mm times a power of ten that takes 80 or more to
   cross the beam and 25 or more to cross its longest span or overhang, or else 1 mm. It isn't

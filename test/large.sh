@@ -2,6 +2,9 @@
 # Runs the built program, $PROGRAM, on scenes far larger than a lecture would have.
 set -eu
 
+# This is for the scenes of 40 and 60 spans. slow/default-step.sh runs them with no step line.
+STEP=${STEP-step 10 cm}
+
 # Writes a beam of $1 metres and $2 kg, with a support of kind $3 at each metre.
 beam() {
   echo "ladder $1 m $2 kg"
@@ -21,8 +24,8 @@ draw() {
   if grep -qE 'NaN|Infinity' large.svg; then exit 1; fi
 }
 
-{ beam 40 200 ''; walkers 40; } | draw
-{ beam 60 0 ''; walkers 2; } | draw
+{ beam 40 200 ''; walkers 40; echo "$STEP"; } | draw
+{ beam 60 0 ''; walkers 2; echo "$STEP"; } | draw
 { beam 4 20 ''; walkers 3; echo 'step 2 mm'; } | draw
 { beam 200 0 fastened; walkers 1; echo 'step 50.5 m'; } | draw
 
@@ -36,7 +39,7 @@ draw_and_tabulate() {
   test "$(grep -cE '^[0-9]+\.[0-9]{3}(,(-?[0-9]+\.[0-9]{3})?){12}$' large.csv)" = "$1"
 }
 
-{ beam 40 200 ''; walkers 40; } | draw_and_tabulate 401
+{ beam 40 200 ''; walkers 40; echo "$STEP"; } | draw_and_tabulate 401
 
 # Checks that the scene on standard input is refused at once, and that the last SVG is left alone.
 refuse() {
