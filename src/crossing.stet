@@ -102,6 +102,7 @@ fn first_tipping(scene: Scene, leads: [Int]) -> Tip? {
   claim if result is some(tip) { leads.any(lead => tip.lead <= lead) }
 
   for i, lead in leads {
+    // The beam has stood in every frame so far.
     invariant every j in 0..i { not procession.tips_at(scene, leads[j]) }
 
     var tip = tip_at(scene, lead) else continue
@@ -111,6 +112,8 @@ fn first_tipping(scene: Scene, leads: [Int]) -> Tip? {
     while standing + 1 < tip.lead {
       invariant leads[i - 1] <= standing < tip.lead <= lead
       invariant procession.tips_to(scene, tip.lead, tip.side)
+
+      // It has stood at every millimetre, and not just at those that were tried.
       invariant procession.stands_until(scene, standing)
 
       middle = standing + (tip.lead - standing) / 2

@@ -116,9 +116,6 @@ fn steps_and_ends(scene: Scene) -> List<Int> {
     (from, to) = steps_in_front(scene, i)
     for step in from..to {
       invariant every count in from..step { found.has(count * scene.step) }
-      invariant every lead in found {
-        any other in scene.walkers { is_frame_of(scene, other, lead) }
-      }
 
       found.push(step * scene.step)
     }

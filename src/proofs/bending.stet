@@ -258,8 +258,6 @@ proof fn lever_is_straight(force: Int, at: Int, from: Int, to: Int, top: Int, bo
   claim (to - from) * (force * lever(at, top, bottom))
     == (to * bottom - top) * (force * lever(at, from, 1))
       + (top - from * bottom) * (force * lever(at, to, 1))
-
-  if at <= from { mul_monotonic(at, from, bottom) } else { mul_monotonic(to, at, bottom) }
 }
 
 proof fn levers_to_the_end<T: Exact>(

@@ -79,8 +79,6 @@ pub proof fn leads_increase(leads: [Int]) {
 proof fn leads_are_distinct(leads: [Int]) {
   require every i in 1..leads.size { leads[i - 1] < leads[i] }
   claim leads.all_distinct(lead => lead)
-
-  leads_increase(leads)
 }
 
 // A list of different frames is no longer than one that has every frame.
@@ -113,7 +111,6 @@ proof fn walkers_frame_is_listed(scene: Scene, walker: Walker, all: [Int], lead:
 
   count = lead / scene.step
   prove if is_on_beam(scene, walker, count * scene.step) { all.has(count * scene.step) }
-  prove if lead % scene.step == 0 { lead == count * scene.step }
 }
 
 proof fn load_moves_right(scene: Scene, earlier: Int, later: Int) {

@@ -86,7 +86,6 @@ proof fn capped_at_corner(
     == lift_left_of(forces.reactions, at, 1, cut.is_past_support)
   prove weight_left_of(loads, at * bottom, bottom, cut.is_past_walkers)
     == weight_left_of(loads, at, 1, cut.is_past_walkers)
-  prove is_on_beam(beam, at, 1, cut)
 }
 
 proof fn capped_between(
