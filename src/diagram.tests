@@ -1,6 +1,7 @@
 // These tests read the bending back from the SVG, by the numbers on its scale.
 import ./crossing
-import ./model { Run, Sketch }
+import ./description
+import ./model { FreeBody, Run, Sketch }
 import ./readback { Picture, Point, Scale, y_at }
 
 // Rounding the scale's lines, and a point's x and y, adds up to less than this many pixels.
@@ -128,15 +129,17 @@ test "however short the spans, the shading is within 2 pixels of the bending und
   set_time_limit(120s)
   supports = List.filled_by(spans + 1, i => "support {i} m").join("; ")
   walkers = "walker 70 kg; spacing {spacing} mm; walker 90 kg"
-  run = Run("plank {spans} m 5 kg; {supports}; {walkers}; step {200 * spans + step} mm")
-  drawn = Diagram(run.scene.beam, run.crossed.frames)
+  lines = "plank {spans} m 5 kg; {supports}; {walkers}; step {200 * spans + step} mm"
+  scene = description.parse(lines.replace("; ", "\n"))
+  frames = crossing.cross(scene).frames
+  drawn = Diagram(scene.beam, frames)
   for i, so_far in drawn.envelopes {
     outline = List.filled_by(so_far.places.size, j => Point {
       x: F64(so_far.places[j]),
       y: drawn.chart.y_of(so_far.extremes[j].sagging),
     })
 
-    body = run.free_body(i)
+    body = FreeBody(scene, frames[i])
     for push in body.pushes {
       expect drawn.chart.y_of(body.moment(push.at)) <= y_at(outline, push.at) + 2.0 + 1e-6
     }

@@ -1,6 +1,6 @@
 // A crossing as a student would work it out, in floats, beside the SVG that was made of it. Only
 // the frames' leads and support forces come from the program.
-import ./crossing { Crossing }
+import ./crossing { Crossing, Frame }
 import ./description
 import ./film
 import ./readback { Animation }
@@ -50,24 +50,25 @@ pub data Push { at: F64, newtons: F64 }
 
 pub data FreeBody { pushes: List<Push>, length: F64, own_newtons: F64 }
 
-fn Run.walkers_on_beam(self, lead: Int) -> List<Push> {
-  @scene.walkers
+fn walkers_on_beam(scene: Scene, lead: Int) -> List<Push> {
+  scene.walkers
     .map(walker => Push { at: F64(lead - walker.behind), newtons: -F64(walker.weight) / 1e6 })
-    .filter(push => 0.0 <= push.at <= F64(@scene.beam.length))
+    .filter(push => 0.0 <= push.at <= F64(scene.beam.length))
 }
 
 // Returns the place where the weight of the beam and its walkers acts.
 pub fn Run.centre_of_load(self, lead: Int) -> F64 {
   own = Push { at: F64(@scene.beam.length) / 2.0, newtons: -F64(@scene.beam.weight) / 1e6 }
-  weights = @walkers_on_beam(lead) + [own]
+  weights = walkers_on_beam(@scene, lead) + [own]
   weights.sum(push => push.newtons * push.at) / weights.sum(push => push.newtons)
 }
 
-// Returns every force on the beam in the frame numbered `index`.
-pub fn Run.free_body(self, index: Int) -> FreeBody {
-  beam = @scene.beam
-  frame = @crossed.frames[index]
-  var pushes = @walkers_on_beam(frame.lead)
+pub fn Run.free_body(self, index: Int) -> FreeBody { FreeBody(@scene, @crossed.frames[index]) }
+
+// Returns every force on the beam in `frame`.
+pub fn FreeBody.new(scene: Scene, frame: Frame) -> FreeBody {
+  beam = scene.beam
+  var pushes = walkers_on_beam(scene, frame.lead)
   for i, newtons in frame.rest.forces.newtons() {
     pushes.push(Push { at: F64(beam.supports[i].at), newtons })
   }
@@ -95,7 +96,7 @@ pub fn FreeBody.shear(self, at: F64) -> F64 {
 pub fn Run.shears(self, index: Int, at: Int) -> List<F64> {
   body = @free_body(index)
   here = F64(at)
-  standing = @walkers_on_beam(@crossed.frames[index].lead)
+  standing = walkers_on_beam(@scene, @crossed.frames[index].lead)
     .filter(push => push.at == here)
     .sum(push => push.newtons)
   right = body.shear(here)
