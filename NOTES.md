@@ -29,12 +29,13 @@
     Rules 1 to 3 and 11 hold of it as of a frame, except that it can be worse than the worst that the
     summary names, which comes from the frames alone.
 14. A wrong `--after` writes nothing.
-15. No weight in kg, N or kN on a walker's line is silently ignored. README.md says what counts as one.
+15. No weight in kg, N or kN on a walker's line is silently ignored.
+    README.md says what counts as one.
 16. A picture looks and plays the same beside others in one page as it does alone, and leaves the
     rest of the page alone. The same description and options always give the same bytes.
 17. Up to any tipping, every moment with a walker over a support is a frame, whatever the step.
-18. From a tipping on, a still is the animation's last picture, with the walkers where they were when
-    it tipped, even if the beam could have stood again further on. The summary ends as in
+18. From a tipping on, a still is the animation's last picture, with the walkers where they were
+    when it tipped, even if the beam could have stood again further on. The summary ends as in
     "After 6 m: the plank has tipped.", and the exit code is 0.
 
 ## Other rules
@@ -68,8 +69,8 @@
   stacked in up to four rows, and stay below the captions. Their width is a generous guess.
 - The timeline has no "middle lifted" lane when there are only two supports.
 - Every frame is in the file, at about 5 kB each, or 20 to 80 kB on dozens of spans. So a very
-  short step, or the default one on dozens of spans, makes a very large file, even within the limit on frames. `--shear` adds up to half
-  as much again.
+  short step, or the default one on dozens of spans, makes a very large file, even within the limit
+  on frames. `--shear` adds up to half as much again.
 - The default step is the longest of 1, 2 or 5 mm times a power of ten that takes 80 or more to
   cross the beam and 25 or more to cross its longest span or overhang, or else 1 mm. It isn't
   lengthened to fit the limit on frames.
@@ -91,7 +92,8 @@
 - A still has the animation's scales, unless its moment falls between frames and needs more room.
   Its timeline hides what's still to come, and it only marks the worst shear if the beam has tipped.
 - A page's own classes and text styles don't reach into a picture, but a rule that it gives for an
-  SVG tag, such as `svg` or `text`, does. Two copies of one picture have the same ids, and look right.
+  SVG tag, such as `svg` or `text`, does. Two copies of one picture have the same ids, and look
+  right.
 - A still's summary line gives every support, even one whose label has no room in the picture.
 - The limit on frames applies to a still too. A mistake in the description is reported before an
   `--after` that's past the end of the walk. That end is the same whether or not the beam tips.

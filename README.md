@@ -186,8 +186,8 @@ These are only tested:
 - All of the drawing. The tests read the SVG back, for sample scenes and generated ones, and compare
   each picture with a separate model: the sag, the walkers, the forces and their arrows, the bending
   and the shear with their shading, the captions, the timeline, the toppling, the frozen frame
-  and the stills. They don't run a browser, so nothing checks how the styles look, or how a viewer
-  plays the file.
+  and the stills. They don't run a browser, so nothing checks how the styles look, or how a
+  viewer plays the file.
 - Pictures can share a page. The tests read their ids, classes and style rules, and find that
   different pictures share no id, and that no rule reaches the page or restyles another picture.
 - Walkers' labels keep clear of each other, of the heads and of the picture's edges. With

@@ -177,8 +177,8 @@ fn Draft.placed_supports(self, length: Millimetres) -> List<Support> {
 }
 
 // Returns the longest round step (1, 2 or 5 mm times a power of ten) that takes 80 or more to cross
-// the beam, and 25 or more to cross its longest stretch. README.md says how near the true worst
-// bending that has been measured to come.
+// the beam, and 25 or more to cross its longest stretch. README.md has how well that did on
+// random scenes.
 fn default_step(beam: Beam) -> Millimetres {
   longest = max(min(beam.length / 80, beam.longest_stretch() / 25), 1)
   var power = 1
