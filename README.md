@@ -17,7 +17,14 @@ to standard error, which for the painters is:
     The left end lifts off the support at 0 m, first after 5.55 m.
     Worst bending: 789 N·m sagging at 1.25 m, after 2.35 m.
 
-"At" is a place on the beam, and "after" is how far the leader has walked. The exit code is 1 for a
+"At" is a place on the beam, and "after" is how far the leader has walked. The worst bending is the
+largest moment anywhere along the beam, whether it's sagging or hogging.
+
+Every frame is in the SVG, at about 5 kB each, or 20 to 80 kB on dozens of spans, and `--shear` adds
+up to half as much again. So a very short step, or the default one on dozens of spans, makes a very
+large file.
+
+The exit code is 1 for a
 mistake in the description, 2 for a wrong option or a file that can't be read, and 3 if the SVG or
 the table can't be written. A beam that tips isn't an error.
 
@@ -46,7 +53,8 @@ just past it, even over a support.
 
     out/span examples/painters.txt --table --out painters.csv
 
-`--table` prints or saves a CSV table instead of the SVG. Neither `--shear` nor `--time` changes it.
+`--table` prints or saves a CSV table instead of the SVG. Neither `--shear` nor `--time` changes it,
+though `--shear` still adds the worst shear to the summary.
 For 800 N crossing a weightless 4 m plank on its ends, with `step 400 mm`, it begins:
 
     at_m,sagging_Nm,sagging_after_m,hogging_Nm,hogging_after_m,pos_shear_N,pos_shear_after_m,neg_shear_N,neg_shear_after_m,push_N,push_after_m,pull_N,pull_after_m
@@ -110,7 +118,8 @@ at 9.81 m/s²), `N` or `kN`. Put a space before the unit.
 
 A walker has only one weight, so add up a person and their load yourself. A name is refused if it
 holds a weight: a digit, any spaces, and then `kg`, `N` or `kN` with no letter after it. So
-`walker 80 kg + 20 kg` is a mistake, and `walker 80 kg Axle 2` isn't.
+`walker 80 kg + 20 kg` is a mistake, and `walker 80 kg Axle 2` isn't. A point before the unit hides a
+weight from this check, so `walker 80 kg + 20. kg` is a walker of 80 kg whose name is "+ 20. kg".
 
 If a `step` line gives more than a tenth of the longest span or overhang, the run goes on, but the
 summary begins with this, whatever the options:

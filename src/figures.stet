@@ -110,7 +110,7 @@ fn furthest(values: [Fraction], sign: Int) -> Worst? {
   worst
 }
 
-// What follows is rule 10 of NOTES.md.
+// What follows is rule 8 of NOTES.md, for the table.
 spec fn is_true_row(beam: Beam, frames: [Frame], row: Row) -> Bool {
   are_worsts(beam, frames, row.at, :bending, row.bending)
     and are_worsts(beam, frames, row.at, :shear, row.shear)
