@@ -1,9 +1,4 @@
-import ./contact
-import ./samples { fastened, load, plank, resting }
-
-fn forces_on(beam: Beam, loads: [Load]) -> Forces {
-  contact.settle(beam, loads, contact.all_supports(beam)).forces
-}
+import ./samples { fastened, forces_on, load, plank, resting }
 
 // Returns the place in millimetres, and the moment in newton metres.
 fn peak_of(beam: Beam, loads: [Load]) -> (F64, F64) {

@@ -1,7 +1,5 @@
-import ./samples { fastened, load, plank, resting }
+import ./samples { fastened, forces_on, load, plank, resting, settled }
 import ./scene { Support }
-
-fn settled(beam: Beam, loads: [Load]) -> Rest { settle(beam, loads, all_supports(beam)) }
 
 test "the far end lifts off, unless it's fastened" {
   loads = [load(1000, 320)]
@@ -32,7 +30,7 @@ test "the beam rocks over a middle support and comes down on the other side" {
 
 test "the check refuses a gap above a support that's fastened or carries anything" {
   beam = plank(4000, 0, [fastened(0), resting(2000), resting(4000)])
-  forces = settled(beam, [load(2000, 320)]).forces
+  forces = forces_on(beam, [load(2000, 320)])
   expect forces.newtons() == [0.0, 320.0, 0.0] and may_have_left(forces, [false, false, true])
   expect not may_have_left(forces, each([true, false, false], [false, true, false]))
 }
@@ -80,7 +78,7 @@ test "from any first guess, the beam ends up on its supports, and the ones it ha
 
   rest = settle(beam, loads, guess)
   newtons = rest.forces.newtons()
-  expect newtons == settled(beam, loads).forces.newtons()
+  expect newtons == forces_on(beam, loads).newtons()
 
   // Summing by millimetres is out by at most the force times the distance, over six.
   shape = integrated_shape(beam, loads, newtons)

@@ -1,8 +1,7 @@
-import ./description
-import ./samples { plank }
+import ./samples { plank, scene_of }
 import ./scene { Support, Walker }
 
-fn crossing_of(lines: Str) -> Crossing { cross(description.parse(lines.replace("; ", "\n"))) }
+fn crossing_of(lines: Str) -> Crossing { cross(scene_of(lines)) }
 
 // Returns the leader's place in the worst frame, and the moment in newton metres.
 fn worst_of(lines: Str) -> (Int, F64) {
@@ -134,7 +133,7 @@ test "whatever the step, a beam tips at the first millimetre that it can't stand
 }
 
 fn still_of(lines: Str, lead: Millimetres) -> Still {
-  scene = description.parse(lines.replace("; ", "\n"))
+  scene = scene_of(lines)
   still(scene, cross(scene), lead)
 }
 

@@ -1,8 +1,8 @@
 // These tests read the bending back from the SVG, by the numbers on its scale.
 import ./crossing
-import ./description
 import ./model { FreeBody, Run, Sketch }
 import ./readback { Picture, Point, Scale, y_at }
+import ./samples { scene_of }
 
 // Rounding the scale's lines, and a point's x and y, adds up to less than this many pixels.
 const tolerance = 0.5
@@ -130,7 +130,7 @@ test "however short the spans, the shading is within 2 pixels of the bending und
   supports = List.filled_by(spans + 1, i => "support {i} m").join("; ")
   walkers = "walker 70 kg; spacing {spacing} mm; walker 90 kg"
   lines = "plank {spans} m 5 kg; {supports}; {walkers}; step {200 * spans + step} mm"
-  scene = description.parse(lines.replace("; ", "\n"))
+  scene = scene_of(lines)
   frames = crossing.cross(scene).frames
   drawn = Diagram(scene.beam, frames)
   for i, so_far in drawn.envelopes {

@@ -1,8 +1,7 @@
-import ./description
-import ./samples { load, plank, resting }
+import ./samples { load, plank, resting, scene_of }
 
 fn history_of(lines: Str, places: [Millimetres]) -> List<List<(F64, F64)>> {
-  scene = description.parse(lines.replace("; ", "\n"))
+  scene = scene_of(lines)
   accumulate(scene.beam, crossing.cross(scene).frames, places)
     .map(envelope => envelope.extremes.map(each => (each.sagging, each.hogging)))
 }
@@ -29,7 +28,7 @@ test "a point that bends both ways keeps the worst of each" {
 }
 
 test "a piece is split at its worst corner, until the cut is small" {
-  scene = description.parse("plank 4 m 0 N\nsupport 0 m\nsupport 4 m\nwalker 400 N\nstep 1 m")
+  scene = scene_of("plank 4 m 0 N; support 0 m; support 4 m; walker 400 N; step 1 m")
   frames = crossing.cross(scene).frames
 
   // The corners stand out by 300, 400 and 300 N·m, and then by 200 from each half.

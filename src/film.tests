@@ -1,10 +1,10 @@
 import decimal
-import ./description
 import ./model { Run, Sketch }
 import ./readback { Animation, Element, Picture }
+import ./samples { scene_of }
 
 fn svg_of(lines: Str) -> Text {
-  scene = description.parse(lines.replace("; ", "\n"))
+  scene = scene_of(lines)
   readback.without_prefixes(svg(scene, crossing.cross(scene), 4s))
 }
 

@@ -1,9 +1,9 @@
 // These tests run the real main on a simulated machine.
 import file_details
 import server/scenarios { CommandResult, read_file, run_command, write_file }
+import ./samples { painters, warning }
 
 const plank = "plank 4 m 100 N\nsupport 0 m\nsupport 4 m\nwalker 600 N\n"
-const long_step = "Warning: with so long a step, worse bending or a lift-off may be missed.\n"
 
 fn with_tool(scene: fn()) {
   scenarios.run(main, autostart: false, files: [("in", plank)], scene)
@@ -26,18 +26,18 @@ test "a beam that tips isn't an error, and its animation ends there" with scenar
     verdict = "The plank tips to the right about the support at 3 m, after 3.501 m."
     printed =
       run_command("", input: "plank 4 m 600 N\nsupport 0 m\nsupport 3 m\nwalker 1200 N\nstep 60 cm")
-    expect printed.exit_code == 0 and printed.stderr.starts_with("{long_step}{verdict}")
+    expect printed.exit_code == 0 and printed.stderr.starts_with("{warning}\n{verdict}")
     expect printed.stdout.cut_text("<g class='lcs-ending'>").1?.contains(verdict) == true
   })
 }
 
 test "a plank that balances after 5.5 m tips a millimetre later, whatever the step" with scenarios {
   (step, is_long) = each(("1 m", true), ("6 m", true), ("50 cm", true), ("37 cm", false))
-  warning = if is_long { long_step } else { "" }
+  first_line = if is_long { "{warning}\n" } else { "" }
   with_tool(() => {
     input = "plank 6 m 1200 N\nsupport 0 m\nsupport 4 m\nwalker 800 N\nstep {step}"
     expect run_command("-o a.svg", input: input).stderr == """
-      {warning}The plank tips to the right about the support at 4 m, after 5.501 m.
+      {first_line}The plank tips to the right about the support at 4 m, after 5.501 m.
       Worst bending until then: 1600 N·m hogging at 4 m, after 5.5 m.
 
       """
@@ -142,7 +142,8 @@ test "after a tipping, --shear gives the worst until then" with scenarios {
     input = "plank 6 m 1200 N\nsupport 0 m\nsupport 4 m\nwalker 800 N\nstep 1 m\n"
     expect run_command("--shear --out a.svg", input: input) == CommandResult {
       stderr: """
-        {long_step}The plank tips to the right about the support at 4 m, after 5.501 m.
+        {warning}
+        The plank tips to the right about the support at 4 m, after 5.501 m.
         Worst bending until then: 1600 N·m hogging at 4 m, after 5.5 m.
         Worst shear until then: 1300 N at 4 m, after 4 m.
 
@@ -194,9 +195,6 @@ test "a table that can't be saved exits with 3" with scenarios {
 }
 
 const one_walker = "plank 4 m 20 kg\nsupport 0 m\nsupport 4 m\nwalker 80 kg\n"
-
-const painters = "plank 6 m 15 kg\nsupport 0 m\nsupport 3 m\nsupport 6 m\n"
-  + "walker 62 kg Ada\nspacing 1.1 m\nwalker 90 kg Ben\nspacing 2.4 m\nwalker 35 kg Kit\n"
 
 test "--after saves a still, and ends the summary with that moment" with scenarios {
   (arguments, input, ending) = each(
@@ -363,7 +361,7 @@ test "a long step begins the summary with a warning, whatever the options" with 
     outcome = run_command("{options} -o a", input: input)
     expect outcome.exit_code == 0 and read_file("a") is not none
     expect outcome.stderr.starts_with(
-      "{long_step}Worst bending: 27.6 N·m hogging at 3 m, before anyone steps on.\n"
+      "{warning}\nWorst bending: 27.6 N·m hogging at 3 m, before anyone steps on.\n"
     )
   })
 }
@@ -372,7 +370,8 @@ test "a still shows what a long step missed" with scenarios {
   input = "plank 6 m 15 kg\nsupport 0 m\nsupport 3 m\nsupport 6 m\nwalker 80 kg\nstep 3 m\n"
   with_tool(() => {
     expect run_command("--after 1.5m -o a", input: input).stderr == """
-      {long_step}Worst bending: 27.6 N·m hogging at 3 m, before anyone steps on.
+      {warning}
+      Worst bending: 27.6 N·m hogging at 3 m, before anyone steps on.
       After 1.5 m: bending 561 N·m sagging at 1.5 m. Supports: 392 N at 0 m, 540 N at 3 m, lifted off at 6 m.
 
       """

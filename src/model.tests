@@ -1,16 +1,16 @@
 // A crossing as a student would work it out, in floats, beside the SVG that was made of it. Only
 // the frames' leads and support forces come from the program.
 import ./crossing { Crossing, Frame }
-import ./description
 import ./film
 import ./readback { Animation }
+import ./samples { painters, scene_of }
 import ./scene { Scene }
 
 pub data Run { scene: Scene, crossed: Crossing, seen: Animation }
 
 // `lines` is a description with semicolons between its lines.
 pub fn Run.new(lines: Str, has_shear: Bool = false) -> Run {
-  scene = description.parse(lines.replace("; ", "\n"))
+  scene = scene_of(lines)
   crossed = crossing.cross(scene)
   Run { scene, crossed, seen: Animation(film.svg(scene, crossed, 4s, has_shear)) }
 }
@@ -18,7 +18,7 @@ pub fn Run.new(lines: Str, has_shear: Bool = false) -> Run {
 // Draws the still at `lead`, and reads it back as an ending with no walk before it. If the beam
 // stands, that moment is put among the frames.
 pub fn Run.still(lines: Str, lead: Int, has_shear: Bool = false) -> Run {
-  scene = description.parse(lines.replace("; ", "\n"))
+  scene = scene_of(lines)
   var crossed = crossing.cross(scene)
   still = crossing.still(scene, crossed, lead)
   seen = Animation.of_still(film.still_svg(scene, crossed, still, has_shear))
@@ -153,8 +153,7 @@ pub fn Sketch.lead_at(self, part: u8) -> Int {
 
 // Between them, these have lift-offs, a pull, an overhang, a tie and a tipping to each side.
 pub const scenes: List<Text> = [
-  "plank 6 m 15 kg; support 0 m; support 3 m; support 6 m; step 70 cm; "
-    + "walker 62 kg Ada; spacing 1.1 m; walker 90 kg Ben; spacing 2.4 m; walker 35 kg Kit",
+  "{painters}step 70 cm",
   "plank 4 m 40 kg; support 0 m fastened; support 1.5 m; step 60 cm; walker 75 kg Ada",
   "ladder 5 m 9 N; support 0 m fastened; support 2 m; support 4 m; step 50 cm; walker 400 N Ada",
   "plank 4 m 0 N; support 0 m; support 4 m; step 25 cm; walker 800 N Ada; spacing 1 m; "

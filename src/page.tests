@@ -2,16 +2,16 @@
 // These tests read those back from two pictures, to see that nothing reaches from one to the other,
 // or between a picture and the page.
 import ./crossing
-import ./description
 import ./film
 import ./model { Sketch }
+import ./samples { scene_of }
 
 type Seconds = Int where 1 <= it <= 9
 type View = animated(Seconds) | still(u8)
 data Request { sketch: Sketch, view: View, has_shear: Bool }
 
 fn Request.svg(self) -> Text {
-  scene = description.parse(@sketch.lines().replace("; ", "\n"))
+  scene = scene_of(@sketch.lines())
   crossed = crossing.cross(scene)
   match @view {
     :animated(seconds) => film.svg(scene, crossed, 1s * seconds, @has_shear)

@@ -1,9 +1,4 @@
-import ./contact
-import ./samples { fastened, load, plank, resting }
-
-fn forces_on(beam: Beam, loads: [Load]) -> Forces {
-  contact.settle(beam, loads, contact.all_supports(beam)).forces
-}
+import ./samples { fastened, forces_on, load, plank, resting }
 
 // Returns the shears before and after a place, and then its least and greatest, in newtons.
 fn shears_at(beam: Beam, loads: [Load], at: Millimetres) -> List<F64> {

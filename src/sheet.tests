@@ -1,8 +1,8 @@
-import ./description
+import ./samples { painters, scene_of }
 
 // Returns what follows the first line.
 fn rows_of(lines: Str) -> Text {
-  scene = description.parse(lines.replace("; ", "\n"))
+  scene = scene_of(lines)
   csv(scene.beam, crossing.cross(scene).frames).strip_prefix("{heading}\n")
     else panic("the heading comes first")
 }
@@ -100,9 +100,7 @@ test "the table stops at a tipping, and names the empty beam as -0.001" {
 }
 
 test "the table follows three painters over supports that lift off" {
-  lines = "plank 6 m 15 kg; support 0 m; support 3 m; support 6 m; "
-    + "walker 62 kg Ada; spacing 1.1 m; walker 90 kg Ben; spacing 2.4 m; walker 35 kg Kit"
-  expect rows_of(lines) == """
+  expect rows_of(painters) == """
     0.000,0.000,,0.000,,1268.106,1.100,0.000,,1268.106,1.100,0.000,
     0.300,334.595,1.400,1.104,5.550,1111.637,1.400,55.642,0.300,,,,
     0.600,577.515,1.700,4.415,5.550,955.167,1.700,136.359,0.600,,,,

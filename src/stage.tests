@@ -2,10 +2,10 @@
 // a tenth of a pixel, which is what the tolerances allow for.
 import ./model { FreeBody, Run, Sketch }
 import ./readback { Element, Picture, Point, are_near, y_at }
+import ./samples { painters }
 
 const slices = 400
 
-const painters: Str = embed "../examples/painters.txt"
 const overhang: Str = embed "../examples/overhang.txt"
 const diving_board: Str = embed "../examples/diving-board.txt"
 

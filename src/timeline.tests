@@ -1,8 +1,8 @@
-import ./description
 import ./model { Run, Sketch }
+import ./samples { scene_of }
 
 fn stretches_of(lines: Str) -> List<List<(Int, Int)>> {
-  scene = description.parse(lines.replace("; ", "\n"))
+  scene = scene_of(lines)
   frames = crossing.cross(scene).frames
   strip = Timeline(scene.beam, frames[frames.size - 1].lead)
   Lane.all.map(lane => strip.stretches(frames, lane))

@@ -1,4 +1,4 @@
-import ./description
+import ./samples { scene_of, warning }
 
 expect [0.0, 12345.6, 650.0, 99.96, -12.34, 0.012345].map(value => figure(value))
   == ["0", "12346", "650", "100", "−12.3", "0.0123"]
@@ -6,10 +6,8 @@ expect [0.0, 12345.6, 650.0, 99.96, -12.34, 0.012345].map(value => figure(value)
 expect figure(1e-6) == "0.00000100" and figure(-1e-120) == "≈0"
 expect metres(2500) == "2.5 m" and metres(10_000) == "10 m" and metres(0) == "0 m"
 
-const warning = "Warning: with so long a step, worse bending or a lift-off may be missed."
-
 fn summary_of(lines: Str) -> List<Text> {
-  scene = description.parse(lines.replace("; ", "\n"))
+  scene = scene_of(lines)
   summary(scene, crossing.cross(scene))
 }
 
@@ -67,7 +65,7 @@ test "leaving a middle support isn't called an end lifting" {
 }
 
 fn shear_line_of(lines: Str) -> Text? {
-  scene = description.parse(lines.replace("; ", "\n"))
+  scene = scene_of(lines)
   crossed = crossing.cross(scene)
   whole = summary(scene, crossed, has_shear: true)
   rest = summary(scene, crossed)
@@ -94,7 +92,7 @@ test "a beam with no frames has no worst shear" {
 }
 
 fn still_line_of(lines: Str, lead: Int) -> Text {
-  scene = description.parse(lines.replace("; ", "\n"))
+  scene = scene_of(lines)
   crossed = crossing.cross(scene)
   has_shear = each(false, true)
   whole = summary(scene, crossed, has_shear, crossing.still(scene, crossed, lead))
