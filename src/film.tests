@@ -1,102 +1,90 @@
-import decimal
 import ./model { Run, Sketch }
-import ./readback { Animation, Element, Picture }
-import ./samples { scene_of }
-
-fn svg_of(lines: Str) -> Text {
-  scene = scene_of(lines)
-  readback.without_prefixes(svg(scene, crossing.cross(scene), 4s))
-}
-
-// Returns what's left on show when the animation is over.
-fn ending_of(lines: Str) -> Text {
-  svg_of(lines).cut_text("<g class='ending'>").1 else panic("every film has an ending")
-}
+import ./readback { Animation, Element, Picture, Point }
 
 test "the worst moment is drawn with its support forces" {
-  picture = ending_of("plank 4 m 0 N; support 0 m fastened; support 1 m; walker 600 N Ada")
-  expect picture.contains(">pulls 1800 N<") and picture.contains(">2400 N<")
-  expect picture.contains(">Ada 600 N<")
+  ending = Run("plank 4 m 0 N; support 0 m fastened; support 1 m; walker 600 N Ada").seen.ending
+  expect ending.texts("text class='force ") == ["pulls 1800 N", "2400 N"]
+  expect ending.figures()[0].label?.text == "Ada 600 N"
 }
 
 test "the frames follow each other with no gap or overlap, and then the ending stays" {
-  picture = svg_of("plank 4 m 0 N; support 0 m; support 4 m; walker 600 N; step 80 cm")
-  times =
-    picture.split_text("<set attributeName='display' ").list()[1..].map(set => Text(set.cut('/').0))
+  seen = Run("plank 4 m 0 N; support 0 m; support 4 m; walker 600 N; step 80 cm").seen
+  times = seen.whole().all("set attributeName='display' ").map(set => {
+    "{set.attribute("to")} from {set.attribute("begin")} to {set.attribute("end")}"
+  })
+
   expect times == [
-    "to='inline' begin='0ms' end='1000ms'",
-    "to='inline' begin='1000ms' end='1400ms'",
-    "to='inline' begin='1400ms' end='2200ms'",
-    "to='inline' begin='2200ms' end='3000ms'",
-    "to='inline' begin='3000ms' end='3800ms'",
-    "to='inline' begin='3800ms' end='4600ms'",
-    "to='inline' begin='4600ms' end='5000ms'",
-    "to='inline' begin='5000ms' end='6000ms'",
-    "to='none' begin='0ms' end='6000ms'",
+    "inline from 0ms to 1000ms",
+    "inline from 1000ms to 1400ms",
+    "inline from 1400ms to 2200ms",
+    "inline from 2200ms to 3000ms",
+    "inline from 3000ms to 3800ms",
+    "inline from 3800ms to 4600ms",
+    "inline from 4600ms to 5000ms",
+    "inline from 5000ms to 6000ms",
+    "none from 0ms to 6000ms",
   ]
 }
 
 test "the ending is the earlier of two equally bad frames" {
-  ending =
-    ending_of("plank 4 m 0 N; support 0 m; support 4 m; walker 800 N; spacing 1 m; walker 800 N")
-  expect ending.contains("Worst bending: 1225 N·m sagging at 2.25 m, after 2.25 m.")
-  expect ending.contains(">900 N<") and ending.contains(">700 N<")
-  expect ending.cut_text(">900 N<").1?.contains(">700 N<") == true
+  lines = "plank 4 m 0 N; support 0 m; support 4 m; walker 800 N; spacing 1 m; walker 800 N"
+  ending = Run(lines).seen.ending
+  expect ending.only("text class='verdict'").text
+    == "Worst bending: 1225 N·m sagging at 2.25 m, after 2.25 m."
+  expect ending.texts("text class='force ") == ["900 N", "700 N"]
 }
 
 test "the frozen frame is drawn over the envelope of the whole crossing" {
-  ending = ending_of("plank 4 m 0 N; support 0 m; support 4 m; walker 600 N; step 40 cm")
-  (envelope, some(curve)) = ending.cut_text("<polyline class='now'") else panic("there's a curve")
+  ending = Run("plank 4 m 0 N; support 0 m; support 4 m; walker 600 N; step 40 cm").seen.ending
+  envelope = ending.only("polygon class='sagging'")
+  curve = ending.only("polyline class='now'")
+  dot = ending.only("circle class='alarm'")
+  expect ending.elements.filter(each => [envelope, curve, dot].has(each)) == [envelope, curve, dot]
 
   // At 3.6 m the worst is 36% of the peak, and the frozen frame has 20%. The peak is 140 pixels.
-  expect envelope.contains(" 768,528.4 ") and curve.contains(" 768,506 ")
-  expect curve.contains("<circle class='alarm' cx='480' cy='618'")
+  expect envelope.points().has(Point { x: 768.0, y: 528.4 })
+  expect curve.points().has(Point { x: 768.0, y: 506.0 })
+  expect (dot.number("cx"), dot.number("cy")) == (480.0, 618.0)
 }
 
 test "a tipping ends the film there, with no support forces" {
-  lines = "plank 4 m 600 N; support 0 m; support 3 m; walker 1200 N; step 10 cm"
-  expect svg_of(lines).contains("Walked 3.500 m") and not svg_of(lines).contains("Walked 3.600 m")
-  ending = ending_of(lines)
-  expect ending.contains("The plank tips to the right about the support at 3 m, after 3.501 m.")
-  expect ending.contains("Worst bending until then") and not ending.contains("push")
+  seen = Run("plank 4 m 600 N; support 0 m; support 3 m; walker 1200 N; step 10 cm").seen
+  expect seen.whole().mentions("Walked 3.500 m") and not seen.whole().mentions("Walked 3.600 m")
+  expect seen.ending.only("text class='verdict'").text
+    == "The plank tips to the right about the support at 3 m, after 3.501 m."
+  expect seen.ending.mentions("Worst bending until then") and not seen.ending.mentions("push")
 }
 
 test "a beam that tips under its own weight is still drawn" {
-  expect ending_of("plank 4 m 10 N; support 0 m; support 1 m; walker 600 N").contains("tips here")
+  seen = Run("plank 4 m 10 N; support 0 m; support 1 m; walker 600 N").seen
+  expect seen.ending.texts("text class='force ") == ["tips here"]
 }
 
 test "a support that the beam has left is marked" {
-  expect svg_of("plank 4 m 0 N; support 0 m; support 2 m; support 4 m; walker 320 N")
-    .contains(">lifted off<")
+  seen = Run("plank 4 m 0 N; support 0 m; support 2 m; support 4 m; walker 320 N").seen
+  expect seen.whole().texts("text class='force ").has("lifted off")
 }
 
 test "the scale's numbers are round" {
-  picture = svg_of("plank 4 m 1 N; support 0 m; support 4 m; walker 1 N; step 1 m")
-  expect picture.contains(">0.2<") and picture.contains(">1<") and picture.contains(">1.4<")
+  seen = Run("plank 4 m 1 N; support 0 m; support 4 m; walker 1 N; step 1 m").seen
+  numbers = seen.backdrop.texts("text class='note end'")
+  expect numbers.has("0.2") and numbers.has("1") and numbers.has("1.4")
 }
 
 test "a title or a name can't add markup" {
-  picture =
-    svg_of("title <b> & \u{1}; plank 4 m 0 N; support 0 m; support 4 m; walker 1 N <script>")
-  expect picture.contains("&lt;b&gt; &amp; \u{fffd}") and not picture.contains("<script")
+  lines = "title <b> & \u{1}; plank 4 m 0 N; support 0 m; support 4 m; walker 1 N <script>"
+  whole = Run(lines).seen.whole()
+  expect whole.only("text class='title'").text == "&lt;b&gt; &amp; \u{fffd}"
+  expect whole.all("script").is_empty()
 }
 
 test "a scene with no weight in it has no scale, and is still drawn" {
-  picture = svg_of("plank 1 mm 0 N; support 0 m; support 1 mm; walker 0 N")
-  expect not picture.contains("NaN") and not picture.contains("inf")
+  whole = Run("plank 1 mm 0 N; support 0 m; support 1 mm; walker 0 N").seen.whole()
+  expect not whole.mentions("NaN") and not whole.mentions("inf")
 }
 
 type Place = Int where 0 <= it <= 8
 type Newtons = Int where 0 <= it <= 900
-
-// Returns each force that's written in a frame, from left to right, with a pull as negative.
-fn forces_written(frame: Str) -> List<F64> {
-  frame.split_text("<text class='force ").list()[1..].map(element => {
-    label = (element.cut('>').1 else panic("a tag ends")).cut('<').0
-    if label == "lifted off" { return 0.0 }
-    label.replace("pulls ", "-").trim_suffix(" N").to_float() else panic("a force is a number")
-  })
-}
 
 // This reads the numbers back from the file, and works out the loads from the description.
 test "the forces that a student reads balance the walkers in every frame, and only bolts pull" (
@@ -115,9 +103,8 @@ test "the forces that a student reads balance the walkers in every frame, and on
   for weight in weights { lines.add("; walker {weight} N") }
 
   // The first frame is before anyone steps on, and it too says that they've walked 0 m.
-  for i, piece in svg_of(lines).split_text(">Walked ").list()[1..] {
-    frame = piece.cut_text("<polyline").0
-    walked = decimal.read(frame.cut(' ').0, 3) else panic("the caption has a distance")
+  for i, picture in Run(lines).seen.walk {
+    walked = picture.walked()
     var force = F64(beam_weight), moment = 4.0 * F64(beam_weight), rounding = 0.0
     for order, weight in weights {
       at = walked - order * spacing * 1000
@@ -126,7 +113,7 @@ test "the forces that a student reads balance the walkers in every frame, and on
       moment += F64(weight * at) / 1000.0
     }
 
-    written = forces_written(frame)
+    written = picture.forces()
     expect written.size == places.size
     for j, newtons in written {
       expect newtons >= 0.0 or is_fastened[places[j]]
@@ -181,7 +168,7 @@ fn expect_bending(run: Run, index: Int, words: Str, label: Str) {
 fn expect_caption(run: Run, picture: Picture, index: Int) {
   words = picture.only("text class='caption'").text
   lead = run.crossed.frames[index].lead
-  expect number_after(words, "Walked ") == F64(max(lead, 0)) / 1000.0
+  expect picture.walked() == max(lead, 0)
   carried = run.crossed.frames[index].rest.forces.newtons().sum()
   expect is_three_figures_of(number_after(words, "Total load "), carried)
   expect_bending(run, index, words, "Bending ")
@@ -299,7 +286,7 @@ fn expect_no_overlap(lines: Str) { expect_labels_apart(Run(lines, has_shear: tru
 fn expect_labels_apart(seen: Animation) {
   height = seen.backdrop.only("rect class='paper'").number("height")
   fixed = seen.backdrop.labels()
-  for picture in seen.walk + seen.toppling + [seen.ending] {
+  for picture in seen.pictures() {
     labels = fixed + picture.labels()
     for i, label in labels {
       expect labels[..i].first_where(other => other.area.meets(label.area)) is none

@@ -1,5 +1,6 @@
 // Reads a finished SVG back, so that tests can look at what a student would see. It knows the
 // file's tags and classes, but takes every position and scale from the file itself.
+import decimal
 
 pub data Point { x: F64, y: F64 }
 
@@ -47,6 +48,28 @@ pub fn Picture.all(self, start: Str) -> List<Element> {
 pub fn Picture.only(self, start: Str) -> Element {
   [element] = @all(start) else panic("the picture should have one {start}")
   element
+}
+
+// Returns the words of the elements whose tags begin with `start`.
+pub fn Picture.texts(self, start: Str) -> List<Text> { @all(start).map(element => element.text) }
+
+// This looks in the tags as well as the text.
+pub fn Picture.mentions(self, words: Str) -> Bool {
+  @elements.any(element => element.tag.contains(words) or element.text.contains(words))
+}
+
+// Returns how many millimetres the caption says that the leader has walked.
+pub fn Picture.walked(self) -> Int {
+  rest = @only("text class='caption'").text.strip_prefix("Walked ") else panic("it's of a frame")
+  decimal.read(rest.cut(' ').0, 3) else panic("the caption has a distance")
+}
+
+// Returns the force that's written at each support, from left to right, with a pull as negative.
+pub fn Picture.forces(self) -> List<F64> {
+  @texts("text class='force ").map(label => {
+    if label == "lifted off" { return 0.0 }
+    label.replace("pulls ", "-").trim_suffix(" N").to_float() else panic("a force is a number")
+  })
 }
 
 // Returns what's in the group of this class, which has no groups of its own.
@@ -202,7 +225,7 @@ pub data Animation {
 }
 
 // The tests name classes and ids without their prefixes, which page.tests looks at.
-pub fn without_prefixes(svg: Str) -> Text {
+fn without_prefixes(svg: Str) -> Text {
   clip = svg.cut_text("url(#").1 else panic("a film is clipped to its page")
   svg.replace(clip.cut_text("page)").0, "").replace("lcs-", "")
 }
@@ -224,6 +247,14 @@ pub fn Animation.new(svg: Str) -> Animation {
     right,
     level,
   }
+}
+
+// Returns every picture that's shown over the backdrop, in order.
+pub fn Animation.pictures(self) -> List<Picture> { @walk + @toppling + [@ending] }
+
+// Returns the whole file as one picture.
+pub fn Animation.whole(self) -> Picture {
+  Picture { elements: @backdrop.elements + @pictures().flat_map(picture => picture.elements) }
 }
 
 // Reads a still as a film that's only its ending.

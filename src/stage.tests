@@ -191,7 +191,7 @@ test "every picture strokes its own beam, as a ladder or as a plank" {
   (kind, count) = each(("ladder", 3), ("plank", 2))
   seen = Run("{kind} 4 m 600 N; support 0 m; support 3 m; walker 1200 N; step 1 m").seen
   var ids = Set<Text>()
-  for picture in seen.walk + seen.toppling + [seen.ending] {
+  for picture in seen.pictures() {
     id = picture.only("polyline id=").attribute("id")
     expect not ids.has(id) and picture.all("use href='#{id}'").size == count
     ids.add(id)
@@ -210,7 +210,7 @@ test "a pull has its own colour, and the heavier walker is drawn larger" {
 // Expects each walker's label to be inside the picture, below its captions, and clear of the other
 // labels and of every head.
 fn expect_clear_labels(run: Run) {
-  for picture in run.seen.walk + run.seen.toppling + [run.seen.ending] {
+  for picture in run.seen.pictures() {
     captions = picture.all("text class='caption'") + picture.all("text class='verdict'")
     figures = picture.figures()
     areas = figures.filter_map(figure => figure.label?.area)
@@ -236,7 +236,7 @@ test "in a crowd on a sagging plank, every label can be read" {
 test "everyone on the beam in the three examples keeps their label" {
   run = Run(each(painters, overhang, diving_board))
   expect_clear_labels(run)
-  for picture in run.seen.walk + run.seen.toppling + [run.seen.ending] {
+  for picture in run.seen.pictures() {
     for figure in picture.figures() {
       expect figure.label is not none or not (run.seen.left <= figure.feet.x <= run.seen.right)
     }
