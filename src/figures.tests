@@ -1,5 +1,5 @@
-import ./model { Run, Sketch }
-import ./samples { plank, resting }
+import ./model { FreeBody, Sketch }
+import ./samples { plank, resting, scene_of }
 
 test "each span and overhang has ten parts, and a half goes to the right" {
   expect places(plank(125, 0, [resting(10), resting(25)])) == [
@@ -45,12 +45,13 @@ fn expect_worsts(worsts: Worsts, values: [List<F64>], per_unit: F64) {
   }
 }
 
-fn expect_rows(run: Run) {
-  (beam, frames) = (run.scene.beam, run.crossed.frames)
+fn expect_rows(lines: Str) {
+  scene = scene_of(lines)
+  (beam, frames) = (scene.beam, crossing.cross(scene).frames)
+  bodies = frames.map(frame => FreeBody(scene, frame))
   for row in rows(beam, frames) {
-    moments = List.filled_by(frames.size, i => List.filled(1, run.free_body(i).moment(F64(row.at))))
-    expect_worsts(row.bending, moments, 1e9)
-    expect_worsts(row.shear, List.filled_by(frames.size, i => run.shears(i, row.at)), 1e6)
+    expect_worsts(row.bending, bodies.map(body => List.filled(1, body.moment(F64(row.at)))), 1e9)
+    expect_worsts(row.shear, bodies.map(body => body.shears(row.at)), 1e6)
     number = beam.supports.find_where(support => support.at == row.at)
     expect (row.support is none) == (number is none)
     if row.support is some(worsts) and number is some(i) {
@@ -61,9 +62,9 @@ fn expect_rows(run: Run) {
 }
 
 test "each figure is the worst of any frame, and names the earliest that has it" {
-  expect_rows(Run(each(model.scenes)))
+  expect_rows(each(model.scenes))
 }
 
 test "in any scene, each figure is the worst of any frame" (sketch: Sketch) {
-  expect_rows(Run(sketch.lines()))
+  expect_rows(sketch.lines())
 }

@@ -48,7 +48,8 @@ pub fn Run.place_of(self, x: F64) -> F64 {
 // An upward force on the beam.
 pub data Push { at: F64, newtons: F64 }
 
-pub data FreeBody { pushes: List<Push>, length: F64, own_newtons: F64 }
+// `pushes` has the walkers as well as the supports.
+pub data FreeBody { pushes: List<Push>, walkers: List<Push>, length: F64, own_newtons: F64 }
 
 fn walkers_on_beam(scene: Scene, lead: Int) -> List<Push> {
   scene.walkers
@@ -68,12 +69,13 @@ pub fn Run.free_body(self, index: Int) -> FreeBody { FreeBody(@scene, @crossed.f
 // Returns every force on the beam in `frame`.
 pub fn FreeBody.new(scene: Scene, frame: Frame) -> FreeBody {
   beam = scene.beam
-  var pushes = walkers_on_beam(scene, frame.lead)
+  walkers = walkers_on_beam(scene, frame.lead)
+  var pushes = copy walkers
   for i, newtons in frame.rest.forces.newtons() {
     pushes.push(Push { at: F64(beam.supports[i].at), newtons })
   }
 
-  FreeBody { pushes, length: F64(beam.length), own_newtons: F64(beam.weight) / 1e6 }
+  FreeBody { pushes, walkers, length: F64(beam.length), own_newtons: F64(beam.weight) / 1e6 }
 }
 
 // Returns the sagging moment in newton metres. It adds up what's to the right of `at`, where the
@@ -93,17 +95,14 @@ pub fn FreeBody.shear(self, at: F64) -> F64 {
 
 // Returns the shears that count at a place: on each side that's on the beam, with the walkers who
 // stand there just before the cut and just past it.
-pub fn Run.shears(self, index: Int, at: Int) -> List<F64> {
-  body = @free_body(index)
+pub fn FreeBody.shears(self, at: Int) -> List<F64> {
   here = F64(at)
-  standing = walkers_on_beam(@scene, @crossed.frames[index].lead)
-    .filter(push => push.at == here)
-    .sum(push => push.newtons)
-  right = body.shear(here)
-  left = right - body.pushes.filter(push => push.at == here).sum(push => push.newtons)
+  standing = @walkers.filter(push => push.at == here).sum(push => push.newtons)
+  right = @shear(here)
+  left = right - @pushes.filter(push => push.at == here).sum(push => push.newtons)
   var shears = List<F64>()
-  if at > 0 { shears.extend([left, left + standing]) }
-  if at < @scene.beam.length { shears.extend([right, right - standing]) }
+  if here > 0.0 { shears.extend([left, left + standing]) }
+  if here < @length { shears.extend([right, right - standing]) }
   shears
 }
 

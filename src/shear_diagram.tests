@@ -31,7 +31,7 @@ fn expect_line(run: Run, scale: Scale, picture: Picture, index: Int) {
     before = if at == 0 { 0.0 } else { body.shear(F64(at) - 1e-9) }
     after = body.shear(F64(at))
     drawn = jumps[i].map(point => point.y)
-    wanted = (run.shears(index, at) + [before, after]).map(each => scale.y_of(each)).sorted()
+    wanted = (body.shears(at) + [before, after]).map(each => scale.y_of(each)).sorted()
     expect drawn[0].is_near(scale.y_of(before), tolerance)
     expect drawn[drawn.size - 1].is_near(scale.y_of(after), tolerance)
     expect drawn.min()?.is_near(wanted[0], tolerance) == true
@@ -46,7 +46,7 @@ fn shears_near(run: Run, index: Int, x: F64, pixels: F64) -> List<F64> {
   (from, to) = (run.place_of(x - pixels), run.place_of(x + pixels))
   var shears = [from, to].filter(at => 0.0 < at < body.length).map(at => body.shear(at))
   for at in corners_of(run, index) {
-    if from <= F64(at) <= to { shears.append(run.shears(index, at)) }
+    if from <= F64(at) <= to { shears.append(body.shears(at)) }
   }
 
   shears
@@ -86,7 +86,7 @@ fn expect_worst(run: Run, scale: Scale) {
   var size = -1.0, found = (0, 0)
   for index in 0..run.crossed.frames.size {
     for at in corners_of(run, index) {
-      for shear in run.shears(index, at) {
+      for shear in run.free_body(index).shears(at) {
         if shear.abs() <= size + 1e-9 { continue }
         size = shear.abs()
         found = (index, at)
@@ -97,7 +97,7 @@ fn expect_worst(run: Run, scale: Scale) {
   (index, at) = found
   dot = run.seen.ending.only("circle class='shear alarm'")
   expect dot.number("cx").is_near(run.x_of(F64(at)), 0.06)
-  expect run.shears(index, at).any(shear => {
+  expect run.free_body(index).shears(at).any(shear => {
     shear.abs().is_near(size, 1e-9) and dot.number("cy").is_near(scale.y_of(shear), tolerance)
   })
 
