@@ -4,10 +4,13 @@ import server/scenarios { CommandResult, read_file, run_command, write_file }
 import ./samples { painters, warning }
 
 const plank = "plank 4 m 100 N\nsupport 0 m\nsupport 4 m\nwalker 600 N\n"
+const one_walker = "plank 4 m 20 kg\nsupport 0 m\nsupport 4 m\nwalker 80 kg\n"
 
 fn with_tool(scene: fn()) {
   scenarios.run(main, autostart: false, files: [("in", plank)], scene)
 }
+
+// The animation and its summary.
 
 test "the SVG is printed or saved, and the summary goes to standard error" with scenarios {
   with_tool(() => {
@@ -18,6 +21,14 @@ test "the SVG is printed or saved, and the summary goes to standard error" with 
     expect run_command("", input: plank) == printed
     expect run_command("in --out a.svg") == CommandResult { stderr: summary }
     expect read_file("a.svg") == printed.stdout
+  })
+}
+
+test "--time sets the pace" with scenarios {
+  with_tool(() => {
+    // The walker crosses between the two pauses, which take a second each.
+    expect run_command("in --time 16s").stdout.contains("begin='17000ms' end='18000ms'")
+    expect run_command("in --time 0s").exit_code == 2
   })
 }
 
@@ -44,13 +55,61 @@ test "a plank that balances after 5.5 m tips a millimetre later, whatever the st
   })
 }
 
-test "--time sets the pace" with scenarios {
+// Mistakes in the description.
+
+test "a mistake in the description exits with 1, and a missing file with 2" with scenarios {
   with_tool(() => {
-    // The walker crosses between the two pauses, which take a second each.
-    expect run_command("in --time 16s").stdout.contains("begin='17000ms' end='18000ms'")
-    expect run_command("in --time 0s").exit_code == 2
+    expect run_command("", input: plank + "support 5 m") == CommandResult {
+      exit_code: 1,
+      stderr: "span: line 5: this support is beyond the end of the beam\n",
+    }
+
+    expect run_command("", input: "")
+      == CommandResult { exit_code: 1, stderr: "span: there's no plank or ladder\n" }
+    write_file("binary", [u8(255)])
+    expect run_command("binary")
+      == CommandResult { exit_code: 1, stderr: "span: the description isn't UTF-8 text\n" }
+    expect run_command("x")
+      == CommandResult { exit_code: 2, stderr: "span: \"x\": no such file or folder\n" }
   })
 }
+
+test "a second weight on a walker's line is refused, and a number in a name isn't" with scenarios {
+  beam = "plank 4 m 0 N\nsupport 0 m\nsupport 4 m\n"
+  (walkers, line) = each(
+    ("walker 80 kg + 20 kg", 4),
+    ("walker 80 kg Ada\nspacing 1 m\nwalker 700 N Ben (tools 0.2kN)", 6),
+  )
+
+  with_tool(() => {
+    expect run_command("-o a.svg", input: beam + walkers)
+      == CommandResult { exit_code: 1, stderr: "span: line {line}: a walker has only one weight\n" }
+    expect read_file("a.svg") is none
+    expect run_command("-o a.svg", input: beam + "walker 80 kg Painter 2 Nick")
+      == CommandResult { stderr: "Worst bending: 785 N·m sagging at 2 m, after 2 m.\n" }
+  })
+}
+
+test "a film of more than 20000 frames is refused, even if the beam tips at once" with scenarios {
+  rest = "20 kg\nsupport 5 m\nsupport 15 m\nwalker 90 kg\nstep 1 mm\n"
+  with_tool(() => {
+    expect run_command("-o a.svg", input: "plank 19.997 m {rest}").stderr == """
+      The plank tips to the left about the support at 5 m, after 0 m.
+      Worst bending until then: 123 N·m hogging at 5 m, before anyone steps on.
+
+      """
+    saved = read_file("a.svg")
+    expect run_command(each("", "-o a.svg", "-o new.svg"), input: "plank 19.998 m {rest}")
+      == CommandResult {
+        exit_code: 1,
+        stderr: "span: the walk has more than 20000 frames: check the units, or give a longer step\n",
+      }
+
+    expect read_file("a.svg") == saved and read_file("new.svg") is none
+  })
+}
+
+// Saving with --out.
 
 test "the description is never overwritten, and a failed save exits with 3" with scenarios {
   with_tool(() => {
@@ -85,41 +144,33 @@ test "however the description is read and --out is spelled, only other files are
   })
 }
 
-test "a mistake in the description exits with 1, and a missing file with 2" with scenarios {
-  with_tool(() => {
-    expect run_command("", input: plank + "support 5 m") == CommandResult {
-      exit_code: 1,
-      stderr: "span: line 5: this support is beyond the end of the beam\n",
-    }
+// Long steps.
 
-    expect run_command("", input: "")
-      == CommandResult { exit_code: 1, stderr: "span: there's no plank or ladder\n" }
-    write_file("binary", [u8(255)])
-    expect run_command("binary")
-      == CommandResult { exit_code: 1, stderr: "span: the description isn't UTF-8 text\n" }
-    expect run_command("x")
-      == CommandResult { exit_code: 2, stderr: "span: \"x\": no such file or folder\n" }
+test "a long step begins the summary with a warning, whatever the options" with scenarios {
+  input = "plank 6 m 15 kg\nsupport 0 m\nsupport 3 m\nsupport 6 m\nwalker 80 kg\nstep 3 m\n"
+  options = each("", "--shear", "--table", "--after 1.5m")
+  with_tool(() => {
+    outcome = run_command("{options} -o a", input: input)
+    expect outcome.exit_code == 0 and read_file("a") is not none
+    expect outcome.stderr.starts_with(
+      "{warning}\nWorst bending: 27.6 N·m hogging at 3 m, before anyone steps on.\n"
+    )
   })
 }
 
-test "a film of more than 20000 frames is refused, even if the beam tips at once" with scenarios {
-  rest = "20 kg\nsupport 5 m\nsupport 15 m\nwalker 90 kg\nstep 1 mm\n"
+test "a still shows what a long step missed" with scenarios {
+  input = "plank 6 m 15 kg\nsupport 0 m\nsupport 3 m\nsupport 6 m\nwalker 80 kg\nstep 3 m\n"
   with_tool(() => {
-    expect run_command("-o a.svg", input: "plank 19.997 m {rest}").stderr == """
-      The plank tips to the left about the support at 5 m, after 0 m.
-      Worst bending until then: 123 N·m hogging at 5 m, before anyone steps on.
+    expect run_command("--after 1.5m -o a", input: input).stderr == """
+      {warning}
+      Worst bending: 27.6 N·m hogging at 3 m, before anyone steps on.
+      After 1.5 m: bending 561 N·m sagging at 1.5 m. Supports: 392 N at 0 m, 540 N at 3 m, lifted off at 6 m.
 
       """
-    saved = read_file("a.svg")
-    expect run_command(each("", "-o a.svg", "-o new.svg"), input: "plank 19.998 m {rest}")
-      == CommandResult {
-        exit_code: 1,
-        stderr: "span: the walk has more than 20000 frames: check the units, or give a longer step\n",
-      }
-
-    expect read_file("a.svg") == saved and read_file("new.svg") is none
   })
 }
+
+// The shear.
 
 test "--shear ends the summary with the worst shear" with scenarios {
   with_tool(() => {
@@ -151,6 +202,20 @@ test "after a tipping, --shear gives the worst until then" with scenarios {
     }
   })
 }
+
+test "the worst shear is found as a walker passes a support between two steps" with scenarios {
+  input = "plank 4.4 m 0 N\nsupport 0 m\nsupport 1.56 m\nsupport 3.25 m\nsupport 4.4 m\n"
+    + "walker 400 N\nspacing 1.45 m\nwalker 850 N\n"
+  with_tool(() => {
+    expect run_command("--shear -o a.svg", input: input).stderr.ends_with("""
+      Worst bending: 278 N·m sagging at 2.15 m, after 3.6 m.
+      Worst shear: 907 N at 1.56 m, after 3.01 m.
+
+      """)
+  })
+}
+
+// The table.
 
 test "--table prints or saves the table, whatever --shear and --time are" with scenarios {
   with_tool(() => {
@@ -194,7 +259,7 @@ test "a table that can't be saved exits with 3" with scenarios {
   })
 }
 
-const one_walker = "plank 4 m 20 kg\nsupport 0 m\nsupport 4 m\nwalker 80 kg\n"
+// Stills.
 
 test "--after saves a still, and ends the summary with that moment" with scenarios {
   (arguments, input, ending) = each(
@@ -272,6 +337,16 @@ test "a still is the same printed or saved, in any unit, and at any pace" with s
   })
 }
 
+test "two stills in one page have their own beams, and don't style its title" with scenarios {
+  with_tool(() => {
+    first = run_command("--after 1m", input: painters).stdout
+    second = run_command("--after 8m", input: painters).stdout
+    beam = (second.cut_text("<use href='#").1 else panic("the beam is drawn")).cut('\'').0
+    expect second.contains("id='{beam}'") and not first.contains("id='{beam}'")
+    expect not first.contains(".title ")
+  })
+}
+
 test "--after runs from the first step on to the last walker at the right end" with scenarios {
   with_tool(() => {
     expect run_command("--after {each("0m", "9.5m")}", input: painters).exit_code == 0
@@ -313,67 +388,5 @@ test "a space before the unit is blamed on --after, and a second file isn't" wit
       == "span: --after takes no space before its unit, as in 2.35m (see --help)\n"
     expect run_command("in {each("m", "other --after 1m")}").stderr
       == "span: too many arguments for [FILE]: expected at most 1 (see --help)\n"
-  })
-}
-
-test "a second weight on a walker's line is refused, and a number in a name isn't" with scenarios {
-  beam = "plank 4 m 0 N\nsupport 0 m\nsupport 4 m\n"
-  (walkers, line) = each(
-    ("walker 80 kg + 20 kg", 4),
-    ("walker 80 kg Ada\nspacing 1 m\nwalker 700 N Ben (tools 0.2kN)", 6),
-  )
-
-  with_tool(() => {
-    expect run_command("-o a.svg", input: beam + walkers)
-      == CommandResult { exit_code: 1, stderr: "span: line {line}: a walker has only one weight\n" }
-    expect read_file("a.svg") is none
-    expect run_command("-o a.svg", input: beam + "walker 80 kg Painter 2 Nick")
-      == CommandResult { stderr: "Worst bending: 785 N·m sagging at 2 m, after 2 m.\n" }
-  })
-}
-
-test "two stills in one page have their own beams, and don't style its title" with scenarios {
-  with_tool(() => {
-    first = run_command("--after 1m", input: painters).stdout
-    second = run_command("--after 8m", input: painters).stdout
-    beam = (second.cut_text("<use href='#").1 else panic("the beam is drawn")).cut('\'').0
-    expect second.contains("id='{beam}'") and not first.contains("id='{beam}'")
-    expect not first.contains(".title ")
-  })
-}
-
-test "the worst shear is found as a walker passes a support between two steps" with scenarios {
-  input = "plank 4.4 m 0 N\nsupport 0 m\nsupport 1.56 m\nsupport 3.25 m\nsupport 4.4 m\n"
-    + "walker 400 N\nspacing 1.45 m\nwalker 850 N\n"
-  with_tool(() => {
-    expect run_command("--shear -o a.svg", input: input).stderr.ends_with("""
-      Worst bending: 278 N·m sagging at 2.15 m, after 3.6 m.
-      Worst shear: 907 N at 1.56 m, after 3.01 m.
-
-      """)
-  })
-}
-
-test "a long step begins the summary with a warning, whatever the options" with scenarios {
-  input = "plank 6 m 15 kg\nsupport 0 m\nsupport 3 m\nsupport 6 m\nwalker 80 kg\nstep 3 m\n"
-  options = each("", "--shear", "--table", "--after 1.5m")
-  with_tool(() => {
-    outcome = run_command("{options} -o a", input: input)
-    expect outcome.exit_code == 0 and read_file("a") is not none
-    expect outcome.stderr.starts_with(
-      "{warning}\nWorst bending: 27.6 N·m hogging at 3 m, before anyone steps on.\n"
-    )
-  })
-}
-
-test "a still shows what a long step missed" with scenarios {
-  input = "plank 6 m 15 kg\nsupport 0 m\nsupport 3 m\nsupport 6 m\nwalker 80 kg\nstep 3 m\n"
-  with_tool(() => {
-    expect run_command("--after 1.5m -o a", input: input).stderr == """
-      {warning}
-      Worst bending: 27.6 N·m hogging at 3 m, before anyone steps on.
-      After 1.5 m: bending 561 N·m sagging at 1.5 m. Supports: 392 N at 0 m, 540 N at 3 m, lifted off at 6 m.
-
-      """
   })
 }
