@@ -24,6 +24,14 @@ test "the SVG is printed or saved, and the summary goes to standard error" with 
   })
 }
 
+test "of two walkers who tie, the earlier frame is the frozen one" with scenarios {
+  input = "plank 4 m 0 N\nsupport 0 m\nsupport 4 m\nwalker 800 N\nspacing 1 m\nwalker 800 N\n"
+  with_tool(() => {
+    expect run_command("--out a.svg", input: input)
+      == CommandResult { stderr: "Worst bending: 1225 N·m sagging at 2.25 m, after 2.25 m.\n" }
+  })
+}
+
 test "--time sets the pace" with scenarios {
   with_tool(() => {
     // The walker crosses between the two pauses, which take a second each.
@@ -74,6 +82,18 @@ test "a mistake in the description exits with 1, and a missing file with 2" with
   })
 }
 
+test "a support a millimetre past the end is refused, and no file is written" with scenarios {
+  input = "plank 4 m 20 kg\nsupport 4.001 m\nsupport 0 m\nwalker 80 kg\n"
+  with_tool(() => {
+    expect run_command("--out a.svg", input: input) == CommandResult {
+      exit_code: 1,
+      stderr: "span: line 2: this support is beyond the end of the beam\n",
+    }
+
+    expect read_file("a.svg") is none
+  })
+}
+
 test "a second weight on a walker's line is refused, and a number in a name isn't" with scenarios {
   beam = "plank 4 m 0 N\nsupport 0 m\nsupport 4 m\n"
   (walkers, line) = each(
@@ -85,7 +105,8 @@ test "a second weight on a walker's line is refused, and a number in a name isn'
     expect run_command("-o a.svg", input: beam + walkers)
       == CommandResult { exit_code: 1, stderr: "span: line {line}: a walker has only one weight\n" }
     expect read_file("a.svg") is none
-    expect run_command("-o a.svg", input: beam + "walker 80 kg Painter 2 Nick")
+    name = each("Painter 2 Nick", "+ 20. kg")
+    expect run_command("-o a.svg", input: beam + "walker 80 kg {name}")
       == CommandResult { stderr: "Worst bending: 785 N·m sagging at 2 m, after 2 m.\n" }
   })
 }
@@ -235,6 +256,40 @@ test "--table prints or saves the table, whatever --shear and --time are" with s
   })
 }
 
+test "--table reads mixed units, CR LF and supports that are out of order" with scenarios {
+  input = "# A left overhang, with the supports out of order.\r\n\r\nsupport 3 m fastened\r\n"
+    + "ladder 300 cm 0.3 kN\r\nsupport 1000 mm\r\nwalker 600 N Ada\r\nstep 20 cm\r\n"
+  with_tool(() => {
+    printed = run_command("--table", input: input)
+    expect printed.exit_code == 0
+    expect printed.stderr == "Worst bending: 650 N·m hogging at 1 m, after 0 m.\n"
+    expect printed.stdout.cut('\n').1 == """
+      0.000,0.000,,0.000,,0.000,,600.000,0.000,,,,
+      0.100,0.000,,60.500,0.000,0.000,,610.000,0.000,,,,
+      0.200,0.000,,122.000,0.000,0.000,,620.000,0.000,,,,
+      0.300,0.000,,184.500,0.000,0.000,,630.000,0.000,,,,
+      0.400,0.000,,248.000,0.000,0.000,,640.000,0.000,,,,
+      0.500,0.000,,312.500,0.000,0.000,,650.000,0.000,,,,
+      0.600,0.000,,378.000,0.000,0.000,,660.000,0.000,,,,
+      0.700,0.000,,444.500,0.000,0.000,,670.000,0.000,,,,
+      0.800,0.000,,512.000,0.000,0.000,,680.000,0.000,,,,
+      0.900,0.000,,580.500,0.000,0.000,,690.000,0.000,,,,
+      1.000,0.000,,650.000,0.000,725.000,1.000,700.000,0.000,1125.000,0.000,0.000,
+      1.200,81.000,1.200,567.000,0.000,645.000,1.200,0.000,,,,,
+      1.400,184.000,1.400,488.000,0.000,565.000,1.400,35.000,1.400,,,,
+      1.600,259.000,1.600,413.000,0.000,485.000,1.600,115.000,1.600,,,,
+      1.800,306.000,1.800,342.000,0.000,405.000,1.800,195.000,1.800,,,,
+      2.000,325.000,2.000,275.000,0.000,325.000,0.000,275.000,2.000,,,,
+      2.200,316.000,2.200,212.000,0.000,305.000,0.000,355.000,2.200,,,,
+      2.400,279.000,2.400,153.000,0.000,285.000,0.000,435.000,2.400,,,,
+      2.600,214.000,2.600,98.000,0.000,265.000,0.000,515.000,2.600,,,,
+      2.800,121.000,2.800,47.000,0.000,245.000,0.000,595.000,2.800,,,,
+      3.000,0.000,,0.000,,225.000,0.000,675.000,3.000,675.000,3.000,225.000,0.000
+
+      """
+  })
+}
+
 test "--table has the same summary, refusals and exit codes as the SVG" with scenarios {
   (arguments, input) = each(
     ("-o a", "plank 6 m 1200 N\nsupport 0 m\nsupport 4 m\nwalker 800 N\nstep 1 m"),
@@ -311,6 +366,15 @@ test "--after saves a still, and ends the summary with that moment" with scenari
         The plank tips to the right about the support at 4 m, after 5.501 m.
         Worst bending until then: 1600 N·m hogging at 4 m, after 5.5 m.
         After 6 m: the plank has tipped.
+        """,
+    ),
+    (
+      "--after 3.6m",
+      "plank 4 m 600 N\nsupport 0 m\nsupport 3 m\nwalker 1200 N\nspacing 3.6 m\nwalker 1200 N\n",
+      """
+        The plank tips to the right about the support at 3 m, after 3.501 m.
+        Worst bending until then: 1031 N·m sagging at 1.45 m, after 1.45 m.
+        After 3.6 m: the plank has tipped.
         """,
     ),
   )
