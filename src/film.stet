@@ -5,11 +5,11 @@
 // In a web page, the file's ids, classes and style rules are the whole page's. So they all begin
 // with lcs-, for "Load Crosses the Span", and an id has the film's serial number too.
 import markup
-import sha256
 import ./canvas { Room }
 import ./crossing { Crossing, Frame, Still, Tip }
 import ./diagram { Diagram }
 import ./scene { Scene }
+import ./serial
 import ./shear_diagram { ShearDiagram }
 import ./stage { Shape, Stage }
 import ./timeline { Timeline }
@@ -20,6 +20,13 @@ const style: Html = embed "style.html"
 const pause_seconds = 1.0  // This is for the empty beam, before and after the walkers.
 const toppling_pictures = 12
 const toppling_seconds = 0.6
+
+// What a file shows. `crossing_time` is how long one walker takes from end to end.
+pub type View = animation(crossing_time: Duration) | still(Still)
+
+fn View.still_shown(self) -> Still? {
+  if self is :still(shown) { shown } else { none }
+}
 
 // The pictures that come before the ending, and how many seconds they take.
 type Reel { pictures: List<Html> = [], seconds: F64 = 0.0 }
@@ -59,15 +66,8 @@ type Film {
   room: Room,
 }
 
-// This is a hash of all that was asked for, so it's the same on every run, and differs between
-// films. `view` is a still's moment, or an animation's pace.
-fn serial_of(scene: Scene, has_shear: Bool, view: Str) -> Int {
-  hash = sha256.sha256("{scene} {has_shear} {view}").be64(0) else panic("a hash has 32 bytes")
-  Int(hash >> 1)
-}
-
-fn Film.new(scene: Scene, frames: [Frame], tip: Tip?, has_shear: Bool, view: Str) -> Film {
-  serial = serial_of(scene, has_shear, view)
+fn Film.new(scene: Scene, frames: [Frame], tip: Tip?, has_shear: Bool, view: View) -> Film {
+  serial = serial.of_picture(scene, has_shear, view)
   end = tip?.lead else frames[frames.size - 1].lead
   shapes = frames.map(frame => stage.shape_of(scene.beam, frame))
   shear_height = if has_shear { shear_diagram.height } else { 0.0 }
@@ -191,38 +191,29 @@ fn Film.file(self, summary: [Text], pictures: Html) -> Text {
   whole.xml()
 }
 
-// `crossing_time` is how long one walker takes from end to end.
-pub fn svg(
-  scene: Scene,
-  crossed: Crossing,
-  crossing_time: Duration,
-  has_shear: Bool = false,
-) -> Text {
-  film = Film(scene, crossed.frames, crossed.tip, has_shear, "in {crossing_time}")
+fn Film.animation(self, tip: Tip?, crossing_time: Duration) -> Html {
   var reel = Reel {}
-  film.walk(edit reel, crossing_time)
-  pictures = if crossed.tip is some(tip) {
-    film.topple(edit reel, tip)
-  } else {
-    film.freeze_on_worst(reel)
-  }
-
-  film.file(wording.summary(scene, crossed, has_shear), pictures)
+  @walk(edit reel, crossing_time)
+  if tip is some(named) { @topple(edit reel, named) } else { @freeze_on_worst(reel) }
 }
 
-// A moment between frames is drawn as one more frame, so the scales and the shading take it in.
-pub fn still_svg(scene: Scene, crossed: Crossing, still: Still, has_shear: Bool) -> Text {
-  summary = wording.summary(scene, crossed, has_shear, still)
-  match still {
-    :standing(frame) => {
+pub fn svg(scene: Scene, crossed: Crossing, view: View, has_shear: Bool) -> Text {
+  summary = wording.summary(scene, crossed, has_shear, view.still_shown())
+  match view {
+    :animation(crossing_time) => {
+      film = Film(scene, crossed.frames, crossed.tip, has_shear, view)
+      film.file(summary, film.animation(crossed.tip, crossing_time))
+    }
+    // A moment between frames is drawn as one more frame, so the scales and the shading take it in.
+    :still(:standing(frame)) => {
       earlier = crossed.frames.filter(each => each.lead < frame.lead)
       index = earlier.size
       frames = earlier + [frame] + crossed.frames.filter(each => each.lead > frame.lead)
-      film = Film(scene, frames, crossed.tip, has_shear, "after {frame.lead}")
+      film = Film(scene, frames, crossed.tip, has_shear, view)
       film.file(summary, film.passing(index, id: 0))
     }
-    :tipped(lead, tip) => {
-      film = Film(scene, crossed.frames, tip, has_shear, "after {lead}")
+    :still(:tipped(_, tip)) => {
+      film = Film(scene, crossed.frames, tip, has_shear, view)
       film.file(summary, "{film.findings(tip)}{film.stage.toppling(tip, 1.0, id: 0)}")
     }
   }

@@ -7,7 +7,7 @@ import io
 import system
 import ./crossing
 import ./description
-import ./film
+import ./film { View }
 import ./procession
 import ./scene { Millimetres, Scene }
 import ./sheet
@@ -83,10 +83,9 @@ fn run(options: Options) {
   still = options.after.map(after => crossing.still(scene, crossed, after.lead))
   (name, output) = if options.table {
     ("table", sheet.csv(scene.beam, crossed.frames))
-  } else if still is some(shown) {
-    ("SVG", film.still_svg(scene, crossed, shown, options.shear))
   } else {
-    ("SVG", film.svg(scene, crossed, options.time, options.shear))
+    view: View = if still is some(shown) { :still(shown) } else { :animation(options.time) }
+    ("SVG", film.svg(scene, crossed, view, options.shear))
   }
 
   io.save_or_print(options.out?.path(), add => add(output)) catch e {

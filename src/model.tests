@@ -12,7 +12,7 @@ pub data Run { scene: Scene, crossed: Crossing, seen: Animation }
 pub fn Run.new(lines: Str, has_shear: Bool = false) -> Run {
   scene = scene_of(lines)
   crossed = crossing.cross(scene)
-  Run { scene, crossed, seen: Animation(film.svg(scene, crossed, 4s, has_shear)) }
+  Run { scene, crossed, seen: Animation(film.svg(scene, crossed, :animation(4s), has_shear)) }
 }
 
 // Draws the still at `lead`, and reads it back as an ending with no walk before it. If the beam
@@ -21,7 +21,7 @@ pub fn Run.still(lines: Str, lead: Int, has_shear: Bool = false) -> Run {
   scene = scene_of(lines)
   var crossed = crossing.cross(scene)
   still = crossing.still(scene, crossed, lead)
-  seen = Animation.of_still(film.still_svg(scene, crossed, still, has_shear))
+  seen = Animation.of_still(film.svg(scene, crossed, :still(still), has_shear))
   if still is :standing(frame) {
     crossed.frames.retain(each => each.lead != lead)
     crossed.frames.push(frame)

@@ -13,13 +13,12 @@ data Request { sketch: Sketch, view: View, has_shear: Bool }
 fn Request.svg(self) -> Text {
   scene = scene_of(@sketch.lines())
   crossed = crossing.cross(scene)
-  match @view {
-    :animated(seconds) => film.svg(scene, crossed, 1s * seconds, @has_shear)
-    :still(part) => {
-      still = crossing.still(scene, crossed, @sketch.lead_at(part))
-      film.still_svg(scene, crossed, still, @has_shear)
-    }
+  view: film.View = match @view {
+    :animated(seconds) => :animation(1s * seconds)
+    :still(part) => :still(crossing.still(scene, crossed, @sketch.lead_at(part)))
   }
+
+  film.svg(scene, crossed, view, @has_shear)
 }
 
 // Returns each piece of `source` that follows `start`, as far as `end`.
