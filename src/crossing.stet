@@ -1,16 +1,15 @@
-// Solves each frame of a crossing in turn, and chooses the one that the animation ends on. It also
-// solves any one moment, for a still.
+// Solves each frame of a crossing in turn, and chooses the one that the animation ends on.
 import ./bending { Peak }
 import ./contact { Rest }
 import ./elastic { Holding }
 import ./fraction { Fraction }
 import ./procession
-import ./scene { Beam, Millimetres, Scene }
+import ./scene { Beam, Scene }
 import ./shear
-import ./statics { Load, Side }
+import ./statics { Load }
+import ./tipping { Tip }
 
 pub data Frame { lead: Int, loads: List<Load>, rest: Rest, peak: Peak }
-pub data Tip { lead: Int, side: Side }
 
 // `tip` is a millimetre after the last of `frames`. There are no frames if the empty beam tips.
 pub data Crossing { frames: List<Frame>, tip: Tip? }
@@ -21,14 +20,14 @@ pub fn cross(scene: Scene) -> Crossing {
     statics.cannot_stand(scene.beam, procession.loads_at(scene, tip.lead))
   }
 
-  claim is_first_tipping(scene, result.tip)
+  claim tipping.is_first_tipping(scene, result.tip)
 
   // No frame is skipped, and only tipping ends the crossing early.
   claim follows(result, procession.leads(scene))
 
   // However long the step is, nobody walks on past a millimetre at which the beam would tip.
   claim every lead: Int {
-    if lead >= -1 and procession.tips_at(scene, lead) {
+    if lead >= -1 and tipping.tips_at(scene, lead) {
       every frame in result.frames { frame.lead < lead }
     }
   }
@@ -41,7 +40,7 @@ pub fn cross(scene: Scene) -> Crossing {
   }
 
   var leads = procession.leads(scene)
-  tip = first_tipping(scene, leads)
+  tip = tipping.first_tipping(scene, leads)
   if tip is some(Tip { lead, .. }) {
     leads.truncate(leads.partition_point(each => each < lead - 1))
     if lead >= 0 { leads.push(lead - 1) }
@@ -60,7 +59,7 @@ pub fn cross(scene: Scene) -> Crossing {
 }
 
 // `guess` is where the search for the supports that hold the beam begins.
-fn solve(scene: Scene, lead: Int, guess: Holding) -> Frame {
+pub fn solve(scene: Scene, lead: Int, guess: Holding) -> Frame {
   claim result.lead == lead and stands(scene, result)
 
   loads = procession.loads_at(scene, lead)
@@ -69,85 +68,13 @@ fn solve(scene: Scene, lead: Int, guess: Holding) -> Frame {
   Frame { lead, loads, rest, peak }
 }
 
-// One moment of a crossing, which may fall between its frames.
-pub type Still = standing(Frame) | tipped(lead: Int, tip: Tip)
-
-// A beam that has tipped stays down, even if it could stand with the walkers at `lead`.
-pub fn still(scene: Scene, crossed: Crossing, lead: Millimetres) -> Still {
-  proved require is_first_tipping(scene, crossed.tip)
-  claim if result is :standing(frame) { frame.lead == lead and stands(scene, frame) }
-  claim if result is :tipped(asked, tip) {
-    asked == lead and tip.lead <= lead and is_first_tipping(scene, tip)
-  }
-
-  // No forces are given for a beam that has already gone over, however briefly it was off balance.
-  claim every earlier in -1..=lead {
-    if procession.tips_at(scene, earlier) { result is :tipped(_, _) }
-  }
-
-  if crossed.tip is some(tip) and tip.lead <= lead { return :tipped(lead, tip) }
-  :standing(solve(scene, lead, contact.all_supports(scene.beam)))
-}
-
-fn tip_at(scene: Scene, lead: Int) -> Tip? {
-  side = try statics.tipping(scene.beam, procession.loads_at(scene, lead))
-  Tip { lead, side }
-}
-
-// Finds the first of `leads` at which the beam tips, and then closes in on the millimetre by
-// halving the way back to the one before.
-fn first_tipping(scene: Scene, leads: [Int]) -> Tip? {
-  proved require procession.covers_the_walk(scene, leads)
-  claim is_first_tipping(scene, result)
-  claim if result is some(tip) { leads.any(lead => tip.lead <= lead) }
-
-  for i, lead in leads {
-    // The beam has stood in every frame so far.
-    invariant every j in 0..i { not procession.tips_at(scene, leads[j]) }
-
-    var tip = tip_at(scene, lead) else continue
-    if i == 0 { return tip }
-    var standing = leads[i - 1]
-    proof procession.no_tipping_is_missed(scene, leads, i)
-    while standing + 1 < tip.lead {
-      invariant leads[i - 1] <= standing < tip.lead <= lead
-      invariant procession.tips_to(scene, tip.lead, tip.side)
-
-      // It has stood at every millimetre, and not just at those that were tried.
-      invariant procession.stands_until(scene, standing)
-
-      middle = standing + (tip.lead - standing) / 2
-      proof procession.stands_between(scene, leads, i, standing, middle)
-      if tip_at(scene, middle) is some(earlier) { tip = earlier } else { standing = middle }
-    }
-
-    return tip
-  }
-
-  proof procession.no_tipping_is_missed(scene, leads, leads.size)
-  none
-}
-
 // This is rules 1 to 3 of NOTES.md, and that the frame's peak is its own greatest bending.
-spec fn stands(scene: Scene, frame: Frame) -> Bool {
+pub spec fn stands(scene: Scene, frame: Frame) -> Bool {
   frame.loads == procession.loads_at(scene, frame.lead)
     and procession.are_the_walkers(scene, frame.lead, frame.loads)
     and statics.holds_up(scene.beam, frame.loads, frame.rest.forces)
     and contact.rests_on_supports(scene.beam, frame.loads, frame.rest)
     and bending.is_peak(scene.beam, frame.loads, frame.rest.forces, frame.peak)
-}
-
-// The beam goes down on the side and at the millimetre that are named, and stands at every
-// millimetre of the walk before that. If none is named, it always stands.
-spec fn is_first_tipping(scene: Scene, tip: Tip?) -> Bool {
-  (if tip is some(named) {
-    named.lead >= -1 and procession.tips_to(scene, named.lead, named.side)
-  })
-    and every lead: Int {
-      if lead >= -1 and procession.tips_at(scene, lead) {
-        tip is some(named) and named.lead <= lead
-      }
-    }
 }
 
 // The frames are at `leads`. If the beam tips, the last is at the millimetre before that instead,
@@ -180,15 +107,6 @@ proof fn shows_each_support(scene: Scene, crossing: Crossing, leads: [Int]) {
 
   procession.leads_increase(leads)
   prove every i in 0..leads.size { shows(crossing, leads[i]) }
-}
-
-// Whether the beam tips, when, and to which side are the same for any two steps.
-pub proof fn tipping_ignores_the_step(scene: Scene, other: Scene, tip: Tip?, other_tip: Tip?) {
-  require scene.beam == other.beam, scene.walkers == other.walkers
-  require is_first_tipping(scene, tip), is_first_tipping(other, other_tip)
-  claim tip == other_tip
-
-  if tip is some(named) { procession.tips_alike(scene, other, named.lead) }
 }
 
 // Returns the number of the frame with the greatest bending, and the earliest if several tie.

@@ -6,13 +6,15 @@
 // with lcs-, for "Load Crosses the Span", and an id has the film's serial number too.
 import markup
 import ./canvas { Room }
-import ./crossing { Crossing, Frame, Still, Tip }
+import ./crossing { Crossing, Frame }
 import ./diagram { Diagram }
 import ./scene { Scene }
 import ./serial
 import ./shear_diagram { ShearDiagram }
 import ./stage { Shape, Stage }
+import ./still { Still }
 import ./timeline { Timeline }
+import ./tipping { Tip }
 import ./wording
 
 const style: Html = embed "style.html"

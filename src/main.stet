@@ -11,6 +11,7 @@ import ./film { View }
 import ./procession
 import ./scene { Millimetres, Scene }
 import ./sheet
+import ./still { Still }
 import ./wording
 
 type CrossingTime = Duration where it > 0s, "has to be more than zero"
@@ -80,7 +81,7 @@ fn run(options: Options) {
   }
 
   crossed = crossing.cross(scene)
-  still = options.after.map(after => crossing.still(scene, crossed, after.lead))
+  still = options.after.map(after => Still.at(scene, crossed, after.lead))
   (name, output) = if options.table {
     ("table", sheet.csv(scene.beam, crossed.frames))
   } else {

@@ -5,6 +5,7 @@ import ./film
 import ./readback { Animation }
 import ./samples { painters, scene_of }
 import ./scene { Scene }
+import ./still { Still }
 
 pub data Run { scene: Scene, crossed: Crossing, seen: Animation }
 
@@ -20,7 +21,7 @@ pub fn Run.new(lines: Str, has_shear: Bool = false) -> Run {
 pub fn Run.still(lines: Str, lead: Int, has_shear: Bool = false) -> Run {
   scene = scene_of(lines)
   var crossed = crossing.cross(scene)
-  still = crossing.still(scene, crossed, lead)
+  still = Still.at(scene, crossed, lead)
   seen = Animation.of_still(film.svg(scene, crossed, :still(still), has_shear))
   if still is :standing(frame) {
     crossed.frames.retain(each => each.lead != lead)

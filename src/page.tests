@@ -5,6 +5,7 @@ import ./crossing
 import ./film
 import ./model { Sketch }
 import ./samples { scene_of }
+import ./still { Still }
 
 type Seconds = Int where 1 <= it <= 9
 type View = animated(Seconds) | still(u8)
@@ -15,7 +16,7 @@ fn Request.svg(self) -> Text {
   crossed = crossing.cross(scene)
   view: film.View = match @view {
     :animated(seconds) => :animation(1s * seconds)
-    :still(part) => :still(crossing.still(scene, crossed, @sketch.lead_at(part)))
+    :still(part) => :still(Still.at(scene, crossed, @sketch.lead_at(part)))
   }
 
   film.svg(scene, crossed, view, @has_shear)

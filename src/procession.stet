@@ -1,7 +1,7 @@
 // Where the walkers are in each frame. A frame is named by its `lead`, which is the leader's place
 // in millimetres, and goes on growing after the leader has stepped off.
 import ./scene { Scene, Walker }
-import ./statics { Load, Side }
+import ./statics { Load }
 
 part proofs/procession
 
@@ -51,14 +51,6 @@ pub spec fn moment_on_beam(scene: Scene, lead: Int) -> Int {
   scene.walkers.sum(walker => {
     if is_on_beam(scene, walker, lead) { walker.weight * (lead - walker.behind) } else { 0 }
   })
-}
-
-pub spec fn tips_to(scene: Scene, lead: Int, side: Side) -> Bool {
-  statics.goes_down(scene.beam, side, weight_on_beam(scene, lead), moment_on_beam(scene, lead))
-}
-
-pub spec fn tips_at(scene: Scene, lead: Int) -> Bool {
-  tips_to(scene, lead, :left) or tips_to(scene, lead, :right)
 }
 
 // Returns the lead of every frame, in order.

@@ -2,11 +2,12 @@
 import markup
 import unicode
 import ./canvas { Label, Room, px }
-import ./crossing { Frame, Tip }
+import ./crossing { Frame }
 import ./elastic
 import ./procession
 import ./scene { Beam, Millimetres, Scene, Support }
 import ./statics
+import ./tipping { Tip }
 import ./wording
 
 const deck = 250.0  // The top of the beam when it's straight.

@@ -1,10 +1,12 @@
 // Puts a crossing into words, for the picture's captions and for the summary.
 import decimal
 import ./bending { Peak }
-import ./crossing { Crossing, Frame, Still, Tip }
+import ./crossing { Crossing, Frame }
 import ./scene { Beam, Scene }
 import ./shear
 import ./statics
+import ./still { Still }
+import ./tipping { Tip }
 
 // Rounds to three significant figures, but keeps every figure before the point.
 pub fn figure(value: F64) -> Text {

@@ -95,7 +95,7 @@ fn still_line_of(lines: Str, lead: Int) -> Text {
   scene = scene_of(lines)
   crossed = crossing.cross(scene)
   has_shear = each(false, true)
-  whole = summary(scene, crossed, has_shear, crossing.still(scene, crossed, lead))
+  whole = summary(scene, crossed, has_shear, Still.at(scene, crossed, lead))
   expect whole[..whole.size - 1] == summary(scene, crossed, has_shear)
   whole[whole.size - 1]
 }
