@@ -1,11 +1,9 @@
-// Solves each frame of a crossing in turn, and chooses the one that the animation ends on.
+// Solves each frame of a crossing in turn, up to any tipping.
 import ./bending { Peak }
 import ./contact { Rest }
 import ./elastic { Holding }
-import ./fraction { Fraction }
 import ./procession
-import ./scene { Beam, Scene }
-import ./shear
+import ./scene { Scene }
 import ./statics { Load }
 import ./tipping { Tip }
 
@@ -107,121 +105,4 @@ proof fn shows_each_support(scene: Scene, crossing: Crossing, leads: [Int]) {
 
   procession.leads_increase(leads)
   prove every i in 0..leads.size { shows(crossing, leads[i]) }
-}
-
-// Returns the number of the frame with the greatest bending, and the earliest if several tie.
-pub fn worst_frame(frames: [Frame]) -> Int? {
-  claim (result is none) == frames.is_empty()
-  claim if result is some(worst) { is_worst(frames, worst) }
-
-  if frames.is_empty() { return none }
-  var worst = 0
-  for i in 1..frames.size {
-    if frames[i].peak.moment.exceeds_in_size(frames[worst].peak.moment) { worst = i }
-  }
-
-  worst
-}
-
-// No frame bends more than `worst`, and all that come before it bend less.
-spec fn is_worst(frames: [Frame], worst: Int) -> Bool {
-  0 <= worst < frames.size
-    and (every i in 0..frames.size {
-      not fraction.is_smaller(frames[worst].peak.moment, frames[i].peak.moment)
-    })
-    and every i in 0..worst {
-      fraction.is_smaller(frames[i].peak.moment, frames[worst].peak.moment)
-    }
-}
-
-// No place on the beam, in any frame, bends more than the peak of the frame that's chosen.
-pub proof fn nothing_bends_more(scene: Scene, frames: [Frame], worst: Int) {
-  require cross(scene).frames == frames, worst_frame(frames) == worst
-  claim every frame in frames {
-    bending.never_exceeds(
-      scene.beam,
-      frame.loads,
-      frame.rest.forces,
-      scene.beam.length,
-      frames[worst].peak.moment,
-    )
-  } by {
-    (beam, limit) = (scene.beam, frames[worst].peak.moment)
-    bending.limit_grows(beam, frame.loads, frame.rest.forces, beam.length, frame.peak.moment, limit)
-  }
-}
-
-// The greatest shear of a crossing is in the frame numbered `index`.
-pub data WorstShear { index: Int, peak: shear.Peak }
-
-// Returns the earliest if several frames tie.
-pub fn worst_shear(beam: Beam, frames: [Frame]) -> WorstShear? {
-  claim (result is none) == frames.is_empty()
-  claim if result is some(worst) and are_loaded(beam, frames) {
-    is_worst_shear(beam, frames, worst)
-  }
-
-  if frames.is_empty() { return none }
-  var peaks = List<shear.Peak>()
-  for i, frame in frames {
-    invariant peaks.size == i
-    invariant if are_loaded(beam, frames) {
-      every j in 0..i {
-        shear.is_peak(beam, frames[j].loads, frames[j].rest.forces, peaks[j])
-      }
-    }
-
-    peaks.push(shear.peak(beam, frame.loads, frame.rest.forces))
-  }
-
-  index = greatest_of(peaks)
-  prove every i, frame in frames {
-    if are_loaded(beam, frames) {
-      shear.never_exceeds(beam, frame.loads, frame.rest.forces, peaks[index].force)
-    }
-  } by {
-    shear.limit_grows(beam, frame.loads, frame.rest.forces, peaks[i].force, peaks[index].force)
-  }
-
-  WorstShear { index, peak: peaks[index] }
-}
-
-fn greatest_of(peaks: [shear.Peak]) -> Int {
-  require peaks.size > 0
-  claim 0 <= result < peaks.size
-  claim every peak in peaks { not fraction.is_smaller(peaks[result].force, peak.force) }
-  claim every i in 0..result { fraction.is_smaller(peaks[i].force, peaks[result].force) }
-
-  var greatest = 0
-  for i in 1..peaks.size {
-    if peaks[i].force.exceeds_in_size(peaks[greatest].force) { greatest = i }
-  }
-
-  greatest
-}
-
-spec fn are_loaded(beam: Beam, frames: [Frame]) -> Bool {
-  every frame in frames { shear.is_loaded(beam, frame.loads, frame.rest.forces) }
-}
-
-// The frame that's named has that shear at that place. No cut in any frame has more, and those in
-// the frames before it have less.
-spec fn is_worst_shear(beam: Beam, frames: [Frame], worst: WorstShear) -> Bool {
-  0 <= worst.index < frames.size
-    and shear.is_peak(beam, frames[worst.index].loads, frames[worst.index].rest.forces, worst.peak)
-    and (every frame in frames {
-      shear.never_exceeds(beam, frame.loads, frame.rest.forces, worst.peak.force)
-    })
-    and every i in 0..worst.index {
-      any less: Fraction {
-        fraction.is_smaller(less, worst.peak.force)
-          and shear.never_exceeds(beam, frames[i].loads, frames[i].rest.forces, less)
-      }
-    }
-}
-
-// That holds of the frames of any crossing.
-pub proof fn nothing_shears_more(scene: Scene, frames: [Frame], worst: WorstShear) {
-  require cross(scene).frames == frames, worst_shear(scene.beam, frames) == worst
-  claim is_worst_shear(scene.beam, frames, worst)
 }

@@ -1,5 +1,6 @@
 // These tests read the bending back from the SVG, by the numbers on its scale.
 import ./crossing
+import ./findings
 import ./model { FreeBody, Run, Sketch }
 import ./readback { Picture, Point, Scale, y_at }
 import ./samples { scene_of }
@@ -58,7 +59,7 @@ fn expect_diagram(run: Run) {
     expect_shading(run, scale, picture, i + 1)
   }
 
-  worst = crossing.worst_frame(run.crossed.frames) else return
+  worst = findings.worst_bending(run.crossed.frames)?.index else return
   for picture in run.seen.toppling + [run.seen.ending] {
     expect_dot(run, scale, picture, worst)
     expect_shading(run, scale, picture, count)

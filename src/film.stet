@@ -8,6 +8,7 @@ import markup
 import ./canvas { Room }
 import ./crossing { Crossing, Frame }
 import ./diagram { Diagram }
+import ./findings
 import ./scene { Scene }
 import ./serial
 import ./shear_diagram { ShearDiagram }
@@ -129,44 +130,44 @@ fn Film.walk(self, edit reel: Reel, crossing_time: Duration) {
 // Marks and names the worst shear, if the shear is shown.
 fn Film.worst_shear(self, has_tipped: Bool) -> Html {
   drawn = @shear else return ""
-  worst = crossing.worst_shear(@scene.beam, @frames) else panic("there are frames")
-  drawn.mark(worst.peak, wording.worst_shear(worst.peak, @frames[worst.index].lead, has_tipped))
+  worst = findings.worst_shear(@scene.beam, @frames) else panic("there are frames")
+  drawn.mark(worst.peak, wording.worst_shear(worst, has_tipped))
 }
 
 fn Film.freeze_on_worst(self, reel: Reel) -> Html {
-  worst = crossing.worst_frame(@frames) else panic("a beam that never tips has frames")
-  words = caption("verdict", 0, wording.worst(@frames[worst], has_tipped: false))
-  marker = @timeline.marker(@frames[worst].lead, "worst")
-  picture = @picture(worst, @frames.size - 1, reel.pictures.size)
+  worst = findings.worst_bending(@frames) else panic("a beam that never tips has frames")
+  words = caption("verdict", 0, wording.worst_bending(worst, has_tipped: false))
+  marker = @timeline.marker(worst.lead, "worst")
+  picture = @picture(worst.index, @frames.size - 1, reel.pictures.size)
   reel.ending_with("{words}{picture}{@worst_shear(has_tipped: false)}{marker}")
 }
 
 // Returns what's shown around a beam that's going over: the verdict, and the worst until then.
-fn Film.findings(self, tip: Tip) -> List<Html> {
-  var findings: List<Html> = [
+fn Film.around_tipping(self, tip: Tip) -> List<Html> {
+  var parts: List<Html> = [
     caption("verdict", 0, wording.tipping(@scene.beam, tip)),
     @timeline.marker(tip.lead, "tips"),
   ]
-  if crossing.worst_frame(@frames) is some(worst) {
-    findings.push(caption("caption", 1, wording.worst(@frames[worst], has_tipped: true)))
-    findings.push(@diagram.worst_until(@frames.size - 1))
-    findings.push(@diagram.dot(@frames[worst].peak))
-    findings.push(@shear?.worst_until(@frames.size - 1) else "")
-    findings.push(@worst_shear(has_tipped: true))
+  if findings.worst_bending(@frames) is some(worst) {
+    parts.push(caption("caption", 1, wording.worst_bending(worst, has_tipped: true)))
+    parts.push(@diagram.worst_until(@frames.size - 1))
+    parts.push(@diagram.dot(worst.peak))
+    parts.push(@shear?.worst_until(@frames.size - 1) else "")
+    parts.push(@worst_shear(has_tipped: true))
   }
 
-  findings
+  parts
 }
 
 fn Film.topple(self, edit reel: Reel, tip: Tip) -> Html {
-  findings = @findings(tip)
+  around = @around_tipping(tip)
   for i in 0..toppling_pictures {
     progress = (F64(i) / F64(toppling_pictures)).powi(2)
     picture = @stage.toppling(tip, progress, reel.pictures.size)
-    reel.show("{findings}{picture}", toppling_seconds / F64(toppling_pictures))
+    reel.show("{around}{picture}", toppling_seconds / F64(toppling_pictures))
   }
 
-  reel.ending_with("{findings}{@stage.toppling(tip, 1.0, reel.pictures.size)}")
+  reel.ending_with("{around}{@stage.toppling(tip, 1.0, reel.pictures.size)}")
 }
 
 // Returns the whole file, with `pictures` over the backdrop that they share.
@@ -216,7 +217,7 @@ pub fn svg(scene: Scene, crossed: Crossing, view: View, has_shear: Bool) -> Text
     }
     :still(:tipped(_, tip)) => {
       film = Film(scene, crossed.frames, tip, has_shear, view)
-      film.file(summary, "{film.findings(tip)}{film.stage.toppling(tip, 1.0, id: 0)}")
+      film.file(summary, "{film.around_tipping(tip)}{film.stage.toppling(tip, 1.0, id: 0)}")
     }
   }
 }

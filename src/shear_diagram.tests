@@ -1,4 +1,5 @@
 // These tests read the shear back from the SVG, by the numbers on its scale.
+import ./findings
 import ./model { Run, Sketch }
 import ./readback { Picture, Scale, y_at }
 import ./wording
@@ -117,7 +118,7 @@ fn expect_diagram(run: Run) {
     expect_shading(run, scale, picture, i + 1)
   }
 
-  frozen = crossing.worst_frame(run.crossed.frames) else {
+  frozen = findings.worst_bending(run.crossed.frames)?.index else {
     expect not run.seen.ending.elements.any(element => element.tag.contains("shear"))
     return
   }

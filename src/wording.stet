@@ -2,6 +2,7 @@
 import decimal
 import ./bending { Peak }
 import ./crossing { Crossing, Frame }
+import ./findings { WorstBending, WorstShear }
 import ./scene { Beam, Scene }
 import ./shear
 import ./statics
@@ -65,14 +66,15 @@ pub fn tipping(beam: Beam, tip: Tip) -> Text {
   "The {beam.kind} tips to the {tip.side} about the support at {pivot}, {when(tip.lead)}."
 }
 
-pub fn worst(frame: Frame, has_tipped: Bool) -> Text {
+pub fn worst_bending(worst: WorstBending, has_tipped: Bool) -> Text {
   heading = if has_tipped { "Worst bending until then" } else { "Worst bending" }
-  "{heading}: {moment(frame.peak)}, {when(frame.lead)}."
+  "{heading}: {moment(worst.peak)}, {when(worst.lead)}."
 }
 
-pub fn worst_shear(peak: shear.Peak, lead: Int, has_tipped: Bool) -> Text {
+pub fn worst_shear(worst: WorstShear, has_tipped: Bool) -> Text {
   heading = if has_tipped { "Worst shear until then" } else { "Worst shear" }
-  "{heading}: {figure(shear.newtons(peak.force).abs())} N at {metres(peak.at)}, {when(lead)}."
+  size = figure(shear.newtons(worst.peak.force).abs())
+  "{heading}: {size} N at {metres(worst.peak.at)}, {when(worst.lead)}."
 }
 
 fn still_line(beam: Beam, still: Still) -> Text {
@@ -111,12 +113,12 @@ pub fn summary(
   }
 
   if crossed.tip is some(tip) { lines.push(tipping(scene.beam, tip)) }
-  if crossing.worst_frame(crossed.frames) is some(index) {
-    lines.push(worst(crossed.frames[index], crossed.tip is not none))
+  if findings.worst_bending(crossed.frames) is some(worst) {
+    lines.push(worst_bending(worst, crossed.tip is not none))
   }
 
-  if has_shear and crossing.worst_shear(scene.beam, crossed.frames) is some(found) {
-    lines.push(worst_shear(found.peak, crossed.frames[found.index].lead, crossed.tip is not none))
+  if has_shear and findings.worst_shear(scene.beam, crossed.frames) is some(worst) {
+    lines.push(worst_shear(worst, crossed.tip is not none))
   }
 
   if still is some(shown) { lines.push(still_line(scene.beam, shown)) }
