@@ -1,6 +1,5 @@
 // These tests read the bending back from the SVG, by the numbers on its scale.
 import ./crossing
-import ./findings
 import ./model { FreeBody, Run, Sketch }
 import ./readback { Picture, Point, Scale, y_at }
 import ./samples { scene_of }
@@ -59,7 +58,7 @@ fn expect_diagram(run: Run) {
     expect_shading(run, scale, picture, i + 1)
   }
 
-  worst = findings.worst_bending(run.crossed.frames)?.index else return
+  worst = run.found.bending?.index else return
   for picture in run.seen.toppling + [run.seen.ending] {
     expect_dot(run, scale, picture, worst)
     expect_shading(run, scale, picture, count)

@@ -8,7 +8,7 @@ import markup
 import ./canvas { Room }
 import ./crossing { Crossing, Frame }
 import ./diagram { Diagram }
-import ./findings
+import ./findings { Findings }
 import ./scene { Scene }
 import ./serial
 import ./shear_diagram { ShearDiagram }
@@ -60,6 +60,7 @@ type Film {
   serial: Int,
   scene: read Scene,
   frames: [Frame],
+  found: read Findings,
   shapes: List<Shape>,
   stage: Stage,
   diagram: Diagram,
@@ -69,7 +70,8 @@ type Film {
   room: Room,
 }
 
-fn Film.new(scene: Scene, frames: [Frame], tip: Tip?, has_shear: Bool, view: View) -> Film {
+fn Film.new(scene: Scene, frames: [Frame], tip: Tip?, found: Findings, view: View) -> Film {
+  has_shear = found.has_shear
   serial = serial.of_picture(scene, has_shear, view)
   end = tip?.lead else frames[frames.size - 1].lead
   shapes = frames.map(frame => stage.shape_of(scene.beam, frame))
@@ -79,6 +81,7 @@ fn Film.new(scene: Scene, frames: [Frame], tip: Tip?, has_shear: Bool, view: Vie
     serial,
     scene,
     frames,
+    found,
     stage: Stage(scene, frames, shapes, room, serial),
     shapes,
     diagram: Diagram(scene.beam, frames),
@@ -128,18 +131,18 @@ fn Film.walk(self, edit reel: Reel, crossing_time: Duration) {
 }
 
 // Marks and names the worst shear, if the shear is shown.
-fn Film.worst_shear(self, has_tipped: Bool) -> Html {
+fn Film.worst_shear(self) -> Html {
   drawn = @shear else return ""
-  worst = findings.worst_shear(@scene.beam, @frames) else panic("there are frames")
-  drawn.mark(worst.peak, wording.worst_shear(worst, has_tipped))
+  worst = @found.shear else panic("there are frames")
+  drawn.mark(worst.peak, wording.worst_shear(worst, @found.has_tipped))
 }
 
 fn Film.freeze_on_worst(self, reel: Reel) -> Html {
-  worst = findings.worst_bending(@frames) else panic("a beam that never tips has frames")
-  words = caption("verdict", 0, wording.worst_bending(worst, has_tipped: false))
+  worst = @found.bending else panic("a beam that never tips has frames")
+  words = caption("verdict", 0, wording.worst_bending(worst, @found.has_tipped))
   marker = @timeline.marker(worst.lead, "worst")
   picture = @picture(worst.index, @frames.size - 1, reel.pictures.size)
-  reel.ending_with("{words}{picture}{@worst_shear(has_tipped: false)}{marker}")
+  reel.ending_with("{words}{picture}{@worst_shear()}{marker}")
 }
 
 // Returns what's shown around a beam that's going over: the verdict, and the worst until then.
@@ -148,12 +151,12 @@ fn Film.around_tipping(self, tip: Tip) -> List<Html> {
     caption("verdict", 0, wording.tipping(@scene.beam, tip)),
     @timeline.marker(tip.lead, "tips"),
   ]
-  if findings.worst_bending(@frames) is some(worst) {
-    parts.push(caption("caption", 1, wording.worst_bending(worst, has_tipped: true)))
+  if @found.bending is some(worst) {
+    parts.push(caption("caption", 1, wording.worst_bending(worst, @found.has_tipped)))
     parts.push(@diagram.worst_until(@frames.size - 1))
     parts.push(@diagram.dot(worst.peak))
     parts.push(@shear?.worst_until(@frames.size - 1) else "")
-    parts.push(@worst_shear(has_tipped: true))
+    parts.push(@worst_shear())
   }
 
   parts
@@ -200,11 +203,11 @@ fn Film.animation(self, tip: Tip?, crossing_time: Duration) -> Html {
   if tip is some(named) { @topple(edit reel, named) } else { @freeze_on_worst(reel) }
 }
 
-pub fn svg(scene: Scene, crossed: Crossing, view: View, has_shear: Bool) -> Text {
-  summary = wording.summary(scene, crossed, has_shear, view.still_shown())
+pub fn svg(scene: Scene, crossed: Crossing, found: Findings, view: View) -> Text {
+  summary = wording.summary(scene, crossed, found, view.still_shown())
   match view {
     :animation(crossing_time) => {
-      film = Film(scene, crossed.frames, crossed.tip, has_shear, view)
+      film = Film(scene, crossed.frames, crossed.tip, found, view)
       film.file(summary, film.animation(crossed.tip, crossing_time))
     }
     // A moment between frames is drawn as one more frame, so the scales and the shading take it in.
@@ -212,11 +215,11 @@ pub fn svg(scene: Scene, crossed: Crossing, view: View, has_shear: Bool) -> Text
       earlier = crossed.frames.filter(each => each.lead < frame.lead)
       index = earlier.size
       frames = earlier + [frame] + crossed.frames.filter(each => each.lead > frame.lead)
-      film = Film(scene, frames, crossed.tip, has_shear, view)
+      film = Film(scene, frames, crossed.tip, found, view)
       film.file(summary, film.passing(index, id: 0))
     }
     :still(:tipped(_, tip)) => {
-      film = Film(scene, crossed.frames, tip, has_shear, view)
+      film = Film(scene, crossed.frames, tip, found, view)
       film.file(summary, "{film.around_tipping(tip)}{film.stage.toppling(tip, 1.0, id: 0)}")
     }
   }

@@ -1,6 +1,7 @@
-// Finds the worst bending and the worst shear among a crossing's frames.
+// Finds the worst bending and the worst shear among a crossing's frames. That's done once, and the
+// summary and the picture both show what was found.
 import ./bending
-import ./crossing { Frame }
+import ./crossing { Crossing, Frame }
 import ./fraction { Fraction }
 import ./scene { Beam, Scene }
 import ./shear
@@ -9,8 +10,29 @@ import ./shear
 pub data WorstBending { index: Int, lead: Int, peak: bending.Peak }
 pub data WorstShear { index: Int, lead: Int, peak: shear.Peak }
 
+// A crossing with no frames has neither worst, and there's only a worst shear if `has_shear`. If
+// `has_tipped`, they're just the worst until then.
+pub data Findings { has_shear: Bool, has_tipped: Bool, bending: WorstBending?, shear: WorstShear? }
+
+pub fn Findings.new(beam: Beam, crossed: Crossing, has_shear: Bool) -> Findings {
+  claim result.has_shear == has_shear and result.has_tipped == (crossed.tip is not none)
+  claim (result.bending is none) == crossed.frames.is_empty()
+  claim (result.shear is none) == (crossed.frames.is_empty() or not has_shear)
+  claim if result.bending is some(worst) { is_worst_bending(crossed.frames, worst) }
+  claim if result.shear is some(worst) and are_loaded(beam, crossed.frames) {
+    is_worst_shear(beam, crossed.frames, worst)
+  }
+
+  Findings {
+    has_shear,
+    has_tipped: crossed.tip is not none,
+    bending: worst_bending(crossed.frames),
+    shear: if has_shear { worst_shear(beam, crossed.frames) } else { none },
+  }
+}
+
 // Returns the earliest if several frames tie.
-pub fn worst_bending(frames: [Frame]) -> WorstBending? {
+fn worst_bending(frames: [Frame]) -> WorstBending? {
   claim (result is none) == frames.is_empty()
   claim if result is some(worst) { is_worst_bending(frames, worst) }
 
@@ -20,7 +42,7 @@ pub fn worst_bending(frames: [Frame]) -> WorstBending? {
 }
 
 // Returns the earliest if several frames tie.
-pub fn worst_shear(beam: Beam, frames: [Frame]) -> WorstShear? {
+fn worst_shear(beam: Beam, frames: [Frame]) -> WorstShear? {
   claim (result is none) == frames.is_empty()
   claim if result is some(worst) and are_loaded(beam, frames) {
     is_worst_shear(beam, frames, worst)

@@ -8,6 +8,7 @@ import system
 import ./crossing
 import ./description
 import ./film { View }
+import ./findings { Findings }
 import ./procession
 import ./scene { Millimetres, Scene }
 import ./sheet
@@ -81,19 +82,20 @@ fn run(options: Options) {
   }
 
   crossed = crossing.cross(scene)
+  found = Findings(scene.beam, crossed, options.shear)
   still = options.after.map(after => Still.at(scene, crossed, after.lead))
   (name, output) = if options.table {
     ("table", sheet.csv(scene.beam, crossed.frames))
   } else {
     view: View = if still is some(shown) { :still(shown) } else { :animation(options.time) }
-    ("SVG", film.svg(scene, crossed, view, options.shear))
+    ("SVG", film.svg(scene, crossed, found, view))
   }
 
   io.save_or_print(options.out?.path(), add => add(output)) catch e {
     fail Failure.write_failed("couldn't write the {name}: {e}")
   }
 
-  for line in wording.summary(scene, crossed, options.shear, still) { io.print_error(line) }
+  for line in wording.summary(scene, crossed, found, still) { io.print_error(line) }
 }
 
 fn report_error(exit_code: u8, message: Str) -> u8 {

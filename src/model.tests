@@ -2,34 +2,37 @@
 // the frames' leads and support forces come from the program.
 import ./crossing { Crossing, Frame }
 import ./film
+import ./findings { Findings }
 import ./readback { Animation }
 import ./samples { painters, scene_of }
 import ./scene { Scene }
 import ./still { Still }
 
-pub data Run { scene: Scene, crossed: Crossing, seen: Animation }
+pub data Run { scene: Scene, crossed: Crossing, found: Findings, seen: Animation }
 
 // `lines` is a description with semicolons between its lines.
 pub fn Run.new(lines: Str, has_shear: Bool = false) -> Run {
   scene = scene_of(lines)
   crossed = crossing.cross(scene)
-  Run { scene, crossed, seen: Animation(film.svg(scene, crossed, :animation(4s), has_shear)) }
+  found = Findings(scene.beam, crossed, has_shear)
+  Run { scene, crossed, found, seen: Animation(film.svg(scene, crossed, found, :animation(4s))) }
 }
 
 // Draws the still at `lead`, and reads it back as an ending with no walk before it. If the beam
-// stands, that moment is put among the frames.
+// stands, that moment is put among the frames, but not among those that `found` counts.
 pub fn Run.still(lines: Str, lead: Int, has_shear: Bool = false) -> Run {
   scene = scene_of(lines)
   var crossed = crossing.cross(scene)
+  found = Findings(scene.beam, crossed, has_shear)
   still = Still.at(scene, crossed, lead)
-  seen = Animation.of_still(film.svg(scene, crossed, :still(still), has_shear))
+  seen = Animation.of_still(film.svg(scene, crossed, found, :still(still)))
   if still is :standing(frame) {
     crossed.frames.retain(each => each.lead != lead)
     crossed.frames.push(frame)
     crossed.frames.sort_by(each => each.lead)
   }
 
-  Run { scene, crossed, seen }
+  Run { scene, crossed, found, seen }
 }
 
 // Returns the number of the frame at `lead`, unless the beam has tipped by then.

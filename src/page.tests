@@ -3,6 +3,7 @@
 // or between a picture and the page.
 import ./crossing
 import ./film
+import ./findings { Findings }
 import ./model { Sketch }
 import ./samples { scene_of }
 import ./still { Still }
@@ -19,7 +20,7 @@ fn Request.svg(self) -> Text {
     :still(part) => :still(Still.at(scene, crossed, @sketch.lead_at(part)))
   }
 
-  film.svg(scene, crossed, view, @has_shear)
+  film.svg(scene, crossed, Findings(scene.beam, crossed, @has_shear), view)
 }
 
 // Returns each piece of `source` that follows `start`, as far as `end`.

@@ -1,5 +1,4 @@
 // These tests read the shear back from the SVG, by the numbers on its scale.
-import ./findings
 import ./model { Run, Sketch }
 import ./readback { Picture, Scale, y_at }
 import ./wording
@@ -118,7 +117,7 @@ fn expect_diagram(run: Run) {
     expect_shading(run, scale, picture, i + 1)
   }
 
-  frozen = findings.worst_bending(run.crossed.frames)?.index else {
+  frozen = run.found.bending?.index else {
     expect not run.seen.ending.elements.any(element => element.tag.contains("shear"))
     return
   }

@@ -1,4 +1,3 @@
-import ./findings
 import ./model { Run, Sketch }
 import ./samples { scene_of }
 
@@ -64,7 +63,7 @@ fn expect_strip(run: Run) {
     }
   }
 
-  ends_on = run.crossed.tip?.lead else findings.worst_bending(frames)?.lead else panic("it stands")
+  ends_on = run.crossed.tip?.lead else run.found.bending?.lead else panic("it stands")
   marker = run.seen.ending.only("rect class='alarm'")
   expect (marker.number("x") + 1.5).is_near(run.seen.left + scale * F64(ends_on + 1), 0.06)
 }

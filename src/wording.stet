@@ -2,7 +2,7 @@
 import decimal
 import ./bending { Peak }
 import ./crossing { Crossing, Frame }
-import ./findings { WorstBending, WorstShear }
+import ./findings { Findings, WorstBending, WorstShear }
 import ./scene { Beam, Scene }
 import ./shear
 import ./statics
@@ -93,12 +93,7 @@ fn still_line(beam: Beam, still: Still) -> Text {
 
 // Returns any warning, a line for each support's first lift-off in the order they happen, and then
 // how it ends. A still adds a last line, and changes no other.
-pub fn summary(
-  scene: Scene,
-  crossed: Crossing,
-  has_shear: Bool = false,
-  still: Still? = none,
-) -> List<Text> {
+pub fn summary(scene: Scene, crossed: Crossing, found: Findings, still: Still?) -> List<Text> {
   var lines = List<Text>(), reported = Set<Int>()
   if scene.has_long_step() {
     lines.push("Warning: with so long a step, worse bending or a lift-off may be missed.")
@@ -113,14 +108,8 @@ pub fn summary(
   }
 
   if crossed.tip is some(tip) { lines.push(tipping(scene.beam, tip)) }
-  if findings.worst_bending(crossed.frames) is some(worst) {
-    lines.push(worst_bending(worst, crossed.tip is not none))
-  }
-
-  if has_shear and findings.worst_shear(scene.beam, crossed.frames) is some(worst) {
-    lines.push(worst_shear(worst, crossed.tip is not none))
-  }
-
+  if found.bending is some(worst) { lines.push(worst_bending(worst, found.has_tipped)) }
+  if found.shear is some(worst) { lines.push(worst_shear(worst, found.has_tipped)) }
   if still is some(shown) { lines.push(still_line(scene.beam, shown)) }
   lines
 }

@@ -6,9 +6,12 @@ expect [0.0, 12345.6, 650.0, 99.96, -12.34, 0.012345].map(value => figure(value)
 expect figure(1e-6) == "0.00000100" and figure(-1e-120) == "≈0"
 expect metres(2500) == "2.5 m" and metres(10_000) == "10 m" and metres(0) == "0 m"
 
-fn summary_of(lines: Str) -> List<Text> {
+// `after` is the moment of a still.
+fn summary_of(lines: Str, has_shear: Bool = false, after: Int? = none) -> List<Text> {
   scene = scene_of(lines)
-  summary(scene, crossing.cross(scene))
+  crossed = crossing.cross(scene)
+  shown = after.map(lead => Still.at(scene, crossed, lead))
+  summary(scene, crossed, Findings(scene.beam, crossed, has_shear), shown)
 }
 
 test "each end's first lift-off is reported, in order" {
@@ -65,10 +68,8 @@ test "leaving a middle support isn't called an end lifting" {
 }
 
 fn shear_line_of(lines: Str) -> Text? {
-  scene = scene_of(lines)
-  crossed = crossing.cross(scene)
-  whole = summary(scene, crossed, has_shear: true)
-  rest = summary(scene, crossed)
+  whole = summary_of(lines, has_shear: true)
+  rest = summary_of(lines)
   expect whole[..rest.size] == rest and whole.size <= rest.size + 1
   whole.get(rest.size)
 }
@@ -92,11 +93,9 @@ test "a beam with no frames has no worst shear" {
 }
 
 fn still_line_of(lines: Str, lead: Int) -> Text {
-  scene = scene_of(lines)
-  crossed = crossing.cross(scene)
   has_shear = each(false, true)
-  whole = summary(scene, crossed, has_shear, Still.at(scene, crossed, lead))
-  expect whole[..whole.size - 1] == summary(scene, crossed, has_shear)
+  whole = summary_of(lines, has_shear, after: lead)
+  expect whole[..whole.size - 1] == summary_of(lines, has_shear)
   whole[whole.size - 1]
 }
 
