@@ -7,7 +7,7 @@
 import markup
 import ./canvas { Room }
 import ./crossing { Crossing, Frame }
-import ./diagram { Diagram }
+import ./bending_diagram { BendingDiagram }
 import ./findings { Findings }
 import ./scene { Scene }
 import ./serial
@@ -63,7 +63,7 @@ type Film {
   found: read Findings,
   shapes: List<Shape>,
   stage: Stage,
-  diagram: Diagram,
+  diagram: BendingDiagram,
   shear: ShearDiagram?,
   timeline: Timeline,
   height: F64,
@@ -84,7 +84,7 @@ fn Film.new(scene: Scene, frames: [Frame], tip: Tip?, found: Findings, view: Vie
     found,
     stage: Stage(scene, frames, shapes, room, serial),
     shapes,
-    diagram: Diagram(scene.beam, frames),
+    diagram: BendingDiagram(scene.beam, frames),
     shear: if has_shear { ShearDiagram(scene.beam, frames) } else { none },
     timeline: Timeline(scene.beam, end, shear_height),
     height: canvas.height + shear_height,
@@ -97,10 +97,10 @@ fn Film.picture(self, index: Int, seen: Int, id: Int) -> Html {
   frame = @frames[index]
   Html.join([
     @stage.frame(frame, @shapes[index], id),
-    @diagram.worst_until(seen),
-    @diagram.curve(frame),
+    @diagram.shading(seen),
+    @diagram.line(frame),
     @diagram.dot(frame.peak),
-    @shear?.worst_until(seen) else "",
+    @shear?.shading(seen) else "",
     @shear?.line(index) else "",
   ])
 }
@@ -153,9 +153,9 @@ fn Film.around_tipping(self, tip: Tip) -> List<Html> {
   ]
   if @found.bending is some(worst) {
     parts.push(caption("caption", 1, wording.worst_bending(worst, @found.has_tipped)))
-    parts.push(@diagram.worst_until(@frames.size - 1))
+    parts.push(@diagram.shading(@frames.size - 1))
     parts.push(@diagram.dot(worst.peak))
-    parts.push(@shear?.worst_until(@frames.size - 1) else "")
+    parts.push(@shear?.shading(@frames.size - 1) else "")
     parts.push(@worst_shear())
   }
 

@@ -4,7 +4,7 @@ import ./readback { Animation, Element, Picture, Point }
 test "the worst moment is drawn with its support forces" {
   ending = Run("plank 4 m 0 N; support 0 m fastened; support 1 m; walker 600 N Ada").seen.ending
   expect ending.texts("text class='force ") == ["pulls 1800 N", "2400 N"]
-  expect ending.figures()[0].label?.text == "Ada 600 N"
+  expect ending.people()[0].label?.text == "Ada 600 N"
 }
 
 test "the frames follow each other with no gap or overlap, and then the ending stays" {

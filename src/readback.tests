@@ -129,10 +129,10 @@ table advance(letter: Char) -> F64 {
 pub data Tag { text: Text, area: Area }
 
 // A walker as they're drawn.
-pub data Figure { class: Text, feet: Point, head: Area, label: Tag? }
+pub data Person { class: Text, feet: Point, head: Area, label: Tag? }
 
-pub fn Picture.figures(self) -> List<Figure> {
-  var figures = List<Figure>()
+pub fn Picture.people(self) -> List<Person> {
+  var people = List<Person>()
   for i, group in @elements {
     if not group.tag.starts_with("g class='walker ") { continue }
     [x, y] = group.numbers("transform") else panic("a walker is moved into place")
@@ -155,10 +155,10 @@ pub fn Picture.figures(self) -> List<Figure> {
       label = Tag { text: words.text, area }
     }
 
-    figures.push(Figure { class: group.attribute("class"), feet: Point { x, y }, head, label })
+    people.push(Person { class: group.attribute("class"), feet: Point { x, y }, head, label })
   }
 
-  figures
+  people
 }
 
 // Returns every label in the picture. Each reaches from the top of its capitals to the bottom of
@@ -189,7 +189,7 @@ pub fn Picture.labels(self) -> List<Tag> {
     }
   })
 
-  placed + @figures().filter_map(figure => figure.label)
+  placed + @people().filter_map(person => person.label)
 }
 
 table font_size(class: Str) -> F64? {

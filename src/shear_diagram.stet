@@ -4,7 +4,7 @@ import ./canvas { Point, px }
 import ./chart { Chart }
 import ./crossing { Frame }
 import ./scene { Beam }
-import ./shading { Outlines, Shading }
+import ./shear_shading { Outlines, ShearShading }
 import ./shear
 
 // The diagram goes above the timeline, and makes the picture this much taller.
@@ -32,7 +32,7 @@ pub fn ShearDiagram.new(beam: Beam, frames: [Frame]) -> ShearDiagram {
 
   chart = Chart { top, low, high, is_upward: true }
   lines = readings.map(along => along.map(each => Point { x: each.x, y: chart.y_of(each.newtons) }))
-  var so_far = Shading(chart.y_of(0.0)), shaded = List<Outlines>()
+  var so_far = ShearShading(chart.y_of(0.0)), shaded = List<Outlines>()
   for line in lines {
     so_far.cover(line)
     shaded.push(so_far.outlines())
@@ -79,7 +79,7 @@ pub fn ShearDiagram.backdrop(self) -> Html {
 }
 
 // Shades the worst that each point has had, up to and including the frame numbered `index`.
-pub fn ShearDiagram.worst_until(self, index: Int) -> Html {
+pub fn ShearDiagram.shading(self, index: Int) -> Html {
   axis = px(@chart.y_of(0.0))
   (start, end) = ("{canvas.beam_left},{axis}", "{canvas.beam_right},{axis}")
   Html.join([

@@ -2,7 +2,7 @@
 import big { Integer }
 import decimal
 import ./crossing { Frame }
-import ./figures { Worsts }
+import ./table_rows { Worsts }
 import ./fraction { Fraction }
 import ./scene { Beam }
 
@@ -16,7 +16,7 @@ const force_thousandth = 1000
 
 pub fn csv(beam: Beam, frames: [Frame]) -> Text {
   var text = "{heading}\n"
-  for row in figures.rows(beam, frames) {
+  for row in table_rows.rows(beam, frames) {
     bending = cells(frames, row.bending, moment_thousandth)
     shear = cells(frames, row.shear, force_thousandth)
     support = row.support.map(worsts => cells(frames, worsts, force_thousandth)) else ",,,"

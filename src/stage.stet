@@ -248,7 +248,8 @@ fn Stage.label_baselines(self, stances: [Stance]) -> List<F64?> {
   baselines
 }
 
-// Draws a figure, whose stride follows from where it is. `baseline` is its label's, if it has room.
+// Draws a walker, whose stride follows from their place. `baseline` is their label's, if it has
+// room.
 fn Stage.walker(self, stance: Stance, baseline: F64?) -> Html {
   Stance { index, x, y } = stance
   size = 0.6 + F64(@scene.walkers[index].weight) * canvas.scale_for(@heaviest, 0.4)

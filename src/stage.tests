@@ -48,20 +48,20 @@ fn expect_sag(run: Run, pictures: [(Int, Picture)]) {
 // Expects each walker who's on the beam to be standing at their place, and the rest to be on a
 // bank.
 fn expect_walkers(run: Run, picture: Picture, lead: Int) {
-  figures = picture.figures()
+  people = picture.people()
   line = picture.beam()
   for i, walker in run.scene.walkers {
     at = lead - walker.behind
     is_on_beam = 0 <= at <= run.scene.beam.length
-    drawn = figures.first_where(figure => figure.class == "walker w{i}")
+    drawn = people.first_where(person => person.class == "walker w{i}")
     x_if_level = run.x_of(F64(at))
     expect drawn is not none or not (0.0 <= x_if_level <= 960.0)
-    figure = drawn else continue
-    Point { x, y } = figure.feet
+    person = drawn else continue
+    Point { x, y } = person.feet
 
     // These labels are short and few, so one only lacks room at the edge of the picture.
-    expect figure.label?.text == "{walker.name} {walker.weight_label}"
-      or (figure.label is none and not (40.0 <= x <= 920.0))
+    expect person.label?.text == "{walker.name} {walker.weight_label}"
+      or (person.label is none and not (40.0 <= x <= 920.0))
     if is_on_beam {
       expect x.is_near(x_if_level, 0.06) and y.is_near(y_at(line, x) - 5.0, 0.11)
     } else {
@@ -212,11 +212,11 @@ test "a pull has its own colour, and the heavier walker is drawn larger" {
 fn expect_clear_labels(run: Run) {
   for picture in run.seen.pictures() {
     captions = picture.all("text class='caption'") + picture.all("text class='verdict'")
-    figures = picture.figures()
-    areas = figures.filter_map(figure => figure.label?.area)
+    people = picture.people()
+    areas = people.filter_map(person => person.label?.area)
     for i, area in areas {
       expect not areas[..i].any(other => other.meets(area))
-      expect not figures.any(figure => figure.head.meets(area))
+      expect not people.any(person => person.head.meets(area))
       expect 0.0 <= area.left and area.right <= 960.0 and area.bottom <= 730.0
       expect captions.all(caption => caption.number("y") + 4.0 <= area.top)
     }
@@ -229,7 +229,7 @@ test "in a crowd on a sagging plank, every label can be read" {
   supports = "support 0 m; support 7 m; support 13 m; support 20 m"
   run = Run("plank 20 m 200 kg; {supports}; spacing 0.8 m; {walkers}")
   expect_clear_labels(run)
-  labels = run.seen.ending.figures().filter_map(figure => figure.label?.text)
+  labels = run.seen.ending.people().filter_map(person => person.label?.text)
   expect labels.has("Fay 70 kg") and labels.has("Edmund 70 kg") and labels.size >= 15
 }
 
@@ -237,8 +237,8 @@ test "everyone on the beam in the three examples keeps their label" {
   run = Run(each(painters, overhang, diving_board))
   expect_clear_labels(run)
   for picture in run.seen.pictures() {
-    for figure in picture.figures() {
-      expect figure.label is not none or not (run.seen.left <= figure.feet.x <= run.seen.right)
+    for person in picture.people() {
+      expect person.label is not none or not (run.seen.left <= person.feet.x <= run.seen.right)
     }
   }
 }

@@ -132,7 +132,7 @@ test "however short the spans, the shading is within 2 pixels of the bending und
   lines = "plank {spans} m 5 kg; {supports}; {walkers}; step {200 * spans + step} mm"
   scene = scene_of(lines)
   frames = crossing.cross(scene).frames
-  drawn = Diagram(scene.beam, frames)
+  drawn = BendingDiagram(scene.beam, frames)
   for i, so_far in drawn.envelopes {
     outline = List.filled_by(so_far.places.size, j => Point {
       x: F64(so_far.places[j]),

@@ -1,4 +1,5 @@
-// Accumulates how far above and below its axis a line across the beam has been, in pixels.
+// Works out the shear diagram's shading, which is how far above and below its axis the line has
+// been, in pixels.
 //
 // The worst shear jumps wherever a walker has stood, which can be in thousands of places. So it's
 // kept for each column of pixels, and a picture's size doesn't grow with the frames before it.
@@ -8,11 +9,11 @@ import ./canvas { Point }
 const allowed_error = 1.0
 
 // These have a y for each whole x from one end of the beam to the other.
-pub type Shading { highest: List<F64>, lowest: List<F64> }
+pub type ShearShading { highest: List<F64>, lowest: List<F64> }
 
-pub fn Shading.new(axis: F64) -> Shading {
+pub fn ShearShading.new(axis: F64) -> ShearShading {
   columns = column_of(canvas.beam_right) + 1
-  Shading { highest: List.filled(columns, axis), lowest: List.filled(columns, axis) }
+  ShearShading { highest: List.filled(columns, axis), lowest: List.filled(columns, axis) }
 }
 
 fn column_of(x: F64) -> Int {
@@ -22,7 +23,7 @@ fn column_of(x: F64) -> Int {
 fn x_of(column: Int) -> F64 { canvas.beam_left + F64(column) }
 
 // A column's worst is at a corner of the line, or where the line crosses into the next column.
-pub fn Shading.cover(edit self, line: [Point]) {
+pub fn ShearShading.cover(edit self, line: [Point]) {
   for point in line { @widen(column_of(point.x), point.y) }
   for i in 1..line.size {
     (from, to) = (line[i - 1], line[i])
@@ -34,14 +35,14 @@ pub fn Shading.cover(edit self, line: [Point]) {
   }
 }
 
-fn Shading.widen(edit self, column: Int, y: F64) {
+fn ShearShading.widen(edit self, column: Int, y: F64) {
   @highest[column] = min(@highest[column], y)
   @lowest[column] = max(@lowest[column], y)
 }
 
 pub data Outlines { above: List<Point>, below: List<Point> }
 
-pub fn Shading.outlines(self) -> Outlines {
+pub fn ShearShading.outlines(self) -> Outlines {
   Outlines { above: outline_of(@highest), below: outline_of(@lowest) }
 }
 

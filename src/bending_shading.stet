@@ -1,4 +1,5 @@
-// Accumulates the worst bending that each point of the beam has had.
+// Works out the bending diagram's shading. That's the envelope of the frames so far, which is the
+// worst bending that each point of the beam has had.
 import ./bending
 import ./crossing { Frame }
 import ./scene { Beam, Millimetres }

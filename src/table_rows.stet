@@ -1,11 +1,11 @@
-// Finds the table's figures: the worst that each of its places has in any frame, exactly.
+// Finds the table's rows: the worst that each of its places has in any frame, exactly.
 import ./bending
 import ./crossing { Frame }
 import ./fraction { Fraction }
 import ./scene { Beam, Millimetres }
 import ./shear { Cut }
 
-part proofs/figures
+part proofs/table_rows
 
 const parts_per_span = 10
 

@@ -1,28 +1,28 @@
-// Draws the bending moment under the beam, with its envelope. Sagging is drawn downward, on the
+// Draws the bending moment under the beam, with its shading. Sagging is drawn downward, on the
 // side that's in tension, so that the diagram hangs the way the beam does.
 import markup
 import ./bending { Peak }
 import ./canvas { Room, px }
 import ./chart { Chart }
 import ./crossing { Frame }
-import ./envelope { Envelope, Extremes }
+import ./bending_shading { Envelope, Extremes }
 import ./scene { Beam }
 
 const legend = 454.0
 const top = 478.0
 
-// The shading may cut a corner by this many pixels, which is less than the curve's width.
+// The shading may cut a corner by this many pixels, which is less than the line's width.
 const allowed_cut_pixels = 2.0
 
 // `chart` covers every frame, so the scale never changes.
-pub type Diagram { beam: Beam, envelopes: List<Envelope>, chart: Chart }
+pub type BendingDiagram { beam: Beam, envelopes: List<Envelope>, chart: Chart }
 
-pub fn Diagram.new(beam: Beam, frames: [Frame]) -> Diagram {
+pub fn BendingDiagram.new(beam: Beam, frames: [Frame]) -> BendingDiagram {
   var range = Extremes {}
   for frame in frames { range.widen(bending.newton_metres(frame.peak.moment)) }
   allowed_cut = (range.sagging - range.hogging) * allowed_cut_pixels / chart.height
-  places = envelope.places_for(beam, frames, canvas.stations(beam, []), allowed_cut)
-  envelopes = envelope.accumulate(beam, frames, places)
+  places = bending_shading.places_for(beam, frames, canvas.stations(beam, []), allowed_cut)
+  envelopes = bending_shading.accumulate(beam, frames, places)
   if envelopes.last() is some(whole) {
     for each in whole.extremes {
       range.widen(each.sagging)
@@ -30,7 +30,7 @@ pub fn Diagram.new(beam: Beam, frames: [Frame]) -> Diagram {
     }
   }
 
-  Diagram {
+  BendingDiagram {
     beam,
     envelopes,
     chart: Chart { top, low: range.hogging, high: range.sagging, is_upward: false },
@@ -38,7 +38,7 @@ pub fn Diagram.new(beam: Beam, frames: [Frame]) -> Diagram {
 }
 
 // Returns the legend and the scales.
-pub fn Diagram.backdrop(self, room: Room) -> Html {
+pub fn BendingDiagram.backdrop(self, room: Room) -> Html {
   """
     <text class="lcs-heading" x="24" y="{legend}">Bending moment, N·m</text>
     <path class="lcs-now" d="M400 {legend - 4.0}h22"/><text x="428" y="{legend}">now</text>
@@ -51,7 +51,7 @@ pub fn Diagram.backdrop(self, room: Room) -> Html {
 }
 
 // Shades the worst that each point has had, up to and including the frame numbered `index`.
-pub fn Diagram.worst_until(self, index: Int) -> Html {
+pub fn BendingDiagram.shading(self, index: Int) -> Html {
   so_far = @envelopes[index]
   sagging =
     canvas.points(@beam, so_far.places, so_far.extremes.map(each => @chart.y_of(each.sagging)))
@@ -62,14 +62,14 @@ pub fn Diagram.worst_until(self, index: Int) -> Html {
   "<polygon class='lcs-sagging' points='{sagging}'/><polygon class='lcs-hogging' points='{hogging}'/>"
 }
 
-pub fn Diagram.curve(self, frame: Frame) -> Html {
+pub fn BendingDiagram.line(self, frame: Frame) -> Html {
   places = canvas.stations(@beam, frame.loads)
-  ys = envelope.moments(@beam, frame, places).map(moment => @chart.y_of(moment))
+  ys = bending_shading.moments(@beam, frame, places).map(moment => @chart.y_of(moment))
   "<polyline class='lcs-now' points='{canvas.points(@beam, places, ys)}'/>"
 }
 
 // Marks a frame's greatest bending.
-pub fn Diagram.dot(self, peak: Peak) -> Html {
+pub fn BendingDiagram.dot(self, peak: Peak) -> Html {
   y = @chart.y_of(bending.newton_metres(peak.moment))
   "<circle class='lcs-alarm' cx='{px(canvas.x_of(@beam, peak.at.to_float()))}' cy='{px(y)}' r='5'/>"
 }

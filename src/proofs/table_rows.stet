@@ -1,5 +1,5 @@
 // Why the furthest of the frames' values is the worst of all their cuts.
-part of figures
+part of table_rows
 
 spec fn is_furthest(values: [Fraction], count: Int, sign: Int, worst: Worst?) -> Bool {
   0 <= count <= values.size

@@ -3,7 +3,7 @@ import ./readback
 fn line_through(points: [(F64, F64)]) -> List<Point> { points.map(((x, y)) => Point { x, y }) }
 
 test "a jump takes a pixel, and what's been shaded stays" {
-  var shading = Shading(100.0)
+  var shading = ShearShading(100.0)
   shading.cover(line_through([(120.0, 40.0), (300.0, 40.0), (300.0, 110.0), (840.0, 110.0)]))
   shading.cover(line_through([(120.0, 70.0), (600.0, 70.0), (600.0, 130.0), (840.0, 130.0)]))
   expect shading.outlines().above == line_through([
@@ -25,7 +25,7 @@ test "a jump takes a pixel, and what's been shaded stays" {
 }
 
 test "a spike with no width is shaded to its tip" {
-  var shading = Shading(100.0)
+  var shading = ShearShading(100.0)
   shading.cover(line_through([(120.0, 100.0), (200.3, 100.0), (200.3, 5.0), (200.3, 100.0)]))
   expect shading.outlines().above[1..4]
     == line_through([(199.0, 100.0), (200.0, 5.0), (201.0, 100.0)])
