@@ -2,8 +2,8 @@
 // side that's in tension, so that the diagram hangs the way the beam does.
 import markup
 import ./bending { Peak }
-import ./canvas { Room, px }
-import ./chart { Chart }
+import ./canvas { Room, points, px }
+import ./chart { Chart, Swatch }
 import ./crossing { Frame }
 import ./bending_shading { Envelope, Extremes }
 import ./scene { Beam }
@@ -39,13 +39,10 @@ pub fn BendingDiagram.new(beam: Beam, frames: [Frame]) -> BendingDiagram {
 
 // Returns the legend and the scales.
 pub fn BendingDiagram.backdrop(self, room: Room) -> Html {
+  sagging = Swatch { class: "lcs-sagging", sense: "sagging" }
+  hogging = Swatch { class: "lcs-hogging", sense: "hogging" }
   """
-    <text class="lcs-heading" x="24" y="{legend}">Bending moment, N·m</text>
-    <path class="lcs-now" d="M400 {legend - 4.0}h22"/><text x="428" y="{legend}">now</text>
-    <rect class="lcs-sagging" x="490" y="{legend - 10.0}" width="22" height="12"/>
-    <text x="518" y="{legend}">worst sagging so far</text>
-    <rect class="lcs-hogging" x="670" y="{legend - 10.0}" width="22" height="12"/>
-    <text x="698" y="{legend}">worst hogging so far</text>
+    {chart.legend("Bending moment, N·m", legend, sagging, hogging)}
     {@chart.value_scale()}{@chart.place_scale(@beam, room)}
     """
 }
@@ -53,19 +50,21 @@ pub fn BendingDiagram.backdrop(self, room: Room) -> Html {
 // Shades the worst that each point has had, up to and including the frame numbered `index`.
 pub fn BendingDiagram.shading(self, index: Int) -> Html {
   so_far = @envelopes[index]
-  sagging =
-    canvas.points(@beam, so_far.places, so_far.extremes.map(each => @chart.y_of(each.sagging)))
-  hogging =
-    canvas.points(@beam, so_far.places, so_far.extremes.map(each => @chart.y_of(each.hogging)))
+  sagging = canvas.line_along(@beam, so_far.places, i => @chart.y_of(so_far.extremes[i].sagging))
+  hogging = canvas.line_along(@beam, so_far.places, i => @chart.y_of(so_far.extremes[i].hogging))
 
   // A free end has no moment, so each outline closes along the axis.
-  "<polygon class='lcs-sagging' points='{sagging}'/><polygon class='lcs-hogging' points='{hogging}'/>"
+  Html.join([
+    "<polygon class='lcs-sagging' points='{points(sagging)}'/>",
+    "<polygon class='lcs-hogging' points='{points(hogging)}'/>",
+  ])
 }
 
 pub fn BendingDiagram.line(self, frame: Frame) -> Html {
   places = canvas.stations(@beam, frame.loads)
-  ys = bending_shading.moments(@beam, frame, places).map(moment => @chart.y_of(moment))
-  "<polyline class='lcs-now' points='{canvas.points(@beam, places, ys)}'/>"
+  moments = bending_shading.moments(@beam, frame, places)
+  line = canvas.line_along(@beam, places, i => @chart.y_of(moments[i]))
+  "<polyline class='lcs-now' points='{points(line)}'/>"
 }
 
 // Marks a frame's greatest bending.

@@ -33,10 +33,13 @@ pub fn px(value: F64) -> Text { value.to_fixed(1).trim_suffix(".0") }
 
 pub data Point { x: F64, y: F64 }
 
-// Returns the value of a `points` attribute.
-pub fn points(beam: Beam, places: [Millimetres], ys: [F64]) -> Text {
-  List.filled_by(places.size, i => "{px(x_of(beam, F64(places[i])))},{px(ys[i])}").join(" ")
+// Returns a point at each of `places`. `y_of` is given the number of the place.
+pub fn line_along(beam: Beam, places: [Millimetres], y_of: fn(Int) -> F64) -> List<Point> {
+  List.filled_by(places.size, i => Point { x: x_of(beam, F64(places[i])), y: y_of(i) })
 }
+
+// Returns the value of a `points` attribute.
+pub fn points(line: [Point]) -> Text { line.map(point => "{px(point.x)},{px(point.y)}").join(" ") }
 
 // A label that's centred on `x`.
 pub data Label { x: F64, width: F64 }

@@ -1,4 +1,5 @@
-// The scales that a diagram is drawn on. It runs across the page as the beam does.
+// What the two diagrams share: the legend, and the scales, which run across the page as the beam
+// does.
 import markup
 import ./canvas { Label, Room, px }
 import ./scene { Beam }
@@ -13,6 +14,26 @@ pub data Chart { top: F64, low: F64, high: F64, is_upward: Bool }
 pub fn Chart.y_of(self, value: F64) -> F64 {
   below_top = if @is_upward { @high - value } else { value - @low }
   @top + below_top * canvas.scale_for(@high - @low, height)
+}
+
+// A patch of one side's shading, for the legend. `sense` is a word such as "sagging".
+pub data Swatch { class: Text, sense: Text }
+
+// Returns a row with the diagram's heading and its key, whose baseline is `y`.
+pub fn legend(heading: Str, y: F64, positive: Swatch, negative: Swatch) -> Html {
+  """
+    <text class="lcs-heading" x="24" y="{y}">{heading}</text>
+    <path class="lcs-now" d="M400 {y - 4.0}h22"/><text x="428" y="{y}">now</text>
+    {positive.drawn_at(490.0, y)}
+    {negative.drawn_at(670.0, y)}
+    """
+}
+
+fn Swatch.drawn_at(self, x: F64, y: F64) -> Html {
+  """
+    <rect class="{@class}" x="{x}" y="{y - 10.0}" width="22" height="12"/>
+    <text x="{x + 28.0}" y="{y}">worst {@sense} so far</text>
+    """
 }
 
 // Rules a line at zero, and at each round number that's in range.

@@ -1,7 +1,7 @@
 // Draws the shear under the bending diagram. Positive shear is drawn upward.
 import markup
-import ./canvas { Point, px }
-import ./chart { Chart }
+import ./canvas { Point, points, px }
+import ./chart { Chart, Swatch }
 import ./crossing { Frame }
 import ./scene { Beam }
 import ./shear_shading { Outlines, ShearShading }
@@ -62,18 +62,12 @@ fn readings_of(beam: Beam, frame: Frame) -> List<Reading> {
   line
 }
 
-// Returns the value of a `points` attribute.
-fn points(line: [Point]) -> Text { line.map(point => "{px(point.x)},{px(point.y)}").join(" ") }
-
 // Returns the legend and the scales.
 pub fn ShearDiagram.backdrop(self) -> Html {
+  positive = Swatch { class: "lcs-shear lcs-positive", sense: "positive" }
+  negative = Swatch { class: "lcs-shear lcs-negative", sense: "negative" }
   """
-    <g class="lcs-shear">{style}<text class="lcs-heading" x="24" y="{legend}">Shear, N</text>
-    <path class="lcs-now" d="M400 {legend - 4.0}h22"/><text x="428" y="{legend}">now</text>
-    <rect class="lcs-shear lcs-positive" x="490" y="{legend - 10.0}" width="22" height="12"/>
-    <text x="518" y="{legend}">worst positive so far</text>
-    <rect class="lcs-shear lcs-negative" x="670" y="{legend - 10.0}" width="22" height="12"/>
-    <text x="698" y="{legend}">worst negative so far</text>
+    <g class="lcs-shear">{style}{chart.legend("Shear, N", legend, positive, negative)}
     {@chart.value_scale()}{@chart.place_scale(@beam, :fitted)}</g>
     """
 }

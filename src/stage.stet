@@ -176,8 +176,8 @@ fn arrow(x: Str, length: F64, class: Str) -> Html {
 
 // One line is stroked several times, for a plank's edge and face, or a ladder's rungs and rails.
 fn Stage.beam(self, shape: Shape, id: Int) -> Html {
-  ys = shape.heights.map(height => deck + thickness / 2.0 - height)
-  line = canvas.points(@scene.beam, shape.places, ys)
+  line =
+    canvas.line_along(@scene.beam, shape.places, i => deck + thickness / 2.0 - shape.heights[i])
   strokes: Html = match @scene.beam.kind {
     :plank => "<use href='#lcs-{@serial}-b{id}' class='lcs-edge'/><use href='#lcs-{@serial}-b{id}' class='lcs-face'/>"
     :ladder => "<use href='#lcs-{@serial}-b{id}' class='lcs-rungs'/><use href='#lcs-{@serial}-b{id}' class='lcs-rail' y='-5'/><use href='#lcs-{@serial}-b{id}' class='lcs-rail' y='4'/>"
@@ -191,7 +191,7 @@ fn Stage.beam(self, shape: Shape, id: Int) -> Html {
     )
   }
 
-  "<defs><polyline id='lcs-{@serial}-b{id}' points='{line}'/></defs>{strokes}{bolts}"
+  "<defs><polyline id='lcs-{@serial}-b{id}' points='{canvas.points(line)}'/></defs>{strokes}{bolts}"
 }
 
 // Where the feet of the walker numbered `index` are, in one picture.
