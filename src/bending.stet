@@ -125,17 +125,18 @@ pub fn peak(beam: Beam, loads: [Load], forces: Forces) -> Peak {
   proved require every load in loads { load.at <= beam.length }
   claim is_peak(beam, loads, forces, result)
 
-  corners = corners_of(beam, loads)
+  corners = statics.corners(beam, loads)
   own_weight = forces.denominator.mul_int(beam.weight)
   var from = 0, from_moment = moment_at(beam, loads, forces, 0)
   var greatest = Peak { at: Fraction.from_int(0), moment: from_moment }
   proof left_end_is_free(beam, loads, forces, greatest.moment)
-  for i, to in corners {
-    invariant from == if i == 0 { 0 } else { corners[i - 1] }
+  for i in 1..corners.size {
+    invariant from == corners[i - 1]
     invariant is_moment_at(beam, loads, forces, from, from_moment)
     invariant is_reached(beam, loads, forces, greatest)
     invariant never_exceeds(beam, loads, forces, from, greatest.moment)
 
+    to = corners[i]
     to_moment = moment_at(beam, loads, forces, to)
     between = crest(from, from_moment, to, to_moment, own_weight)
     spec piece = Piece { from, from_moment, to, to_moment, own_weight: own_weight.value() }
@@ -161,14 +162,6 @@ pub fn peak(beam: Beam, loads: [Load], forces: Forces) -> Peak {
   }
 
   greatest
-}
-
-// Returns, in order, the places of the point forces and the right end.
-fn corners_of(beam: Beam, loads: [Load]) -> List<Millimetres> {
-  proved require every load in loads { load.at <= beam.length }
-  claim are_corners(beam, loads, result)
-
-  (beam.supports.map(support => support.at) + loads.map(load => load.at) + [beam.length]).sorted()
 }
 
 fn Peak.raise_to(edit self, other: Peak) {

@@ -176,19 +176,6 @@ pub fn jump_at(beam: Beam, loads: [Load], forces: Forces, at: Millimetres) -> Ju
   }
 }
 
-// Returns the ends and the places of the point forces, in order. The shear is straight between
-// them.
-pub fn corners(beam: Beam, loads: [Load]) -> List<Millimetres> {
-  claim if every load in loads { load.at <= beam.length } { are_corners(beam, loads, result) }
-
-  var places: List<Millimetres> = [0, beam.length]
-  places.append(beam.supports.map(support => support.at))
-  places.append(loads.map(load => load.at))
-  places.sort()
-  places.dedup()
-  places
-}
-
 // The greatest size of shear in a frame. `force` is in micronewtons, and has its sign.
 pub data Peak { at: Millimetres, force: Fraction }
 
@@ -229,7 +216,7 @@ pub spec fn is_loaded(beam: Beam, loads: [Load], forces: Forces) -> Bool {
 pub fn peak(beam: Beam, loads: [Load], forces: Forces) -> Peak {
   claim if is_loaded(beam, loads, forces) { is_peak(beam, loads, forces, result) }
 
-  places = corners(beam, loads)
+  places = statics.corners(beam, loads)
   var greatest = Peak { at: 0, force: jump_at(beam, loads, forces, 0).furthest() }
   for i, at in places {
     invariant greatest.force.denominator.value() == scale_of(beam, forces)

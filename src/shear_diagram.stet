@@ -6,6 +6,7 @@ import ./crossing { Frame }
 import ./scene { Beam }
 import ./shear_shading { Outlines, ShearShading }
 import ./shear
+import ./statics
 
 // The diagram goes above the timeline, and makes the picture this much taller.
 pub const height = 246.0
@@ -48,7 +49,7 @@ data Reading { x: F64, newtons: F64 }
 // walker over a support gives it more than those on its two sides.
 fn readings_of(beam: Beam, frame: Frame) -> List<Reading> {
   var line = List<Reading>()
-  for at in shear.corners(beam, frame.loads) {
+  for at in statics.corners(beam, frame.loads) {
     x = canvas.x_of(beam, F64(at))
     jump = shear.jump_at(beam, frame.loads, frame.rest.forces, at)
     (before, after) = (shear.newtons(jump.before), shear.newtons(jump.after))

@@ -30,6 +30,30 @@ pub fn Forces.newtons(self) -> List<F64> {
   })
 }
 
+// Returns the ends and the places of the point forces, in order. Between two of these, the shear
+// is straight and the bending is one parabola.
+pub fn corners(beam: Beam, loads: [Load]) -> List<Millimetres> {
+  claim if every load in loads { load.at <= beam.length } { are_corners(beam, loads, result) }
+
+  var places: List<Millimetres> = [0, beam.length]
+  places.append(beam.supports.map(support => support.at))
+  places.append(loads.map(load => load.at))
+  places.sort()
+  places.dedup()
+  places
+}
+
+pub spec fn are_corners(beam: Beam, loads: [Load], places: [Millimetres]) -> Bool {
+  places.first() == 0
+    and places.last() == beam.length
+    and (every at in places { at <= beam.length })
+    and (every i in 0..places.size {
+      every j in i..places.size { places[i] <= places[j] }
+    })
+    and (every support in beam.supports { places.has(support.at) })
+    and every load in loads { places.has(load.at) }
+}
+
 pub type Side = left | right
 
 // Returns the place of the support that the beam turns about if that side goes down.

@@ -7,15 +7,6 @@ spec fn is_moment_at(beam: Beam, loads: [Load], forces: Forces, at: Int, moment:
     and moment.denominator.value() == scale_of(beam, forces)
 }
 
-spec fn are_corners(beam: Beam, loads: [Load], corners: [Millimetres]) -> Bool {
-  corners.last() == beam.length
-    and (every i in 0..corners.size {
-      every j in i..corners.size { corners[i] <= corners[j] }
-    })
-    and (every support in beam.supports { corners.has(support.at) })
-    and every load in loads { corners.has(load.at) }
-}
-
 // A stretch of the beam, with the bending at its two ends.
 spec data Piece { from: Int, from_moment: Fraction, to: Int, to_moment: Fraction, own_weight: Int }
 
@@ -63,9 +54,9 @@ proof fn no_force_between(
   corners: [Millimetres],
   i: Int,
 ) {
-  require are_corners(beam, loads, corners), statics.is_on_supports(beam, forces.reactions)
-  require 0 <= i < corners.size
-  claim is_clear(loads, forces, if i == 0 { 0 } else { corners[i - 1] }, corners[i])
+  require statics.are_corners(beam, loads, corners), statics.is_on_supports(beam, forces.reactions)
+  require 0 < i < corners.size
+  claim is_clear(loads, forces, corners[i - 1], corners[i])
 }
 
 proof fn left_end_is_free(beam: Beam, loads: [Load], forces: Forces, limit: Fraction) {

@@ -2,17 +2,6 @@
 // greatest at one and least at the other. And why the area under it is the change in bending.
 part of shear
 
-spec fn are_corners(beam: Beam, loads: [Load], places: [Millimetres]) -> Bool {
-  places.has(0)
-    and places.has(beam.length)
-    and (every at in places { at <= beam.length })
-    and (every i in 0..places.size {
-      every j in i..places.size { places[i] <= places[j] }
-    })
-    and (every support in beam.supports { places.has(support.at) })
-    and every load in loads { places.has(load.at) }
-}
-
 spec fn is_capped_at(beam: Beam, loads: [Load], forces: Forces, at: Int, size: Int) -> Bool {
   every cut: Cut {
     if is_on_beam(beam, at, 1, cut) { scaled_shear(beam, loads, forces, at, 1, cut).abs() <= size }
@@ -26,7 +15,7 @@ proof fn corners_are_enough(
   places: [Millimetres],
   limit: Fraction,
 ) {
-  require is_loaded(beam, loads, forces), are_corners(beam, loads, places)
+  require is_loaded(beam, loads, forces), statics.are_corners(beam, loads, places)
   require limit.denominator.value() == scale_of(beam, forces)
   require every at in places {
     is_capped_at(beam, loads, forces, at, limit.numerator.value().abs())
@@ -54,7 +43,7 @@ proof fn cut_is_capped(
   bottom: Int,
   cut: Cut,
 ) {
-  require is_loaded(beam, loads, forces), are_corners(beam, loads, places)
+  require is_loaded(beam, loads, forces), statics.are_corners(beam, loads, places)
   require every at in places { is_capped_at(beam, loads, forces, at, size) }
   require bottom > 0, is_on_beam(beam, top, bottom, cut)
   claim scaled_shear(beam, loads, forces, top, bottom, cut).abs() <= size * bottom
