@@ -2,10 +2,10 @@
 // side that's in tension, so that the diagram hangs the way the beam does.
 import markup
 import ./bending { Peak }
-import ./canvas { Room, points, px }
-import ./chart { Chart, Swatch }
-import ./crossing { Frame }
 import ./bending_shading { Envelope, Extremes }
+import ./canvas { points, px }
+import ./chart { Chart, PlaceLabel, Swatch }
+import ./crossing { Frame }
 import ./scene { Beam }
 
 const legend = 454.0
@@ -38,12 +38,12 @@ pub fn BendingDiagram.new(beam: Beam, frames: [Frame]) -> BendingDiagram {
 }
 
 // Returns the legend and the scales.
-pub fn BendingDiagram.backdrop(self, room: Room) -> Html {
+pub fn BendingDiagram.backdrop(self, places: [PlaceLabel]) -> Html {
   sagging = Swatch { class: "lcs-sagging", sense: "sagging" }
   hogging = Swatch { class: "lcs-hogging", sense: "hogging" }
   """
     {chart.legend("Bending moment, N·m", legend, sagging, hogging)}
-    {@chart.value_scale()}{@chart.place_scale(@beam, room)}
+    {@chart.value_scale()}{@chart.place_scale(@beam, places)}
     """
 }
 

@@ -3,7 +3,6 @@ import ./scene { Beam, Millimetres }
 import ./statics { Load }
 
 pub const width = 960.0
-pub const height = 730.0
 pub const beam_left = 120.0
 pub const beam_right = 840.0
 
@@ -49,15 +48,6 @@ pub fn Label.overlaps(self, other: Label) -> Bool {
 }
 
 pub fn Label.is_on_page(self) -> Bool { @width / 2.0 <= @x <= width - @width / 2.0 }
-
-// How much room each support's labels get. Fitted ones are given more if they're long, so that they
-// can't overlap. The picture without the shear keeps fixed ones, since it mustn't change.
-pub type Room = fixed | fitted
-
-// This guesses the width of a number and its unit, with a little space beside it.
-pub fn figure_width(label: Str) -> F64 {
-  4.0 + label.char_list().sum(c => if c is ' ' | '.' | 'l' { 4.0 } else { 7.5 })
-}
 
 // Gives each label, from left to right, the first of `rows` rows that has room for it, if any has.
 pub fn label_rows(labels: [Label], rows: Size) -> List<Int?> {

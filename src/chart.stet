@@ -1,8 +1,8 @@
 // What the two diagrams share: the legend, and the scales, which run across the page as the beam
 // does.
 import markup
-import ./canvas { Label, Room, px }
-import ./scene { Beam }
+import ./canvas { px }
+import ./scene { Beam, Millimetres }
 import ./wording
 
 pub const height = 140.0
@@ -60,23 +60,18 @@ fn Chart.rule(self, value: F64) -> Html {
     """
 }
 
-// Marks the ends and the supports.
-pub fn Chart.place_scale(self, beam: Beam, room: Room) -> List<Html> {
-  var places: List<Int> = [0, beam.length]
-  for support in beam.supports { places.push_unique(support.at) }
-  places.sort()
-  spots = places.map(at => {
-    needed = if room == :fitted { canvas.figure_width(wording.metres(at)) } else { 0.0 }
-    Label { x: canvas.x_of(beam, F64(at)), width: max(needed, 52.0) }
-  })
+// A place that's marked under a diagram, and the row that its label is in.
+pub data PlaceLabel { at: Millimetres, row: Int }
 
+pub fn Chart.place_scale(self, beam: Beam, places: [PlaceLabel]) -> List<Html> {
   bottom = @top + height
   var marks = List<Html>()
-  for i, row in canvas.label_rows(spots, 2) {
-    y = bottom + 22.0 + 13.0 * F64(row else continue)
+  for place in places {
+    x = px(canvas.x_of(beam, F64(place.at)))
+    y = bottom + 22.0 + 13.0 * F64(place.row)
     marks.push("""
-      <path class="lcs-grid" d="M{px(spots[i].x)} {@top - 8.0}V{bottom + 8.0}"/>
-      <text class="lcs-note lcs-middle" x="{px(spots[i].x)}" y="{y}">{wording.metres(places[i])}</text>
+      <path class="lcs-grid" d="M{x} {@top - 8.0}V{bottom + 8.0}"/>
+      <text class="lcs-note lcs-middle" x="{x}" y="{y}">{wording.metres(place.at)}</text>
       """)
   }
 

@@ -5,10 +5,11 @@
 // In a web page, the file's ids, classes and style rules are the whole page's. So they all begin
 // with lcs-, for "Load Crosses the Span", and an id has the film's serial number too.
 import markup
-import ./canvas { Room }
-import ./crossing { Crossing, Frame }
 import ./bending_diagram { BendingDiagram }
+import ./canvas
+import ./crossing { Crossing, Frame }
 import ./findings { Findings }
+import ./layout { Layout }
 import ./scene { Scene }
 import ./serial
 import ./shear_diagram { ShearDiagram }
@@ -66,8 +67,7 @@ type Film {
   diagram: BendingDiagram,
   shear: ShearDiagram?,
   timeline: Timeline,
-  height: F64,
-  room: Room,
+  layout: Layout,
 }
 
 fn Film.new(scene: Scene, frames: [Frame], tip: Tip?, found: Findings, view: View) -> Film {
@@ -75,20 +75,18 @@ fn Film.new(scene: Scene, frames: [Frame], tip: Tip?, found: Findings, view: Vie
   serial = serial.of_picture(scene, has_shear, view)
   end = tip?.lead else frames[frames.size - 1].lead
   shapes = frames.map(frame => stage.shape_of(scene.beam, frame))
-  shear_height = if has_shear { shear_diagram.height } else { 0.0 }
-  room: Room = if has_shear { :fitted } else { :fixed }
+  layout = if has_shear { Layout.with_shear(scene.beam, frames) } else { Layout.plain(scene.beam) }
   Film {
     serial,
     scene,
     frames,
     found,
-    stage: Stage(scene, frames, shapes, room, serial),
+    stage: Stage(scene, frames, shapes, layout.force_rows, serial),
     shapes,
     diagram: BendingDiagram(scene.beam, frames),
     shear: if has_shear { ShearDiagram(scene.beam, frames) } else { none },
-    timeline: Timeline(scene.beam, end, shear_height),
-    height: canvas.height + shear_height,
-    room,
+    timeline: Timeline(scene.beam, end, layout.height),
+    layout,
   }
 }
 
@@ -175,21 +173,21 @@ fn Film.topple(self, edit reel: Reel, tip: Tip) -> Html {
 
 // Returns the whole file, with `pictures` over the backdrop that they share.
 fn Film.file(self, summary: [Text], pictures: Html) -> Text {
-  shear_backdrop: Html = @shear?.backdrop() else ""
+  shear_backdrop: Html = @shear?.backdrop(@layout.places) else ""
 
   // The clip path cuts off walkers at the edge of the picture, even in a wider window.
   whole: Html = """
-    <svg xmlns="http://www.w3.org/2000/svg" viewBox="0 0 {canvas.width} {@height}" role="img" class="lcs-picture">
+    <svg xmlns="http://www.w3.org/2000/svg" viewBox="0 0 {canvas.width} {@layout.height}" role="img" class="lcs-picture">
     <title>{@scene.title}</title>
     <desc>{summary.join(" ")}</desc>
     {style}
-    <rect class="lcs-paper" width="{canvas.width}" height="{@height}"/>
+    <rect class="lcs-paper" width="{canvas.width}" height="{@layout.height}"/>
     <text class="lcs-title" x="24" y="36">{@scene.title}</text>
     <text class="lcs-note lcs-end" x="{canvas.width - 24.0}" y="64">The sag is exaggerated.</text>
     {@stage.backdrop()}
-    {@diagram.backdrop(@room)}{shear_backdrop}
+    {@diagram.backdrop(@layout.places)}{shear_backdrop}
     {@timeline.backdrop(@frames)}
-    <clipPath id="lcs-{@serial}-page"><rect width="{canvas.width}" height="{@height}"/></clipPath>
+    <clipPath id="lcs-{@serial}-page"><rect width="{canvas.width}" height="{@layout.height}"/></clipPath>
     <g clip-path="url(#lcs-{@serial}-page)">{pictures}</g>
     </svg>
 

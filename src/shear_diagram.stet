@@ -1,11 +1,11 @@
 // Draws the shear under the bending diagram. Positive shear is drawn upward.
 import markup
 import ./canvas { Point, points, px }
-import ./chart { Chart, Swatch }
+import ./chart { Chart, PlaceLabel, Swatch }
 import ./crossing { Frame }
 import ./scene { Beam }
-import ./shear_shading { Outlines, ShearShading }
 import ./shear
+import ./shear_shading { Outlines, ShearShading }
 import ./statics
 
 // The diagram goes above the timeline, and makes the picture this much taller.
@@ -64,12 +64,12 @@ fn readings_of(beam: Beam, frame: Frame) -> List<Reading> {
 }
 
 // Returns the legend and the scales.
-pub fn ShearDiagram.backdrop(self) -> Html {
+pub fn ShearDiagram.backdrop(self, places: [PlaceLabel]) -> Html {
   positive = Swatch { class: "lcs-shear lcs-positive", sense: "positive" }
   negative = Swatch { class: "lcs-shear lcs-negative", sense: "negative" }
   """
     <g class="lcs-shear">{style}{chart.legend("Shear, N", legend, positive, negative)}
-    {@chart.value_scale()}{@chart.place_scale(@beam, :fitted)}</g>
+    {@chart.value_scale()}{@chart.place_scale(@beam, places)}</g>
     """
 }
 

@@ -2,9 +2,9 @@
 import big { Integer }
 import decimal
 import ./crossing { Frame }
-import ./table_rows { Worsts }
 import ./fraction { Fraction }
 import ./scene { Beam }
+import ./table_rows { Worsts }
 
 const heading = "at_m,sagging_Nm,sagging_after_m,hogging_Nm,hogging_after_m,"
   + "pos_shear_N,pos_shear_after_m,neg_shear_N,neg_shear_after_m,"

@@ -1,7 +1,7 @@
 // Draws the beam, its supports with their forces, and the walkers.
 import markup
 import unicode
-import ./canvas { Label, Room, px }
+import ./canvas { Label, px }
 import ./crossing { Frame }
 import ./elastic
 import ./procession
@@ -43,13 +43,19 @@ pub type Stage {
   sag_scale: F64,
   force_scale: F64,
   heaviest: F64,
-  support_rows: List<Int?>,
+  force_rows: List<Int?>,
   walker_labels: List<Text>,
   label_widths: List<F64>,
   walker_rows: List<Int?>,
 }
 
-pub fn Stage.new(scene: Scene, frames: [Frame], shapes: [Shape], room: Room, serial: Int) -> Stage {
+pub fn Stage.new(
+  scene: Scene,
+  frames: [Frame],
+  shapes: [Shape],
+  force_rows: [Int?],
+  serial: Int,
+) -> Stage {
   var sag = 0.0, force = 0.0, heaviest = 0.0
   for shape in shapes {
     for height in shape.heights { sag = max(sag, height.abs()) }
@@ -74,23 +80,11 @@ pub fn Stage.new(scene: Scene, frames: [Frame], shapes: [Shape], room: Room, ser
     sag_scale: canvas.scale_for(sag, greatest_sag),
     force_scale: canvas.scale_for(force, longest_arrow),
     heaviest,
-    support_rows: canvas.label_rows(support_spots(beam, frames, room), 3),
+    force_rows,
     walker_labels,
     label_widths,
     walker_rows: canvas.label_rows(walker_spots, walker_label_rows),
   }
-}
-
-fn support_spots(beam: Beam, frames: [Frame], room: Room) -> List<Label> {
-  var spots = beam.supports.map(each => Label { x: canvas.x_of(beam, F64(each.at)), width: 84.0 })
-  if room == :fixed { return spots }
-  for frame in frames {
-    for i, newtons in frame.rest.forces.newtons() {
-      spots[i].width = max(spots[i].width, canvas.figure_width(wording.force(newtons)))
-    }
-  }
-
-  spots
 }
 
 // This is a generous guess, which takes a capital, an m, a w or anything unusual to be very wide.
@@ -153,7 +147,7 @@ fn Stage.forces(self, frame: Frame) -> List<Html> {
     class = if is_lifted { "lifted" } else if newtons < 0.0 { "pull" } else { "push" }
     if is_lifted { parts.push(@trestle(support, "vacant")) }
     if newtons != 0.0 { parts.push(arrow(x, newtons * @force_scale, class)) }
-    row = @support_rows[i] else continue
+    row = @force_rows[i] else continue
     label = wording.reaction(newtons, is_lifted)
     parts.push(
       "<text class='lcs-force lcs-{class}' x='{x}' y='{ground + 68.0 + 15.0 * F64(row)}'>{label}</text>"

@@ -6,7 +6,7 @@ import ./crossing { Frame }
 import ./scene { Beam }
 import ./wording
 
-const usual_top = 668.0
+const top_above_foot = 62.0  // The strip is at the foot of the picture.
 const lane_height = 13.0
 
 table Lane | label: Str {
@@ -27,11 +27,10 @@ fn Lane.is_lifted(self, frame: Frame) -> Bool {
 // `end` is the leader's place when the animation stops.
 pub type Timeline { pub readonly end: Int, top: F64, lanes: List<Lane> }
 
-// `lowered` is the room that's left above it for another diagram.
-pub fn Timeline.new(beam: Beam, end: Int, lowered: F64 = 0.0) -> Timeline {
+pub fn Timeline.new(beam: Beam, end: Int, picture_height: F64) -> Timeline {
   Timeline {
     end,
-    top: usual_top + lowered,
+    top: picture_height - top_above_foot,
     lanes: Lane.all.filter(lane => lane != :middle or beam.supports.size > 2),
   }
 }

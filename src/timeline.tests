@@ -4,7 +4,7 @@ import ./samples { scene_of }
 fn stretches_of(lines: Str) -> List<List<(Int, Int)>> {
   scene = scene_of(lines)
   frames = crossing.cross(scene).frames
-  strip = Timeline(scene.beam, frames[frames.size - 1].lead)
+  strip = Timeline(scene.beam, frames[frames.size - 1].lead, picture_height: 730.0)
   Lane.all.map(lane => strip.stretches(frames, lane))
 }
 
