@@ -1,7 +1,7 @@
 // Draws the bending moment under the beam, with its shading. Sagging is drawn downward, on the
 // side that's in tension, so that the diagram hangs the way the beam does.
 import markup
-import ./bending { Peak }
+import ./bending
 import ./bending_shading { Envelope, Extremes }
 import ./canvas { points, px }
 import ./chart { Chart, PlaceLabel, Swatch }
@@ -15,7 +15,7 @@ const top = 478.0
 const allowed_cut_pixels = 2.0
 
 // `chart` covers every frame, so the scale never changes.
-pub type BendingDiagram { beam: Beam, envelopes: List<Envelope>, chart: Chart }
+pub type BendingDiagram { beam: Beam, frames: [Frame], envelopes: List<Envelope>, chart: Chart }
 
 pub fn BendingDiagram.new(beam: Beam, frames: [Frame]) -> BendingDiagram {
   var range = Extremes {}
@@ -32,6 +32,7 @@ pub fn BendingDiagram.new(beam: Beam, frames: [Frame]) -> BendingDiagram {
 
   BendingDiagram {
     beam,
+    frames,
     envelopes,
     chart: Chart { top, low: range.hogging, high: range.sagging, is_upward: false },
   }
@@ -60,15 +61,18 @@ pub fn BendingDiagram.shading(self, index: Int) -> Html {
   ])
 }
 
-pub fn BendingDiagram.line(self, frame: Frame) -> Html {
+// Draws the bending in the frame numbered `index`.
+pub fn BendingDiagram.line(self, index: Int) -> Html {
+  frame = @frames[index]
   places = canvas.stations(@beam, frame.loads)
   moments = bending_shading.moments(@beam, frame, places)
   line = canvas.line_along(@beam, places, i => @chart.y_of(moments[i]))
   "<polyline class='lcs-now' points='{points(line)}'/>"
 }
 
-// Marks a frame's greatest bending.
-pub fn BendingDiagram.dot(self, peak: Peak) -> Html {
+// Marks the greatest bending in the frame numbered `index`.
+pub fn BendingDiagram.mark(self, index: Int) -> Html {
+  peak = @frames[index].peak
   y = @chart.y_of(bending.newton_metres(peak.moment))
   "<circle class='lcs-alarm' cx='{px(canvas.x_of(@beam, peak.at.to_float()))}' cy='{px(y)}' r='5'/>"
 }

@@ -5,14 +5,12 @@
 // In a web page, the file's ids, classes and style rules are the whole page's. So they all begin
 // with lcs-, for "Load Crosses the Span", and an id has the film's serial number too.
 import markup
-import ./bending_diagram { BendingDiagram }
 import ./canvas
 import ./crossing { Crossing, Frame }
 import ./findings { Findings }
 import ./layout { Layout }
 import ./scene { Scene }
 import ./serial
-import ./shear_diagram { ShearDiagram }
 import ./stage { Shape, Stage }
 import ./still { Still }
 import ./timeline { Timeline }
@@ -64,18 +62,21 @@ type Film {
   found: read Findings,
   shapes: List<Shape>,
   stage: Stage,
-  diagram: BendingDiagram,
-  shear: ShearDiagram?,
   timeline: Timeline,
   layout: Layout,
 }
 
 fn Film.new(scene: Scene, frames: [Frame], tip: Tip?, found: Findings, view: View) -> Film {
-  has_shear = found.has_shear
-  serial = serial.of_picture(scene, has_shear, view)
+  beam = scene.beam
+  serial = serial.of_picture(scene, found.has_shear, view)
+  layout = if found.has_shear {
+    Layout.with_shear(beam, frames)
+  } else {
+    Layout.plain(beam, frames)
+  }
+
   end = tip?.lead else frames[frames.size - 1].lead
-  shapes = frames.map(frame => stage.shape_of(scene.beam, frame))
-  layout = if has_shear { Layout.with_shear(scene.beam, frames) } else { Layout.plain(scene.beam) }
+  shapes = frames.map(frame => stage.shape_of(beam, frame))
   Film {
     serial,
     scene,
@@ -83,24 +84,9 @@ fn Film.new(scene: Scene, frames: [Frame], tip: Tip?, found: Findings, view: Vie
     found,
     stage: Stage(scene, frames, shapes, layout.force_rows, serial),
     shapes,
-    diagram: BendingDiagram(scene.beam, frames),
-    shear: if has_shear { ShearDiagram(scene.beam, frames) } else { none },
-    timeline: Timeline(scene.beam, end, layout.height),
+    timeline: Timeline(beam, end, layout.height),
     layout,
   }
-}
-
-// Draws the frame numbered `index`, over the worst bending and shear up to the one numbered `seen`.
-fn Film.picture(self, index: Int, seen: Int, id: Int) -> Html {
-  frame = @frames[index]
-  Html.join([
-    @stage.frame(frame, @shapes[index], id),
-    @diagram.shading(seen),
-    @diagram.line(frame),
-    @diagram.dot(frame.peak),
-    @shear?.shading(seen) else "",
-    @shear?.line(index) else "",
-  ])
 }
 
 // Each frame is on show while the walkers are nearer to it than to any other, so they keep a steady
@@ -119,7 +105,9 @@ fn Film.seconds_of(self, index: Int, crossing_time: Duration) -> F64 {
 fn Film.passing(self, index: Int, id: Int) -> Html {
   frame = @frames[index]
   words = caption("caption", 0, wording.progress(@scene.beam, frame))
-  "{words}{@picture(index, index, id)}{@timeline.cursor(frame.lead)}"
+  beam = @stage.frame(frame, @shapes[index], id)
+  diagrams = @layout.diagrams.flat_map(each => each.passing(index))
+  "{words}{beam}{diagrams}{@timeline.cursor(frame.lead)}"
 }
 
 fn Film.walk(self, edit reel: Reel, crossing_time: Duration) {
@@ -128,19 +116,12 @@ fn Film.walk(self, edit reel: Reel, crossing_time: Duration) {
   }
 }
 
-// Marks and names the worst shear, if the shear is shown.
-fn Film.worst_shear(self) -> Html {
-  drawn = @shear else return ""
-  worst = @found.shear else panic("there are frames")
-  drawn.mark(worst.peak, wording.worst_shear(worst, @found.has_tipped))
-}
-
 fn Film.freeze_on_worst(self, reel: Reel) -> Html {
   worst = @found.bending else panic("a beam that never tips has frames")
   words = caption("verdict", 0, wording.worst_bending(worst, @found.has_tipped))
-  marker = @timeline.marker(worst.lead, "worst")
-  picture = @picture(worst.index, @frames.size - 1, reel.pictures.size)
-  reel.ending_with("{words}{picture}{@worst_shear()}{marker}")
+  beam = @stage.frame(@frames[worst.index], @shapes[worst.index], reel.pictures.size)
+  diagrams = @layout.diagrams.flat_map(each => each.frozen(worst.index, @frames.size - 1, @found))
+  reel.ending_with("{words}{beam}{diagrams}{@timeline.marker(worst.lead, "worst")}")
 }
 
 // Returns what's shown around a beam that's going over: the verdict, and the worst until then.
@@ -151,10 +132,7 @@ fn Film.around_tipping(self, tip: Tip) -> List<Html> {
   ]
   if @found.bending is some(worst) {
     parts.push(caption("caption", 1, wording.worst_bending(worst, @found.has_tipped)))
-    parts.push(@diagram.shading(@frames.size - 1))
-    parts.push(@diagram.dot(worst.peak))
-    parts.push(@shear?.shading(@frames.size - 1) else "")
-    parts.push(@worst_shear())
+    for each in @layout.diagrams { parts.append(each.toppling(@frames.size - 1, @found)) }
   }
 
   parts
@@ -173,8 +151,6 @@ fn Film.topple(self, edit reel: Reel, tip: Tip) -> Html {
 
 // Returns the whole file, with `pictures` over the backdrop that they share.
 fn Film.file(self, summary: [Text], pictures: Html) -> Text {
-  shear_backdrop: Html = @shear?.backdrop(@layout.places) else ""
-
   // The clip path cuts off walkers at the edge of the picture, even in a wider window.
   whole: Html = """
     <svg xmlns="http://www.w3.org/2000/svg" viewBox="0 0 {canvas.width} {@layout.height}" role="img" class="lcs-picture">
@@ -185,7 +161,7 @@ fn Film.file(self, summary: [Text], pictures: Html) -> Text {
     <text class="lcs-title" x="24" y="36">{@scene.title}</text>
     <text class="lcs-note lcs-end" x="{canvas.width - 24.0}" y="64">The sag is exaggerated.</text>
     {@stage.backdrop()}
-    {@diagram.backdrop(@layout.places)}{shear_backdrop}
+    {@layout.diagrams.map(each => each.backdrop(@layout.places))}
     {@timeline.backdrop(@frames)}
     <clipPath id="lcs-{@serial}-page"><rect width="{canvas.width}" height="{@layout.height}"/></clipPath>
     <g clip-path="url(#lcs-{@serial}-page)">{pictures}</g>

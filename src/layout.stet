@@ -1,14 +1,17 @@
-// Decides how tall the picture is, and in which row each label along the beam goes.
+// Decides which diagrams a picture has, how tall it is, and in which row each label along the beam
+// goes.
 //
 // The picture with the shear promises that no label overlaps another, which is rule 13 of NOTES.md.
 // So there, a long label gets all the room that it needs, even if that crowds out its neighbour.
 // The plain picture makes no such promise. Its labels all get the usual room, so their rows don't
 // depend on what they say, but very long ones can touch.
+import ./bending_diagram { BendingDiagram }
 import ./canvas { Label }
 import ./chart { PlaceLabel }
 import ./crossing { Frame }
+import ./diagram { Diagram }
 import ./scene { Beam }
-import ./shear_diagram
+import ./shear_diagram { ShearDiagram }
 import ./statics
 import ./wording
 
@@ -18,11 +21,18 @@ const plain_height = 730.0
 const force_width = 84.0
 const place_width = 52.0
 
-// `force_rows` has a row for each support's force, unless there's no room for it.
-pub data Layout { height: F64, force_rows: List<Int?>, places: List<PlaceLabel> }
+// `diagrams` go from top to bottom. `force_rows` has a row for each support's force, unless there's
+// no room for it.
+pub data Layout {
+  diagrams: List<Diagram>,
+  height: F64,
+  force_rows: List<Int?>,
+  places: List<PlaceLabel>,
+}
 
-pub fn Layout.plain(beam: Beam) -> Layout {
+pub fn Layout.plain(beam: Beam, frames: [Frame]) -> Layout {
   Layout {
+    diagrams: [:bending(BendingDiagram(beam, frames))],
     height: plain_height,
     force_rows: force_rows(beam, _ => force_width),
     places: place_labels(beam, _ => place_width),
@@ -38,6 +48,7 @@ pub fn Layout.with_shear(beam: Beam, frames: [Frame]) -> Layout {
   }
 
   Layout {
+    diagrams: [:bending(BendingDiagram(beam, frames)), :shear(ShearDiagram(beam, frames))],
     height: plain_height + shear_diagram.height,
     force_rows: force_rows(beam, i => widest[i]),
     places: place_labels(beam, at => max(figure_width(wording.metres(at)), place_width)),
