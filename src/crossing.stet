@@ -4,6 +4,7 @@ import ./contact { Rest }
 import ./elastic { Holding }
 import ./procession
 import ./scene { Scene }
+import ./schedule
 import ./statics { Load }
 import ./tipping { Tip }
 
@@ -21,7 +22,7 @@ pub fn cross(scene: Scene) -> Crossing {
   claim tipping.is_first_tipping(scene, result.tip)
 
   // No frame is skipped, and only tipping ends the crossing early.
-  claim follows(result, procession.leads(scene))
+  claim follows(result, schedule.leads(scene))
 
   // However long the step is, nobody walks on past a millimetre at which the beam would tip.
   claim every lead: Int {
@@ -34,10 +35,10 @@ pub fn cross(scene: Scene) -> Crossing {
   claim every walker in scene.walkers {
     every support in scene.beam.supports { shows(result, walker.behind + support.at) }
   } by {
-    shows_each_support(scene, result, procession.leads(scene))
+    shows_each_support(scene, result, schedule.leads(scene))
   }
 
-  var leads = procession.leads(scene)
+  var leads = schedule.leads(scene)
   tip = tipping.first_tipping(scene, leads)
   if tip is some(Tip { lead, .. }) {
     leads.truncate(leads.partition_point(each => each < lead - 1))
@@ -97,12 +98,13 @@ spec fn shows(crossing: Crossing, lead: Int) -> Bool {
 }
 
 proof fn shows_each_support(scene: Scene, crossing: Crossing, leads: [Int]) {
-  require procession.covers_the_walk(scene, leads), procession.passes_each_support(scene, leads)
+  require schedule.are_the_frames(scene, leads)
   require follows(crossing, leads)
   claim every walker in scene.walkers {
     every support in scene.beam.supports { shows(crossing, walker.behind + support.at) }
   }
 
-  procession.leads_increase(leads)
+  schedule.leads_increase(leads)
+  schedule.supports_are_frames(scene, leads)
   prove every i in 0..leads.size { shows(crossing, leads[i]) }
 }

@@ -71,7 +71,7 @@ test "whatever the step, a beam tips at the first millimetre that it can't stand
   crossing = cross(scene)
   expect crossing.tip == tip_by_hand(scene)
 
-  var leads = procession.leads(scene)
+  var leads = schedule.leads(scene)
   if crossing.tip is some(tip) {
     leads.retain(lead => lead < tip.lead)
     if tip.lead >= 0 { leads.push_unique(tip.lead - 1) }

@@ -1,8 +1,8 @@
 // Reads the lecturer's description of a scene. README.md gives the format.
 import decimal
 import unicode
-import ./procession
 import ./scene { Beam, Kind, Micronewtons, Millimetres, Scene, Support, Walker }
+import ./schedule
 
 const max_frames = 20_000
 
@@ -205,7 +205,7 @@ fn Draft.finish(self) -> Scene {
     is_step_given: @step is not none,
   }
 
-  if procession.has_more_frames_than(whole, max_frames) {
+  if schedule.has_more_frames_than(whole, max_frames) {
     fail Mistake { line: none, problem: :too_many_frames }
   }
 
@@ -213,7 +213,7 @@ fn Draft.finish(self) -> Scene {
 }
 
 pub fn parse(text: Str) -> Scene {
-  claim if succeeds { procession.leads(result).size <= 20_000 }
+  claim if succeeds { schedule.leads(result).size <= 20_000 }
 
   var draft = Draft {}
   for index, line in text.trim_prefix("\u{feff}").lines() {

@@ -184,7 +184,7 @@ test "the gap between two walkers has no frames, so it doesn't count toward the 
 
 test "a walker over a support counts toward the limit, unless that's a step already" {
   text = "plank 39.994 m 0 N\nsupport 0 m\nsupport 20 m\nwalker 1 N\nstep 2 mm\n"
-  expect procession.leads(parse(text + "support 2 mm")).size == 20_000
+  expect schedule.leads(parse(text + "support 2 mm")).size == 20_000
   expect mistake_in(text + "support 3 mm") == Mistake { line: none, problem: :too_many_frames }
 }
 
@@ -202,7 +202,7 @@ test "a scene is refused just when its whole walk has more than 20000 frames" (
   while accepted + 1 < refused {
     length = (accepted + refused) / 2
     text = "plank {length} mm {rest}"
-    is_too_long = procession.leads(Scene { ..parse("{text}step 1000 m"), step }).size > 20_000
+    is_too_long = schedule.leads(Scene { ..parse("{text}step 1000 m"), step }).size > 20_000
     expect (mistake_in("{text}step {step} mm") is not none) == is_too_long
     if is_too_long { refused = length } else { accepted = length }
   }

@@ -1,6 +1,7 @@
 // Finds the first whole millimetre of the walk at which the beam can't stand, if there is one.
 import ./procession
 import ./scene { Scene }
+import ./schedule
 import ./statics { Side }
 
 part proofs/tipping
@@ -15,7 +16,7 @@ fn tip_at(scene: Scene, lead: Int) -> Tip? {
 // Finds the first of `leads` at which the beam tips, and then closes in on the millimetre by
 // halving the way back to the one before.
 pub fn first_tipping(scene: Scene, leads: [Int]) -> Tip? {
-  proved require procession.covers_the_walk(scene, leads)
+  proved require schedule.are_the_frames(scene, leads)
   claim is_first_tipping(scene, result)
   claim if result is some(tip) { leads.any(lead => tip.lead <= lead) }
 

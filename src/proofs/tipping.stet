@@ -12,7 +12,7 @@ spec fn stands_until(scene: Scene, last: Int) -> Bool {
 // If the beam stands in the first `count` frames, it stands at every millimetre up to the last of
 // them. If those are all the frames, it never tips.
 proof fn no_tipping_is_missed(scene: Scene, leads: [Int], count: Int) {
-  require procession.covers_the_walk(scene, leads), 0 < count <= leads.size
+  require schedule.are_the_frames(scene, leads), 0 < count <= leads.size
   require every i in 0..count { not tips_at(scene, leads[i]) }
   claim every lead: Int {
     if lead >= -1 and tips_at(scene, lead) { leads[count - 1] < lead and count < leads.size }
@@ -22,7 +22,7 @@ proof fn no_tipping_is_missed(scene: Scene, leads: [Int], count: Int) {
 }
 
 proof fn tipping_is_seen(scene: Scene, leads: [Int], count: Int, lead: Int) {
-  require procession.covers_the_walk(scene, leads), 0 < count <= leads.size
+  require schedule.are_the_frames(scene, leads), 0 < count <= leads.size
   require every i in 0..count { not tips_at(scene, leads[i]) }
   require -1 <= lead <= Int.max_value(), tips_at(scene, lead)
   claim leads[count - 1] < lead and count < leads.size
@@ -33,6 +33,7 @@ proof fn tipping_is_seen(scene: Scene, leads: [Int], count: Int, lead: Int) {
     }
   } else {
     // After the last frame the beam is empty, as it was in the first.
+    schedule.ends_are_frames(scene, leads)
     beam_is_empty(scene, -1)
     beam_is_empty(scene, lead)
   }
@@ -40,7 +41,7 @@ proof fn tipping_is_seen(scene: Scene, leads: [Int], count: Int, lead: Int) {
 
 // On the way to the frame numbered `next`, a beam that stands at `after` has stood since `before`.
 proof fn stands_between(scene: Scene, leads: [Int], next: Int, before: Int, after: Int) {
-  require procession.covers_the_walk(scene, leads), 0 < next < leads.size
+  require schedule.are_the_frames(scene, leads), 0 < next < leads.size
   require -1 <= before,
     leads[next - 1] <= before < after <= leads[next],
     stands_until(scene, before)
@@ -53,11 +54,12 @@ proof fn stands_between(scene: Scene, leads: [Int], next: Int, before: Int, afte
 
 // Between two frames in a row, a tipping at `lead` shows at `before` or at `after` as well.
 proof fn tipping_shows(scene: Scene, leads: [Int], next: Int, before: Int, lead: Int, after: Int) {
-  require procession.covers_the_walk(scene, leads), 0 < next < leads.size
+  require schedule.are_the_frames(scene, leads), 0 < next < leads.size
   require leads[next - 1] <= before < lead < after <= leads[next], tips_at(scene, lead)
   claim tips_at(scene, before) or tips_at(scene, after)
 
-  procession.leads_increase(leads)
+  schedule.leads_increase(leads)
+  schedule.ends_are_frames(scene, leads)
 
   // Nobody steps on or off between the two frames.
   prove every walker in scene.walkers {
