@@ -100,11 +100,7 @@ fn at_steps(scene: Scene) -> List<Int> {
     }
 
     (from, to) = steps_in_front(scene, i)
-    for step in from..to {
-      invariant every count in from..step { found.has(count * scene.step) }
-
-      found.push(step * scene.step)
-    }
+    for step in from..to { found.push(step * scene.step) }
 
     // A step that was skipped here is one that the walker ahead was on the beam for.
     prove every count: Int {
@@ -147,11 +143,7 @@ fn at_ends(scene: Scene) -> List<Int> {
   }
 
   var found = List<Int>()
-  for i, walker in scene.walkers {
-    invariant every lead: Int {
-      found.has(lead) == any j in 0..i { is_at_end(scene, scene.walkers[j], lead) }
-    }
-
+  for walker in scene.walkers {
     (on, off) = (walker.behind, walker.behind + scene.beam.length)
     found.extend([on - 1, on, off, off + 1])
   }

@@ -35,11 +35,6 @@ pub proof fn ends_are_frames(scene: Scene, leads: [Int]) {
       and leads.has(walker.behind)
       and leads.has(last)
       and leads.has(last + 1)
-  } by {
-    prove is_frame(scene, walker.behind - 1)
-    prove is_frame(scene, walker.behind)
-    prove is_frame(scene, walker.behind + scene.beam.length)
-    prove is_frame(scene, walker.behind + scene.beam.length + 1)
   }
 }
 
@@ -47,8 +42,6 @@ pub proof fn supports_are_frames(scene: Scene, leads: [Int]) {
   require are_the_frames(scene, leads)
   claim every walker in scene.walkers {
     every support in scene.beam.supports { leads.has(walker.behind + support.at) }
-  } by {
-    prove is_frame(scene, walker.behind + support.at)
   }
 }
 
@@ -56,8 +49,6 @@ proof fn step_is_frame(scene: Scene, leads: [Int], index: Int, count: Int) {
   require are_the_frames(scene, leads), 0 <= index < scene.walkers.size
   require procession.is_on_beam(scene, scene.walkers[index], count * scene.step)
   claim leads.has(count * scene.step)
-
-  prove is_at_step(scene, scene.walkers[index], count * scene.step)
 }
 
 pub proof fn leads_increase(leads: [Int]) {
@@ -67,18 +58,12 @@ pub proof fn leads_increase(leads: [Int]) {
   }
 }
 
-proof fn leads_are_distinct(leads: [Int]) {
-  require every i in 1..leads.size { leads[i - 1] < leads[i] }
-  claim leads.all_distinct(lead => lead)
-}
-
 // The frames that have been found so far are no more than all of them.
 proof fn no_more_than_all(scene: Scene, count: Int, found: [Int]) {
   require are_found(scene, count, found), found.all_distinct(lead => lead)
   claim every all: [Int] {
     if are_the_frames(scene, all) { found.size <= all.size }
   } by {
-    prove every lead in found { all.has(lead) }
     pigeonhole(found, lead => lead, all)
   }
 }
@@ -89,8 +74,6 @@ proof fn no_fewer_than_all(scene: Scene, found: [Int]) {
   claim every all: [Int] {
     if are_the_frames(scene, all) { all.size <= found.size }
   } by {
-    leads_are_distinct(all)
-    prove every lead in all { found.has(lead) }
     pigeonhole(all, lead => lead, found)
   }
 }
@@ -132,13 +115,5 @@ proof fn steps_are_counted(scene: Scene, leads: [Int], index: Int, from: Int, to
   if from < to {
     steps_are_counted(scene, leads, index, from, to - 1)
     step_is_frame(scene, leads, index, to - 1)
-    count_grows(leads, (to - 1) * scene.step, to * scene.step)
   }
-}
-
-proof fn count_grows(leads: [Int], low: Int, high: Int) {
-  require low <= high
-  claim count_below(leads, low) + Int(low < high and leads.has(low)) <= count_below(leads, high)
-
-  if leads.size > 0 { count_grows(leads[..leads.size - 1], low, high) }
 }
