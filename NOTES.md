@@ -48,9 +48,10 @@
   beam is shown for a second before and after them, and for two seconds across a gap.
 - The frozen picture is shaded for the whole crossing, including the later frames.
 - A beam that's going over is drawn with the walkers where they were when it tipped. It has no
-  support forces, since none could balance it, and the picture names the greatest bending up to then.
-- The sag has one scale throughout, which draws the largest movement at a fixed size. Sagging moments
-  are positive, and are drawn downward.
+  support forces, since none could balance it, and the picture names the greatest bending up to
+  then.
+- The sag has one scale throughout, which draws the largest movement at a fixed size. Sagging
+  moments are positive, and are drawn downward.
 - The sag and the bending are drawn as 90 straight pieces, with corners at supports and walkers too.
   The bending's shading has a corner wherever a walker has stood, unless leaving it out cuts no more
   than 2 pixels off it.
